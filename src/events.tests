@@ -1,0 +1,43 @@
+test "a write conflicts with a read or a write of the same resource" {
+  write = Event("write", writes: ["x"])
+  other = each(Event("read", reads: ["x"]), Event("overwrite", writes: ["x"]), write)
+  expect write.conflicts_with(other) and other.conflicts_with(write)
+}
+
+test "two reads of the same resource don't conflict" {
+  left = Event("left", reads: ["x"], writes: ["y"])
+  right = Event("right", reads: ["x"], writes: ["z"])
+  expect not left.conflicts_with(right)
+}
+
+test "an event with no resources conflicts with nothing" {
+  idle = Event("idle")
+  expect not idle.conflicts_with(each(idle, Event("write", writes: [""])))
+}
+
+test "the order and repeats of an event's resources don't matter" {
+  expect Event("e", ["b", "a", "b"], ["d", "c"]) == Event("e", ["a", "b"], ["c", "d", "d"])
+  expect Event("e", reads: ["a"]) != Event("e", writes: ["a"])
+}
+
+type Resource = w | x | y | z
+
+fn names(resources: [Resource]) -> List<Text> { resources.map(resource => "{resource.name}") }
+
+test "the contested resources are those that both use and one writes" (
+  left_reads: List<Resource>,
+  left_writes: List<Resource>,
+  right_reads: List<Resource>,
+  right_writes: List<Resource>,
+) {
+  left = Event("left", names(left_reads), names(left_writes))
+  right = Event("right", names(right_reads), names(right_writes))
+  contested = Resource.all.filter(resource => {
+    (left_reads + left_writes).has(resource)
+      and (right_reads + right_writes).has(resource)
+      and (left_writes + right_writes).has(resource)
+  })
+
+  expect left.contested_resources(right) == names(contested)
+  expect left.conflicts_with(right) == not contested.is_empty()
+}
