@@ -1,0 +1,54 @@
+// Logs for the tests to compare.
+
+import ../src/events { Event }
+
+// Spells a log in a line. "a:Xy b:x" is an event a that writes x and reads y, and then an event b
+// that reads x.
+pub fn log(line: Str) -> List<Event> {
+  line.words().map(word => {
+    (label, uses) = word.cut(':')
+    letters = (uses else "").char_list()
+    reads = letters.filter(letter => letter is 'a'..='z')
+    writes = letters.filter(letter => letter is 'A'..='Z')
+    Event(label, reads.map(letter => "{letter}"), writes.map(letter => "{letter.lower_ascii()}"))
+  })
+}
+
+// There are few enough of these that a generated log has many repeats and conflicts.
+pub table Sample | spelling: Str {
+  write_x        | "a:X"
+  rewrite_x      | "b:X"
+  read_x         | "c:x"
+  write_y        | "d:Y"
+  read_y         | "e:y"
+  x_to_y         | "f:xY"
+  y_to_z         | "g:yZ"
+  update_z       | "h:zZ"
+  write_all      | "i:XYZ"
+  read_both      | "j:xz"
+  write_w        | "k:W"
+  idle           | "l"
+}
+
+pub fn sample_log(samples: [Sample]) -> List<Event> {
+  samples.flat_map(sample => log(sample.spelling))
+}
+
+// A change to a log. Its numbers are positions, and wrap around.
+pub type Edit = move(u8, u8) | drop(u8) | insert(u8, Sample)
+
+pub fn edited(events: [Event], edits: [Edit]) -> List<Event> {
+  var changed = copy events
+  for change in edits {
+    match change {
+      :move(from, to) => if not changed.is_empty() {
+        event = changed.remove(Int(from) % changed.size)
+        changed.insert(Int(to) % (changed.size + 1), event)
+      }
+      :drop(at) => if not changed.is_empty() { _ = changed.remove(Int(at) % changed.size) }
+      :insert(at, sample) => changed.insert(Int(at) % (changed.size + 1), log(sample.spelling)[0])
+    }
+  }
+
+  changed
+}
