@@ -2,6 +2,25 @@
 
 pub module
 
+import ./src/divergences { find_divergences }
 import ./src/events
+import ./src/pairing { pair_events }
 
 pub type Event = events.Event
+pub type Pair = pairing.Pair
+pub type Divergence = divergences.Divergence
+
+// Events are named by their positions in the logs that were compared, counting from 0.
+pub data Comparison {
+  // The corresponding events, in the first log's order.
+  pairs: List<Pair>,
+  divergences: List<Divergence>,
+}
+
+// Whether swapping adjacent independent events can turn one log into the other.
+pub fn Comparison.is_equivalent(self) -> Bool { @divergences.is_empty() }
+
+pub fn compare(first: [Event], second: [Event]) -> Comparison {
+  paired = pair_events(first, second)
+  Comparison { pairs: paired.pairs(), divergences: find_divergences(first, second, paired) }
+}

@@ -2,8 +2,23 @@
 
 import ./events { Event }
 
+// Where one event is in each of the two logs.
+pub data Pair { first: Size, second: Size }
+
+pub fn Pair.flipped(self) -> Pair { Pair { first: @second, second: @first } }
+
 // For each position in one log, the position of the corresponding event in the other, if any.
 pub data Pairing { in_second: List<Size?>, in_first: List<Size?> }
+
+// Returns the pairs in the first log's order.
+pub fn Pairing.pairs(self) -> List<Pair> {
+  var pairs = List<Pair>()
+  for first, partner in @in_second {
+    if partner is some(second) { pairs.push(Pair { first, second }) }
+  }
+
+  pairs
+}
 
 // The positions of one event in each log, in increasing order.
 data Occurrences { first: List<Size> = [], second: List<Size> = [] }

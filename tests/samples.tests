@@ -52,3 +52,14 @@ pub fn edited(events: [Event], edits: [Edit]) -> List<Event> {
 
   changed
 }
+
+// Returns every log of at most this many events from the alphabet.
+pub fn all_logs(alphabet: [Event], max_size: Size) -> List<List<Event>> {
+  var logs: List<List<Event>> = [[]], next = 0
+  while next < logs.size and logs[next].size < max_size {
+    for event in alphabet { logs.push(logs[next] + [event]) }
+    next += 1
+  }
+
+  logs
+}

@@ -1,0 +1,89 @@
+import ../tests/model { are_dependent }
+import ../tests/samples { Edit, Sample, edited, log, sample_log }
+import ./pairing { pair_events }
+
+fn divergences(first: [Event], second: [Event]) -> Set<Divergence> {
+  Set.of(find_divergences(first, second, pair_events(first, second)))
+}
+
+test "an event that only one log has is missing or extra" {
+  expect divergences(log("a b"), log("c d a"))
+    == Set<Divergence>.of([:missing(1), :extra(0), :extra(1)])
+}
+
+test "a reversal over several resources is found once" {
+  first = log("a:XYz b:XYZ")
+  second = log("b:XYZ a:XYz")
+  expect find_divergences(first, second, pair_events(first, second))
+    == [:reversed(Pair { first: 0, second: 1 }, Pair { first: 1, second: 0 })]
+}
+
+test "a reversal is found across an event that only one log has" {
+  expect divergences(log("a:X b:X c:X"), log("c:X a:X"))
+    .has(:reversed(Pair { first: 0, second: 1 }, Pair { first: 2, second: 0 }))
+}
+
+// Returns the write that overtook `event` first. The log is the one that the pairs call `first`.
+fn first_overtaker(events: [Event], pairs: [Pair], event: Pair, resource: Text) -> Pair? {
+  overtakers = pairs.filter(write => {
+    events[write.first].writes.has(resource)
+      and write.first > event.first
+      and write.second < event.second
+  })
+
+  try overtakers.min_by(write => write.second)
+}
+
+test "the divergences are the unpaired events, and the first writes to overtake each event" (
+  samples: List<Sample>,
+  edits: List<Edit>,
+) {
+  first = sample_log(samples)
+  second = edited(first, edits)
+  pairs = pair_events(first, second).pairs()
+  flipped = pairs.map(pair => pair.flipped())
+
+  var expected = Set<Divergence>()
+  for at in 0..first.size {
+    if not pairs.any(pair => pair.first == at) { expected.add(:missing(at)) }
+  }
+
+  for at in 0..second.size {
+    if not pairs.any(pair => pair.second == at) { expected.add(:extra(at)) }
+  }
+
+  for pair in pairs {
+    for resource in first[pair.first].reads + first[pair.first].writes {
+      if first_overtaker(first, pairs, pair, resource) is some(write) {
+        expected.add(:reversed(pair, write))
+      }
+
+      if first_overtaker(second, flipped, pair.flipped(), resource) is some(write) {
+        expected.add(:reversed(write.flipped(), pair))
+      }
+    }
+  }
+
+  expect divergences(first, second) == expected
+}
+
+test "every reversal is real, and every real one has an event in one that's found" (
+  samples: List<Sample>,
+  edits: List<Edit>,
+) {
+  first = sample_log(samples)
+  second = edited(first, edits)
+  found = divergences(first, second)
+  pairs = pair_events(first, second).pairs()
+  for a in pairs {
+    for b in pairs {
+      if a.first < b.first
+          and a.second > b.second
+          and are_dependent(first[a.first], first[b.first]) {
+        expect found.any(each => each is :reversed(before, after) and (before == a or after == b))
+      } else {
+        expect not found.has(:reversed(a, b))
+      }
+    }
+  }
+}

@@ -1,0 +1,38 @@
+// Slow, plain versions of the rules, written from SPEC.md. They call nothing of the package's.
+
+import ../src/events { Event }
+
+pub fn are_dependent(a: Event, b: Event) -> Bool {
+  a.writes.any(resource => b.reads.has(resource) or b.writes.has(resource))
+    or b.writes.any(resource => a.reads.has(resource))
+}
+
+// Returns every log that swapping adjacent independent events can turn this one into.
+pub fn reachable_by_swaps(start: [Event]) -> Set<List<Event>> {
+  var reached = Set<List<Event>>(), waiting = List<List<Event>>()
+  waiting.push(copy start)
+  while waiting.pop() is some(events) {
+    if reached.has(events) { continue }
+    reached.add(events)
+    for at in 1..events.size {
+      if are_dependent(events[at - 1], events[at]) { continue }
+      var swapped = copy events
+      swapped.swap(at - 1, at)
+      waiting.push(swapped)
+    }
+  }
+
+  reached
+}
+
+// Swaps the adjacent events at each of these positions, if they're independent.
+pub fn shuffled(events: [Event], swaps: [u8]) -> List<Event> {
+  var changed = copy events
+  if changed.size < 2 { return changed }
+  for pick in swaps {
+    at = Int(pick) % (changed.size - 1)
+    if not are_dependent(changed[at], changed[at + 1]) { changed.swap(at, at + 1) }
+  }
+
+  changed
+}
