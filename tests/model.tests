@@ -36,3 +36,21 @@ pub fn shuffled(events: [Event], swaps: [u8]) -> List<Event> {
 
   changed
 }
+
+// Returns, for each event, all the earlier ones that no swaps can move after it.
+pub fn pasts(events: [Event]) -> List<Set<Int>> {
+  var found = List<Set<Int>>()
+  for at, event in events {
+    var past = Set<Int>()
+    for earlier in 0..at {
+      if are_dependent(events[earlier], event) {
+        past.add(earlier)
+        past.add_all(found[earlier])
+      }
+    }
+
+    found.push(past)
+  }
+
+  found
+}
