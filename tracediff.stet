@@ -2,9 +2,11 @@
 
 pub module
 
+import ./src/dependencies { find_dependencies }
 import ./src/divergences { find_divergences }
 import ./src/events
 import ./src/pairing { pair_events }
+import ./src/reordering { reorder }
 
 pub type Event = events.Event
 pub type Pair = pairing.Pair
@@ -15,6 +17,10 @@ pub data Comparison {
   // The corresponding events, in the first log's order.
   pairs: List<Pair>,
   divergences: List<Divergence>,
+
+  // The second log's positions, in an order that resembles the first log and swaps no dependent
+  // pair. `reordering.map(at => second[at])` is the reordered log.
+  reordering: List<Size>,
 }
 
 // Whether swapping adjacent independent events can turn one log into the other.
@@ -22,5 +28,9 @@ pub fn Comparison.is_equivalent(self) -> Bool { @divergences.is_empty() }
 
 pub fn compare(first: [Event], second: [Event]) -> Comparison {
   paired = pair_events(first, second)
-  Comparison { pairs: paired.pairs(), divergences: find_divergences(first, second, paired) }
+  Comparison {
+    pairs: paired.pairs(),
+    divergences: find_divergences(first, second, paired),
+    reordering: reorder(find_dependencies(second), paired.in_first),
+  }
 }
