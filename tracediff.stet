@@ -1,7 +1,9 @@
-// Compares two event logs while ignoring the order of independent events.
+// Compares two event logs while ignoring the order of independent events, and points to the
+// earliest differences that could matter.
 
 pub module
 
+import ./src/causes { find_causes }
 import ./src/dependencies { find_dependencies }
 import ./src/divergences { find_divergences }
 import ./src/events
@@ -11,12 +13,16 @@ import ./src/reordering { reorder }
 pub type Event = events.Event
 pub type Pair = pairing.Pair
 pub type Divergence = divergences.Divergence
+pub type Consequence = causes.Consequence
 
 // Events are named by their positions in the logs that were compared, counting from 0.
 pub data Comparison {
   // The corresponding events, in the first log's order.
   pairs: List<Pair>,
-  divergences: List<Divergence>,
+
+  // The divergences to look at first, and those that may only be their effects.
+  earliest: List<Divergence>,
+  downstream: List<Consequence>,
 
   // The second log's positions, in an order that resembles the first log and swaps no dependent
   // pair. `reordering.map(at => second[at])` is the reordered log.
@@ -24,13 +30,18 @@ pub data Comparison {
 }
 
 // Whether swapping adjacent independent events can turn one log into the other.
-pub fn Comparison.is_equivalent(self) -> Bool { @divergences.is_empty() }
+pub fn Comparison.is_equivalent(self) -> Bool { @earliest.is_empty() and @downstream.is_empty() }
 
 pub fn compare(first: [Event], second: [Event]) -> Comparison {
   paired = pair_events(first, second)
+  first_dependencies = find_dependencies(first)
+  second_dependencies = find_dependencies(second)
+  found = find_divergences(first, second, paired)
+  split = find_causes(found, first_dependencies, second_dependencies, paired.in_first)
   Comparison {
     pairs: paired.pairs(),
-    divergences: find_divergences(first, second, paired),
-    reordering: reorder(find_dependencies(second), paired.in_first),
+    earliest: split.earliest,
+    downstream: split.downstream,
+    reordering: reorder(second_dependencies, paired.in_first),
   }
 }

@@ -54,3 +54,39 @@ pub fn pasts(events: [Event]) -> List<Set<Int>> {
 
   found
 }
+
+// Runs both logs together for as long as both can do the same event next, and returns the positions
+// that are left in each.
+pub fn after_common_start(first: [Event], second: [Event]) -> (List<Int>, List<Int>) {
+  var first_left = List.filled_by(first.size, at => at)
+  var second_left = List.filled_by(second.size, at => at)
+  while next_in_common(first, first_left, second, second_left) is some((a, b)) {
+    first_left.retain(at => at != a)
+    second_left.retain(at => at != b)
+  }
+
+  (first_left, second_left)
+}
+
+fn next_in_common(
+  first: [Event],
+  first_left: [Int],
+  second: [Event],
+  second_left: [Int],
+) -> (Int, Int)? {
+  second_next = could_be_next(second, second_left)
+  for a in could_be_next(first, first_left) {
+    for b in second_next {
+      if first[a] == second[b] { return (a, b) }
+    }
+  }
+
+  none
+}
+
+// Returns those of the positions that are left which swaps could bring to the front.
+pub fn could_be_next(events: [Event], left: [Int]) -> List<Int> {
+  left.filter(
+    at => not left.any(earlier => earlier < at and are_dependent(events[earlier], events[at]))
+  )
+}

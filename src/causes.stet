@@ -1,0 +1,127 @@
+// Separates the earliest divergences from those that are downstream of them.
+//
+// Both logs' dependencies go in one graph, in which paired events share a node. So a difference in
+// one log can explain one in the other, as when a missing write changes what a read sees, and an
+// extra event follows that read.
+
+import graph { Graph }
+import ./divergences { Divergence }
+
+// `cause` is the index of the first of the earliest divergences that this one is downstream of.
+pub data Consequence { divergence: Divergence, cause: Size }
+
+pub data Causes { earliest: List<Divergence>, downstream: List<Consequence> }
+
+// One log's direct dependencies, and the node for each of its events.
+type Run { dependencies: [List<Size>], nodes: List<Size> }
+
+type Merged { first: Run, second: Run, graph: Graph }
+
+// Both lists keep the order of `divergences`.
+pub fn find_causes(
+  divergences: [Divergence],
+  first_dependencies: [List<Size>],
+  second_dependencies: [List<Size>],
+  in_first: [Size?],
+) -> Causes {
+  merged = merge(first_dependencies, second_dependencies, in_first)
+  is_earliest = merged.choose_earliest(divergences)
+  earliest = List<Size>
+    .filled_by(divergences.size, at => at)
+    .filter(at => is_earliest[at])
+    .map(at => divergences[at])
+  causes = merged.graph.reversed().first_goal(earliest.map(each => merged.node_of(each)))
+
+  var downstream = List<Consequence>()
+  for at, divergence in divergences {
+    if is_earliest[at] { continue }
+    cause = causes[merged.node_of(divergence)] else panic("an earliest divergence leads to it")
+    downstream.push(Consequence { divergence, cause })
+  }
+
+  Causes { earliest, downstream }
+}
+
+fn merge(
+  first_dependencies: [List<Size>],
+  second_dependencies: [List<Size>],
+  in_first: [Size?],
+) -> Merged {
+  first_size = first_dependencies.size
+  first = Run { dependencies: first_dependencies, nodes: List.filled_by(first_size, at => at) }
+  second = Run {
+    dependencies: second_dependencies,
+    nodes: List.filled_by(in_first.size, at => in_first[at] else first_size + at),
+  }
+
+  both = Graph.from_edges(first_size + in_first.size, first.edges() + second.edges())
+    else panic("the logs have more than 2^30 events or dependencies")
+
+  Merged { first, second, graph: both }
+}
+
+// An edge leads from an event to one that depends on it.
+fn Run.edges(self) -> List<(Int, Int)> {
+  var edges = List<(Int, Int)>()
+  for at, direct in @dependencies {
+    for earlier in direct { edges.push((@nodes[earlier], @nodes[at])) }
+  }
+
+  edges
+}
+
+// The two events of a reversal lead to each other, so either can stand for it.
+fn Merged.node_of(self, divergence: Divergence) -> Int {
+  match divergence {
+    :missing(at) => @first.nodes[at]
+    :extra(at) => @second.nodes[at]
+    :reversed(before, _) => @first.nodes[before.first]
+  }
+}
+
+// Returns a flag for each divergence.
+fn Merged.choose_earliest(self, divergences: [Divergence]) -> List<Bool> {
+  nodes = divergences.map(each => @node_of(each))
+  is_affected = @graph.reached(nodes)
+  var is_earliest = divergences.map(each => @has_common_past(each, is_affected))
+
+  // Reversals can form a knot, in which each is downstream of another and none has a common past.
+  // If nothing outside a knot explains it, its first divergence stands for it.
+  knots = @graph.strongly_connected_components()
+  var is_explained = List.filled(knots.count, false)
+  for node in 0..@graph.node_count {
+    if not is_affected[node] { continue }
+    for next in @graph.successors(node) {
+      if knots.labels[next] != knots.labels[node] { is_explained[knots.labels[next]] = true }
+    }
+  }
+
+  for at, node in nodes {
+    if is_earliest[at] { is_explained[knots.labels[node]] = true }
+  }
+
+  for at, node in nodes {
+    if is_explained[knots.labels[node]] { continue }
+    is_earliest[at] = true
+    is_explained[knots.labels[node]] = true
+  }
+
+  is_earliest
+}
+
+// Whether all that led up to a divergence went the same way in both logs. A reversal begins, in
+// each log, at whichever of its events that log has first.
+fn Merged.has_common_past(self, divergence: Divergence, is_affected: [Bool]) -> Bool {
+  match divergence {
+    :missing(at) => @first.has_common_past(at, is_affected)
+    :extra(at) => @second.has_common_past(at, is_affected)
+    :reversed(before, after) => {
+      @first.has_common_past(before.first, is_affected)
+        and @second.has_common_past(after.second, is_affected)
+    }
+  }
+}
+
+fn Run.has_common_past(self, at: Size, is_affected: [Bool]) -> Bool {
+  not @dependencies[at].any(earlier => is_affected[@nodes[earlier]])
+}
