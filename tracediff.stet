@@ -8,6 +8,7 @@ import ./src/dependencies { find_dependencies }
 import ./src/divergences { find_divergences }
 import ./src/events
 import ./src/pairing { pair_events }
+import ./src/ranking { sort_divergences }
 import ./src/reordering { reorder }
 
 pub type Event = events.Event
@@ -20,7 +21,8 @@ pub data Comparison {
   // The corresponding events, in the first log's order.
   pairs: List<Pair>,
 
-  // The divergences to look at first, and those that may only be their effects.
+  // The divergences to look at first, and those that may only be their effects. Each list begins
+  // with those that have the shortest chain of dependencies before them.
   earliest: List<Divergence>,
   downstream: List<Consequence>,
 
@@ -36,7 +38,8 @@ pub fn compare(first: [Event], second: [Event]) -> Comparison {
   paired = pair_events(first, second)
   first_dependencies = find_dependencies(first)
   second_dependencies = find_dependencies(second)
-  found = find_divergences(first, second, paired)
+  var found = find_divergences(first, second, paired)
+  sort_divergences(edit found, first, first_dependencies, second, second_dependencies)
   split = find_causes(found, first_dependencies, second_dependencies, paired.in_first)
   Comparison {
     pairs: paired.pairs(),

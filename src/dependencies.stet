@@ -33,3 +33,16 @@ fn direct_dependencies(event: Event, uses: Map<Str, Uses>) -> List<Size> {
 
   found
 }
+
+// Returns, for each event, the length of the longest chain of dependencies before it. Unlike its
+// position, that doesn't change when independent events are swapped.
+pub fn find_depths(dependencies: [List<Size>]) -> List<Size> {
+  var depths = List<Size>()
+  for direct in dependencies {
+    var depth = 0
+    for earlier in direct { depth = max(depth, depths[earlier] + 1) }
+    depths.push(depth)
+  }
+
+  depths
+}

@@ -23,3 +23,7 @@ test "chains of direct dependencies lead to exactly an event's past" (samples: L
     expect past == expected[at]
   }
 }
+
+test "an event's depth is that of its longest chain of dependencies" {
+  expect find_depths(find_dependencies(log("a:X b:X c:Y d:xy e:x f"))) == [0, 1, 0, 2, 2, 0]
+}

@@ -25,7 +25,7 @@ fn spelled(divergence: Divergence, first: [Event], second: [Event]) -> Text {
 }
 
 test "what follows a race is downstream of it" {
-  expect outline("set:X get:xT ok:T", "get:xT crash:T set:X") == ["set/get -ok +crash"]
+  expect outline("set:X get:xT ok:T", "get:xT crash:T set:X") == ["set/get +crash -ok"]
 }
 
 test "a missing event explains an extra one, through an event that both logs have" {
@@ -33,7 +33,7 @@ test "a missing event explains an extra one, through an event that both logs hav
 }
 
 test "unrelated divergences are all earliest, however late in the log" {
-  expect outline("a:X b:X c:X d:Y e:Y", "b:X a:X d:Y") == ["-e", "a/b -c"]
+  expect outline("a:X b:X c:X d:Y e:Y", "b:X a:X d:Y") == ["a/b -c", "-e"]
 }
 
 test "a divergence doesn't spread from one read to another" {
@@ -45,7 +45,7 @@ test "an event that jumps a queue diverges first from the head of that queue" {
 }
 
 test "of two reversals that are downstream of each other, one is earliest" {
-  expect outline("a:XP b:YP c:YQ d:XQ", "c:YQ d:XQ a:XP b:YP") == ["b/c a/d"]
+  expect outline("a:XP b:YP c:YQ d:XQ", "c:YQ d:XQ a:XP b:YP") == ["a/d b/c"]
 }
 
 test "a knot isn't earliest if something outside it comes before" {
@@ -53,7 +53,7 @@ test "a knot isn't earliest if something outside it comes before" {
 }
 
 test "missing and extra events can form a knot too" {
-  expect outline("a:P old:PQ b:Q", "b:Q new:PQ a:P") == ["-old +new"]
+  expect outline("a:P old:PQ b:Q", "b:Q new:PQ a:P") == ["+new -old"]
 }
 
 // The events of a divergence, as positions in the two logs laid end to end.
