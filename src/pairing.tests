@@ -12,6 +12,22 @@ test "repeats of an event are paired in order" {
   expect partners("a:X b:X a:X", "b:X a:X a:X") == [some(1), some(0), some(2)]
 }
 
+test "the repeat that's left out is the one whose surroundings don't match" {
+  expect partners("a:X b:X a:X b:X a:X", "b:X a:X b:X a:X")
+    == [none, some(0), some(1), some(2), some(3)]
+
+  expect partners("a:X b:X b:X a:X", "a:X b:X a:X b:X a:X") == [some(0), some(1), some(3), some(4)]
+}
+
+test "an early reversal doesn't shift the pairs of a log that was cut short" {
+  expect partners("a:X b:X c:X a:X d:X a:X", "b:X a:X c:X a:X d:X")
+    == [some(1), some(0), some(2), some(3), some(4), none]
+}
+
+test "if nothing tells repeats apart, the last are left out" {
+  expect partners("a:X a:X a:X", "a:X") == [some(0), none, none]
+}
+
 test "events with the same label but other resources aren't paired" {
   expect partners("a:X", each("a:x", "a:Y", "a:XY", "a")) == [none]
 }

@@ -56,6 +56,14 @@ test "missing and extra events can form a knot too" {
   expect outline("a:P old:PQ b:Q", "b:Q new:PQ a:P") == ["+new -old"]
 }
 
+test "dropping any one event is the only divergence" (samples: List<Sample>, at: u8) {
+  first = sample_log(samples + [:write_x])
+  second = edited(first, [:drop(at)])
+  for comparison in [compare(first, second), compare(second, first)] {
+    expect comparison.earliest.size == 1 and comparison.downstream.is_empty()
+  }
+}
+
 // The events of a divergence, as positions in the two logs laid end to end.
 fn events_of(divergence: Divergence, first_size: Size) -> List<Int> {
   match divergence {

@@ -1,0 +1,71 @@
+// Chooses which repeats of an event to pair, when one log has more of them than the other.
+//
+// If a loop skipped an early pass, pairing from the start would match each later pass with its
+// neighbor, and make it look reversed against everything around it. So each repeat gets a stamp,
+// which says how far its resources had got, and repeats are paired to bring their stamps together.
+
+import ./events { Event }
+
+data Tally { reads: Int = 0, writes: Int = 0 }
+
+// An event's stamp counts the earlier uses of its resources that conflict with it. Only landmarks
+// are counted, which are the events that both logs have equally often.
+pub fn find_stamps(log: [Event], is_landmark: [Bool]) -> List<Int> {
+  var stamps = List<Int>(), tallies = Map<Str, Tally>()
+  for at, event in log {
+    var stamp = 0
+    for resource in event.reads {
+      if tallies.get(resource) is some(tally) { stamp += tally.writes }
+    }
+
+    for resource in event.writes {
+      if tallies.get(resource) is some(tally) { stamp += tally.reads + tally.writes }
+    }
+
+    stamps.push(stamp)
+    if not is_landmark[at] { continue }
+    for resource in event.reads { tallies.get_or_insert(resource, Tally {}).reads += 1 }
+    for resource in event.writes { tallies.get_or_insert(resource, Tally {}).writes += 1 }
+  }
+
+  stamps
+}
+
+// The best stamp to leave out on a level so far, and its cost. Leaving out the next one would cost
+// `balance` less that stamp. Costs omit a constant, so they only compare within a level.
+data Level { left_out: Size, cost: Int, balance: Int }
+
+// Returns a flag for each of the longer list's stamps, with as many set as the shorter list has.
+// Pairing those in order gives the least total distance. Both lists have to be sorted.
+//
+// This is Karp and Li's linear method. In a merge of the lists, a stamp's level is how far ahead
+// the longer list is. On each level from 1 to the surplus the two lists alternate, and the longer
+// has one stamp over, which can be chosen without regard to other levels. Ties leave out the later
+// stamp, so that a start which the lists have in common is always paired.
+pub fn choose_closest(longer: [Int], shorter: [Int]) -> List<Bool> {
+  require longer.size >= shorter.size
+
+  surplus = longer.size - shorter.size
+  var levels = List<Level>(), passed = 0
+  for at, stamp in longer {
+    while passed < shorter.size and shorter[passed] <= stamp {
+      if edit levels.get(at - passed - 1) is some(level) { level.balance += 2 * shorter[passed] }
+      passed += 1
+    }
+
+    if edit levels.get(at - passed) is some(level) {
+      if level.balance - stamp <= level.cost {
+        level.left_out = at
+        level.cost = level.balance - stamp
+      }
+
+      level.balance -= 2 * stamp
+    } else if 0 <= at - passed < surplus {
+      levels.push(Level { left_out: at, cost: -stamp, balance: -2 * stamp })
+    }
+  }
+
+  var is_chosen = List.filled(longer.size, true)
+  for level in levels { is_chosen[level.left_out] = false }
+  is_chosen
+}
