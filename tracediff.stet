@@ -3,6 +3,7 @@
 
 pub module
 
+import printf
 import ./src/causes { find_causes }
 import ./src/dependencies { find_dependencies }
 import ./src/divergences { find_divergences }
@@ -47,4 +48,34 @@ pub fn compare(first: [Event], second: [Event]) -> Comparison {
     downstream: split.downstream,
     reordering: reorder(second_dependencies, paired.in_first),
   }
+}
+
+// Lists each earliest divergence on a line, with those downstream of it indented below. The logs
+// have to be the ones that were compared.
+pub fn Comparison.report(self, first: [Event], second: [Event]) -> Text {
+  if @is_equivalent() { return "the logs are equivalent" }
+
+  var groups = @earliest.map(divergence => describe(divergence, first, second))
+  for each in @downstream {
+    groups[each.cause].add("\n  then {describe(each.divergence, first, second)}")
+  }
+
+  groups.join("\n")
+}
+
+// Describes a divergence in one line, even if a label holds line breaks or terminal escapes. The
+// logs have to be the ones that were compared.
+pub fn describe(divergence: Divergence, first: [Event], second: [Event]) -> Text {
+  printf.replace_control_chars(match divergence {
+    :missing(at) => "missing: \"{first[at].label}\" (first[{at}])"
+    :extra(at) => "extra: \"{second[at].label}\" (second[{at}])"
+    :reversed(before, after) => {
+      resources = first[before.first].contested_resources(first[after.first]).join(", ")
+      "reversed on {resources}: {mention(before, first)} and {mention(after, first)}"
+    }
+  })
+}
+
+fn mention(pair: Pair, first: [Event]) -> Text {
+  "\"{first[pair.first].label}\" (first[{pair.first}], second[{pair.second}])"
 }
