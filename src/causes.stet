@@ -26,10 +26,12 @@ pub fn find_causes(
 ) -> Causes {
   merged = merge(first_dependencies, second_dependencies, in_first)
   is_earliest = merged.choose_earliest(divergences)
-  earliest = List<Size>
-    .filled_by(divergences.size, at => at)
-    .filter(at => is_earliest[at])
-    .map(at => divergences[at])
+  var earliest = List<Divergence>()
+  for at, divergence in divergences {
+    if is_earliest[at] { earliest.push(divergence) }
+  }
+
+  // allow(slow-guard): It runs once in a comparison.
   causes = merged.graph.reversed().first_goal(earliest.map(each => merged.node_of(each)))
 
   var downstream = List<Consequence>()
@@ -82,8 +84,10 @@ fn Merged.node_of(self, divergence: Divergence) -> Int {
 // Returns a flag for each divergence.
 fn Merged.choose_earliest(self, divergences: [Divergence]) -> List<Bool> {
   nodes = divergences.map(each => @node_of(each))
-  is_affected = @graph.reached(nodes)
-  var is_earliest = divergences.map(each => @has_common_past(each, is_affected))
+  is_affected = @graph.reached(nodes)  // allow(slow-guard): It runs once in a comparison.
+  in_first = @first.common_pasts(is_affected)
+  in_second = @second.common_pasts(is_affected)
+  var is_earliest = divergences.map(each => has_common_past(each, in_first, in_second))
 
   // Reversals can form a knot, in which each is downstream of another and none has a common past.
   // If nothing outside a knot explains it, its first divergence stands for it.
@@ -109,19 +113,17 @@ fn Merged.choose_earliest(self, divergences: [Divergence]) -> List<Bool> {
   is_earliest
 }
 
-// Whether all that led up to a divergence went the same way in both logs. A reversal begins, in
-// each log, at whichever of its events that log has first.
-fn Merged.has_common_past(self, divergence: Divergence, is_affected: [Bool]) -> Bool {
+// Whether all that led up to a divergence went the same way in both logs, given that for each
+// event. A reversal begins, in each log, at whichever of its events that log has first.
+fn has_common_past(divergence: Divergence, in_first: [Bool], in_second: [Bool]) -> Bool {
   match divergence {
-    :missing(at) => @first.has_common_past(at, is_affected)
-    :extra(at) => @second.has_common_past(at, is_affected)
-    :reversed(before, after) => {
-      @first.has_common_past(before.first, is_affected)
-        and @second.has_common_past(after.second, is_affected)
-    }
+    :missing(at) => in_first[at]
+    :extra(at) => in_second[at]
+    :reversed(before, after) => in_first[before.first] and in_second[after.second]
   }
 }
 
-fn Run.has_common_past(self, at: Size, is_affected: [Bool]) -> Bool {
-  not @dependencies[at].any(earlier => is_affected[@nodes[earlier]])
+// Returns, for each event, whether no divergence affects anything that it depends on.
+fn Run.common_pasts(self, is_affected: [Bool]) -> List<Bool> {
+  @dependencies.map(direct => not direct.any(earlier => is_affected[@nodes[earlier]]))
 }

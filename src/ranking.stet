@@ -4,19 +4,14 @@ import ./dependencies { find_depths }
 import ./divergences { Divergence }
 import ./events { Event }
 
-// Where a divergence begins in one log. The fields are compared in turn, so a position only decides
-// between equal events in the same log, which keep their order in any interleaving.
-type Start { depth: Size, event: read Event, is_in_second: Bool, at: Size }
+// An event at which a divergence begins. The fields are compared in turn, so a position only
+// decides between equal events, which keep their order in any interleaving.
+type Start { depth: Size, event: read Event, at: Size }
 
 Start is Ordered
 
-type RankedLog { events: [Event], depths: List<Size>, is_second: Bool }
-
-fn RankedLog.start(self, at: Size) -> Start {
-  Start { depth: @depths[at], event: @events[at], is_in_second: @is_second, at }
-}
-
-// Sorts divergences by how soon they begin in the order that matters.
+// Sorts divergences by how soon they begin in the order that matters. In here, positions count
+// through the first log and then the second.
 pub fn sort_divergences(
   edit divergences: [Divergence],
   first: [Event],
@@ -24,15 +19,36 @@ pub fn sort_divergences(
   second: [Event],
   second_dependencies: [List<Size>],
 ) {
-  left = RankedLog { events: first, depths: find_depths(first_dependencies), is_second: false }
-  right = RankedLog { events: second, depths: find_depths(second_dependencies), is_second: true }
-  divergences.sort_by(divergence => match divergence {
-    :missing(at) => (left.start(at), left.start(at))
-    :extra(at) => (right.start(at), right.start(at))
-    :reversed(before, after) => in_order(left.start(before.first), right.start(after.second))
+  depths = find_depths(first_dependencies) + find_depths(second_dependencies)
+  var is_start = List.filled(depths.size, false)
+  for divergence in divergences {
+    (one, other) = starts_of(divergence, first.size)
+    is_start[one] = true
+    is_start[other] = true
+  }
+
+  // Each start is ranked once, since an event with many resources is slow to compare, and may begin
+  // many divergences.
+  var starts = List<Start>(), ranks = List.filled(depths.size, 0)
+  for at, depth in depths {
+    if not is_start[at] { continue }
+    event = if at < first.size { first[at] } else { second[at - first.size] }
+    starts.push(Start { depth, event, at })
+  }
+
+  starts.sort()
+  for rank, start in starts { ranks[start.at] = rank }
+  divergences.sort_by(divergence => {
+    (one, other) = starts_of(divergence, first.size)
+    (min(ranks[one], ranks[other]), max(ranks[one], ranks[other]))
   })
 }
 
-fn in_order(a: Start, b: Start) -> (Start, Start) {
-  if a < b { (a, b) } else { (b, a) }
+// A reversal begins in both logs. Any other divergence has one start, which is returned twice.
+fn starts_of(divergence: Divergence, first_size: Size) -> (Size, Size) {
+  match divergence {
+    :missing(at) => (at, at)
+    :extra(at) => (first_size + at, first_size + at)
+    :reversed(before, after) => (before.first, first_size + after.second)
+  }
 }

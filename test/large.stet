@@ -1,0 +1,81 @@
+// Compares long logs, in the shapes that would make a careless method quadratic. The size is the
+// first argument, if there is one.
+
+import random
+import tracediff { Comparison, Event, compare }
+
+const thread_count = 16
+
+data WrongAnswer { shape: Text }
+
+// Compares two logs and reports on them, and fails unless the answer is the expected one.
+fn check(shape: Str, first: [Event], second: [Event], is_right: fn(Comparison) -> Bool) {
+  start = Clock.monotonic()
+  comparison = compare(first, second)
+  time = Clock.monotonic() - start
+  lines = comparison.report(first, second).lines().size
+  Console.print("{shape}: {comparison.earliest.size} earliest, {lines} lines, compared in {time}")
+  if comparison.reordering.size != second.size or not is_right(comparison) {
+    fail WrongAnswer { shape }
+  }
+}
+
+// Interleaves threads that each take the same steps, in an order that the seed decides.
+fn run(size: Size, seed: u64, step: fn(Int, Int) -> Event) -> List<Event> {
+  var threads = List.filled_by(size, at => at % thread_count), rng = random.new(seed)
+  rng.shuffle(edit threads)
+
+  var log = List<Event>(), progress = [0; thread_count]
+  for thread in threads {
+    log.push(step(thread, progress[thread]))
+    progress[thread] += 1
+  }
+
+  log
+}
+
+fn private_step(thread: Int, nth: Int) -> Event {
+  Event("{thread} step {nth}", reads: ["settings"], writes: ["thread {thread}"])
+}
+
+fn racing_step(thread: Int, nth: Int) -> Event {
+  Event(
+    "{thread} step {nth}",
+    ["cell {nth % 1000}"],
+    ["thread {thread}", "cell {(nth + thread) % 1000}"],
+  )
+}
+
+fn main() {
+  size = match Env.args() {
+    [argument] => argument.to_int() else panic("the size has to be a number")
+    else => 200_000
+  }
+
+  calm = run(size, 1, private_step)
+  shuffled = run(size, 2, private_step)
+  check("only noise", calm, shuffled, found => {
+    found.is_equivalent() and found.reordering.map(at => shuffled[at]) == calm
+  })
+
+  check("races everywhere", run(size, 1, racing_step), run(size, 2, racing_step), found => {
+    found.pairs.size == size and 1 <= found.earliest.size <= thread_count
+  })
+
+  queue = List.filled_by(size, nth => Event("job {nth}", writes: ["queue"]))
+  check("a queue run backward", queue, queue.reversed(), found => {
+    found.earliest.size == 1 and found.downstream.size == 2 * size - 4
+  })
+
+  turns = List.filled_by(size, nth => Event("turn {nth % 2}", writes: ["lock"]))
+  check("a loop that skips a pass", turns, turns[..10] + turns[11..], found => {
+    found.earliest == [:missing(10)] and found.downstream.is_empty()
+  })
+
+  cells = List.filled_by(size, nth => Event("fill {nth}", writes: ["cell {nth}"]))
+  uses = List.filled_by(size, nth => Event("use {nth}", reads: ["cell {nth}"]))
+  barrier: List<Event> = [Event("barrier", writes: List.filled_by(size, nth => "cell {nth}"))]
+  check("a barrier on the wrong side", cells + barrier + uses, cells + uses + barrier, found => {
+    found.earliest.size == size and found.downstream.is_empty()
+  })
+}
