@@ -7,6 +7,7 @@ pub type Event {
   pub readonly reads: List<Text>,
   pub readonly writes: List<Text>,
 }
+  claim is_increasing(@reads) and is_increasing(@writes)
 
 pub Event is Equal, Ordered
 
@@ -17,10 +18,15 @@ pub fn Event.new(
   take reads: List<Text> = [],
   take writes: List<Text> = [],
 ) -> Event {
+  claim result.label == old label
+  claim has_same_members(result.reads, old reads) and has_same_members(result.writes, old writes)
+
   Event { label, reads: sorted_set(reads), writes: sorted_set(writes) }
 }
 
 fn sorted_set(take resources: List<Text>) -> List<Text> {
+  claim is_increasing(result) and has_same_members(result, old resources)
+
   resources.sort()
   resources.dedup()
   resources
@@ -28,11 +34,19 @@ fn sorted_set(take resources: List<Text>) -> List<Text> {
 
 // Whether the order of two events matters: one of them writes a resource that the other uses.
 pub fn Event.conflicts_with(self, other: Event) -> Bool {
+  claim result == conflict(self, other)
+  claim if @writes.is_empty() and other.writes.is_empty() { not result }
+
   not @contested_resources(other).is_empty()
 }
 
 // Returns the resources that two events conflict over, in alphabetical order.
 pub fn Event.contested_resources(self, other: Event) -> List<Text> {
+  claim every resource in result { contest(self, other, resource) }
+  claim every resource in @writes + other.writes {
+    if contest(self, other, resource) { result.has(resource) }
+  }
+
   sorted_set(
     common(@writes, other.writes) + common(@writes, other.reads) + common(@reads, other.writes)
   )
@@ -40,6 +54,50 @@ pub fn Event.contested_resources(self, other: Event) -> List<Text> {
 
 // Searches the longer list, since an event such as a barrier may name every resource there is.
 fn common(left: [Text], right: [Text]) -> List<Text> {
+  proved require is_increasing(left) and is_increasing(right)
+  claim every resource in result { left.has(resource) and right.has(resource) }
+  claim every resource in left {
+    if right.has(resource) { result.has(resource) }
+  }
+
   (short, long) = if left.size <= right.size { (left, right) } else { (right, left) }
-  short.filter(resource => long.get(long.partition_point(each => each < resource)) == resource)
+  var found = List<Text>()
+  for at, resource in short {
+    invariant every each in short[..at] {
+      if long.has(each) { found.has(each) }
+    }
+
+    if is_among(resource, long) { found.push(resource) }
+  }
+
+  found
+}
+
+fn is_among(resource: Text, sorted: [Text]) -> Bool {
+  proved require is_increasing(sorted)
+  claim result == sorted.has(resource)
+
+  sorted.get(sorted.partition_point(each => each < resource)) == resource
+}
+
+// The claims of the whole package are written in terms of these definitions.
+
+pub spec fn conflict(a: Event, b: Event) -> Bool {
+  (any resource in a.writes { b.reads.has(resource) or b.writes.has(resource) })
+    or any resource in b.writes { a.reads.has(resource) }
+}
+
+spec fn contest(a: Event, b: Event, resource: Text) -> Bool {
+  (a.writes.has(resource) and (b.reads.has(resource) or b.writes.has(resource)))
+    or (b.writes.has(resource) and a.reads.has(resource))
+}
+
+spec fn is_increasing(resources: [Text]) -> Bool {
+  every later in 0..resources.size {
+    every at in 0..later { resources[at] < resources[later] }
+  }
+}
+
+spec fn has_same_members(a: [Text], b: [Text]) -> Bool {
+  (every resource in a { b.has(resource) }) and every resource in b { a.has(resource) }
 }
