@@ -10,7 +10,7 @@ import ./src/divergences { find_divergences }
 import ./src/events
 import ./src/pairing { pair_events }
 import ./src/ranking { sort_divergences }
-import ./src/reordering { reorder }
+import ./src/reordering { conflicts_follow, has_each_once, reorder, swaps_no_conflict }
 
 pub type Event = events.Event
 pub type Pair = pairing.Pair
@@ -36,17 +36,23 @@ pub data Comparison {
 pub fn Comparison.is_equivalent(self) -> Bool { @earliest.is_empty() and @downstream.is_empty() }
 
 pub fn compare(first: [Event], second: [Event]) -> Comparison {
+  claim has_each_once(result.reordering, second.size)
+  claim swaps_no_conflict(result.reordering, second)
+
   paired = pair_events(first, second)
   first_dependencies = find_dependencies(first)
   second_dependencies = find_dependencies(second)
   var found = find_divergences(first, second, paired)
   sort_divergences(edit found, first, first_dependencies, second, second_dependencies)
   split = find_causes(found, first_dependencies, second_dependencies, paired.in_first)
+  spec dependencies = second_dependencies
+  order = reorder(second_dependencies, paired.in_first)
+  proof conflicts_follow(order, dependencies, second)
   Comparison {
     pairs: paired.pairs(),
     earliest: split.earliest,
     downstream: split.downstream,
-    reordering: reorder(second_dependencies, paired.in_first),
+    reordering: order,
   }
 }
 

@@ -1,28 +1,90 @@
 // Reorders the second log to resemble the first.
 
+import ./dependencies { are_dependencies }
+import ./events { Event, conflict }
+
 // Returns the second log's positions in their new order. Of the events whose dependencies have all
 // been placed, the next is always the one that the first log has soonest. An extra event goes as
 // early as it can, so that it holds up no other.
 pub fn reorder(take dependencies: List<List<Size>>, in_first: [Size?]) -> List<Size> {
   require in_first.size == dependencies.size
+  proved require every at, direct in dependencies {
+    every each in direct { each < at }
+  }
 
-  var order = List<Size>(), is_placed = List.filled(in_first.size, false)
+  claim has_each_once(result, in_first.size)
+  claim follows(result, old dependencies)
+
+  size = in_first.size
+  var order = List<Size>(), is_placed = List.filled(size, false)
 
   // Until it's placed, an event is either a candidate or waiting for one of its dependencies.
-  var candidates =
-    Heap.of(List<Size>.filled_by(in_first.size, at => at), (a, b) => is_sooner(in_first, a, b))
-  var waiting_for = List.filled(in_first.size, List<Size>())
+  var candidates = Heap<Size>(), waiting_for = List.filled(size, List<Size>())
+  for at in 0..size {
+    invariant every each: Size { candidates.items().count_of(each) == Int(each < at) }
+
+    candidates.push(at, (a, b) => is_sooner(in_first, a, b))
+  }
+
+  // The dependency that each event last had to wait for.
+  spec var blockers = List<Int>.filled(size, -1)
   while candidates.pop((a, b) => is_sooner(in_first, a, b)) is some(at) {
+    invariant dependencies.size == size
+      and is_placed.size == size
+      and waiting_for.size == size
+      and blockers.size == size
+    invariant every each in 0..size { -1 <= blockers[each] < each }
+    invariant every each in 0..size {
+      if is_placed[each] { is_free(each, blockers, is_placed) }
+    }
+
+    invariant every each: Size { order.count_of(each) == Int(each < size and is_placed[each]) }
+    invariant every each: Size {
+      candidates.items().count_of(each)
+        == Int(each < size and not is_placed[each] and is_free(each, blockers, is_placed))
+    }
+
+    invariant every blocker in 0..size {
+      if not is_placed[blocker] {
+        every each: Size {
+          waiting_for[blocker].count_of(each) == Int(each < size and blockers[each] == blocker)
+        }
+      }
+    }
+
+    invariant every each in 0..size {
+      every unmet in dependencies[each] { unmet < each }
+    }
+
+    invariant every each in 0..size {
+      every needed in (old dependencies)[each] {
+        is_placed[needed] or dependencies[each].has(needed)
+      }
+    }
+
+    invariant follows(order, old dependencies)
+
+    prove at < size and not is_placed[at] and is_free(at, blockers, is_placed)
     if last_unplaced(edit dependencies[at], is_placed) is some(dependency) {
       waiting_for[dependency].push(at)
+      spec blockers[at] = dependency
       continue
     }
 
     order.push(at)
     is_placed[at] = true
-    for waiter in waiting_for[at] { candidates.push(waiter, (a, b) => is_sooner(in_first, a, b)) }
+    spec before = candidates.items()
+    for nth, waiter in waiting_for[at] {
+      invariant every each: Size {
+        candidates.items().count_of(each)
+          == before.count_of(each) + waiting_for[at][..nth].count_of(each)
+      }
+
+      candidates.push(waiter, (a, b) => is_sooner(in_first, a, b))
+    }
   }
 
+  prove every each in 0..size { is_placed[each] } by { none_is_stuck(blockers, is_placed, size) }
   order
 }
 
@@ -32,6 +94,93 @@ fn is_sooner(in_first: [Size?], a: Size, b: Size) -> Bool {
 
 // Drops the placed events that it passes, so that no dependency is looked at again once it's met.
 fn last_unplaced(edit dependencies: List<Size>, is_placed: [Bool]) -> Size? {
+  proved require every each in dependencies { each < is_placed.size }
+  claim every each in dependencies { (old dependencies).has(each) }
+  claim every each in old dependencies { is_placed[each] or dependencies.has(each) }
+  claim if result is some(last) {
+    dependencies.has(last) and not is_placed[last]
+  } else {
+    dependencies.is_empty()
+  }
+
   while dependencies.last() is some(last) and is_placed[last] { _ = dependencies.pop() }
   dependencies.last()
+}
+
+pub spec fn has_each_once(order: [Size], size: Int) -> Bool {
+  every at: Size { order.count_of(at) == Int(at < size) }
+}
+
+// Each event in the order comes after all of its direct dependencies.
+spec fn follows(order: [Size], dependencies: [List<Size>]) -> Bool {
+  every nth, at in order {
+    at < dependencies.size and every needed in dependencies[at] {
+      any sooner in 0..nth { order[sooner] == needed }
+    }
+  }
+}
+
+spec fn is_free(at: Int, blockers: [Int], is_placed: [Bool]) -> Bool {
+  0 <= at < blockers.size
+    and (blockers[at] < 0 or (blockers[at] < is_placed.size and is_placed[blockers[at]]))
+}
+
+// An event only waits for an earlier one, so they can't all be waiting.
+proof fn none_is_stuck(blockers: [Int], is_placed: [Bool], end: Int) {
+  require 0 <= end <= blockers.size and blockers.size == is_placed.size
+  require every at in 0..end {
+    blockers[at] < at and (is_placed[at] or not is_free(at, blockers, is_placed))
+  }
+
+  claim every at in 0..end { is_placed[at] }
+
+  if end > 0 { none_is_stuck(blockers, is_placed, end - 1) }
+}
+
+pub spec fn swaps_no_conflict(order: [Size], log: [Event]) -> Bool {
+  every later in 0..order.size {
+    order[later] < log.size and every nth in 0..later {
+      order[nth] < log.size
+        and if order[later] < order[nth] { not conflict(log[order[later]], log[order[nth]]) }
+    }
+  }
+}
+
+// To keep the direct dependencies in order is to keep every conflict in order.
+pub proof fn conflicts_follow(order: [Size], dependencies: [List<Size>], log: [Event]) {
+  require are_dependencies(dependencies, log) and has_each_once(order, log.size)
+  require follows(order, dependencies)
+  claim swaps_no_conflict(order, log)
+
+  prove every later in 0..order.size {
+    every nth in 0..later { order[nth] != order[later] }
+  } by {
+    counts_twice(order, nth, later)
+  }
+
+  conflicts_come_sooner(order, dependencies, log, order.size)
+}
+
+proof fn conflicts_come_sooner(order: [Size], dependencies: [List<Size>], log: [Event], end: Int) {
+  require are_dependencies(dependencies, log)
+    and follows(order, dependencies)
+    and 0 <= end <= order.size
+  claim every nth in 0..end {
+    every earlier in 0..order[nth] {
+      if conflict(log[earlier], log[order[nth]]) {
+        any sooner in 0..nth { order[sooner] == earlier }
+      }
+    }
+  }
+
+  if end > 0 { conflicts_come_sooner(order, dependencies, log, end - 1) }
+}
+
+proof fn counts_twice(order: [Size], one: Int, other: Int) {
+  require 0 <= one < other < order.size
+  claim if order[one] == order[other] { order.count_of(order[one]) >= 2 }
+
+  prove order == order[..other] + order[other..]
+  prove order[..other].count_of(order[one]) >= 1
+  prove order[other..].count_of(order[other]) >= 1
 }
