@@ -7,7 +7,7 @@ import printf
 import ./src/causes { find_causes }
 import ./src/dependencies { find_dependencies }
 import ./src/divergences { find_divergences }
-import ./src/events
+import ./src/events { conflict }
 import ./src/pairing { pair_events }
 import ./src/ranking { sort_divergences }
 import ./src/reordering { conflicts_follow, has_each_once, reorder, swaps_no_conflict }
@@ -36,6 +36,12 @@ pub data Comparison {
 pub fn Comparison.is_equivalent(self) -> Bool { @earliest.is_empty() and @downstream.is_empty() }
 
 pub fn compare(first: [Event], second: [Event]) -> Comparison {
+  claim every pair in result.pairs { joins_equal_events(pair, first, second) }
+  claim every each in result.earliest { is_difference(each, result.pairs, first, second) }
+  claim every each in result.downstream {
+    is_difference(each.divergence, result.pairs, first, second)
+  }
+
   claim has_each_once(result.reordering, second.size)
   claim swaps_no_conflict(result.reordering, second)
 
@@ -84,4 +90,27 @@ pub fn describe(divergence: Divergence, first: [Event], second: [Event]) -> Text
 
 fn mention(pair: Pair, first: [Event]) -> Text {
   "\"{first[pair.first].label}\" (first[{pair.first}], second[{pair.second}])"
+}
+
+spec fn joins_equal_events(pair: Pair, first: [Event], second: [Event]) -> Bool {
+  pair.first < first.size and pair.second < second.size and first[pair.first] == second[pair.second]
+}
+
+spec fn is_difference(
+  divergence: Divergence,
+  pairs: [Pair],
+  first: [Event],
+  second: [Event],
+) -> Bool {
+  match divergence {
+    :missing(at) => at < first.size and every pair in pairs { pair.first != at }
+    :extra(at) => at < second.size and every pair in pairs { pair.second != at }
+    :reversed(before, after) => {
+      joins_equal_events(before, first, second)
+        and joins_equal_events(after, first, second)
+        and before.first < after.first
+        and after.second < before.second
+        and conflict(first[before.first], first[after.first])
+    }
+  }
 }

@@ -24,19 +24,29 @@ pub fn find_causes(
   second_dependencies: [List<Size>],
   in_first: [Size?],
 ) -> Causes {
+  claim result.earliest.size + result.downstream.size == divergences.size
+  claim every each in result.earliest { divergences.has(each) }
+  claim every each in result.downstream { divergences.has(each.divergence) }
+
   merged = merge(first_dependencies, second_dependencies, in_first)
   is_earliest = merged.choose_earliest(divergences)
-  var earliest = List<Divergence>()
+  var earliest = List<Divergence>(), later = List<Divergence>()
   for at, divergence in divergences {
-    if is_earliest[at] { earliest.push(divergence) }
+    invariant earliest.size + later.size == at
+    invariant every each in earliest { divergences.has(each) }
+    invariant every each in later { divergences.has(each) }
+
+    if is_earliest[at] { earliest.push(divergence) } else { later.push(divergence) }
   }
 
   // allow(slow-guard): It runs once in a comparison.
   causes = merged.graph.reversed().first_goal(earliest.map(each => merged.node_of(each)))
 
   var downstream = List<Consequence>()
-  for at, divergence in divergences {
-    if is_earliest[at] { continue }
+  for at, divergence in later {
+    invariant downstream.size == at
+      and every each in downstream { divergences.has(each.divergence) }
+
     cause = causes[merged.node_of(divergence)] else panic("an earliest divergence leads to it")
     downstream.push(Consequence { divergence, cause })
   }

@@ -1,7 +1,7 @@
 // Finds the differences between two logs whose events have been paired.
 
-import ./events { Event }
-import ./pairing { Pair, Pairing }
+import ./events { Event, conflict }
+import ./pairing { Pair, Pairing, is_pairing }
 
 pub type Divergence =
   | missing(at: Size)  // The first log's event at this position isn't in the second.
@@ -10,6 +10,10 @@ pub type Divergence =
 
 // Returns every unpaired event, and the reversed dependencies that `find_overtakes` picks.
 pub fn find_divergences(first: [Event], second: [Event], pairing: Pairing) -> List<Divergence> {
+  proved require is_pairing(pairing, first, second)
+  claim every each in result { is_real(each, first, pairing) }
+  claim if result.is_empty() { is_match(pairing, first) }
+
   var found = Set<Divergence>()
   for at, partner in pairing.in_second {
     if partner is none { found.add(:missing(at)) }
@@ -19,12 +23,35 @@ pub fn find_divergences(first: [Event], second: [Event], pairing: Pairing) -> Li
     if partner is none { found.add(:extra(at)) }
   }
 
-  for (event, write) in find_overtakes(first, pairing.in_second) {
+  prove every each in found { is_real(each, first, pairing) }
+  spec is_all_paired = found.is_empty()
+  prove if is_all_paired {
+    every partner in pairing.in_second { partner is not none }
+  }
+
+  prove if is_all_paired {
+    every partner in pairing.in_first { partner is not none }
+  }
+
+  forward = find_overtakes(first, pairing.in_second)
+  for nth, (event, write) in forward {
+    invariant every each in found { is_real(each, first, pairing) }
+    invariant found.is_empty() == (is_all_paired and nth == 0)
+
     found.add(:reversed(event, write))
   }
 
-  for (event, write) in find_overtakes(second, pairing.in_first) {
+  backward = find_overtakes(second, pairing.in_first)
+  for nth, (event, write) in backward {
+    invariant every each in found { is_real(each, first, pairing) }
+    invariant found.is_empty() == (is_all_paired and forward.is_empty() and nth == 0)
+
+    prove is_reversal(write.flipped(), event.flipped(), first, pairing.in_second)
     found.add(:reversed(write.flipped(), event.flipped()))
+  }
+
+  prove if found.is_empty() { is_match(pairing, first) } by {
+    no_overtakes_is_match(pairing, first, second)
   }
 
   found.keys()
@@ -34,20 +61,53 @@ pub fn find_divergences(first: [Event], second: [Event], pairing: Pairing) -> Li
 // before it in the other. There can be quadratically many of those, so for each event and resource
 // this returns only the write that the other log has first. This log is the pairs' `first`.
 fn find_overtakes(log: [Event], partners: [Size?]) -> List<(Pair, Pair)> {
+  proved require partners.size == log.size
+  claim every (event, write) in result { is_reversal(event, write, log, partners) }
+  claim if result.is_empty() { has_no_overtakes(log, partners, 0) }
+
   var overtakes = List<(Pair, Pair)>()
 
   // For each resource, which of the writes later in this log comes soonest in the other.
   var soonest = Map<Str, Pair>()
   for at, event in reverse log {
+    invariant every (one, write) in overtakes { is_reversal(one, write, log, partners) }
+    invariant are_writes(soonest, log, partners, at)
+    invariant every later in at..log.size {
+      if partners[later] is some(there) {
+        every resource in log[later].writes { is_bounded(soonest, resource, there) }
+      }
+    }
+
+    invariant if overtakes.is_empty() { has_no_overtakes(log, partners, at) }
+
     partner = partners[at] else continue
+    spec before = soonest
+    spec was_empty = overtakes.is_empty()
     pair = Pair { first: at, second: partner }
-    for resource in event.reads {
+    for nth, resource in event.reads {
+      invariant every (one, write) in overtakes { is_reversal(one, write, log, partners) }
+      invariant if overtakes.is_empty() {
+        was_empty and every done in event.reads[..nth] { not is_bounded(before, done, partner - 1) }
+      }
+
       if soonest.get(resource) is some(write) and write.second < partner {
         overtakes.push((pair, write))
       }
     }
 
-    for resource in event.writes {
+    for nth, resource in event.writes {
+      invariant every (one, write) in overtakes { is_reversal(one, write, log, partners) }
+      invariant are_writes(soonest, log, partners, at)
+      invariant every key, write in before { is_bounded(soonest, key, write.second) }
+      invariant every done in event.writes[..nth] { is_bounded(soonest, done, partner) }
+      invariant if overtakes.is_empty() {
+        was_empty and every done in event.reads { not is_bounded(before, done, partner - 1) }
+      }
+
+      invariant if overtakes.is_empty() {
+        every done in event.writes[..nth] { not is_bounded(before, done, partner - 1) }
+      }
+
       if soonest.get(resource) is some(write) and write.second < partner {
         overtakes.push((pair, write))
       } else {
@@ -57,4 +117,92 @@ fn find_overtakes(log: [Event], partners: [Size?]) -> List<(Pair, Pair)> {
   }
 
   overtakes
+}
+
+pub spec fn is_real(divergence: Divergence, first: [Event], pairing: Pairing) -> Bool {
+  match divergence {
+    :missing(at) => at < pairing.in_second.size and pairing.in_second[at] is none
+    :extra(at) => at < pairing.in_first.size and pairing.in_first[at] is none
+    :reversed(before, after) => is_reversal(before, after, first, pairing.in_second)
+  }
+}
+
+// Every event is paired, and every two that conflict are in the same order in both logs.
+pub spec fn is_match(pairing: Pairing, first: [Event]) -> Bool {
+  pairing.in_second.size == first.size
+    and (every partner in pairing.in_second { partner is not none })
+    and (every partner in pairing.in_first { partner is not none })
+    and every later in 0..first.size {
+      every at in 0..later {
+        if conflict(first[at], first[later])
+            and pairing.in_second[at] is some(a)
+            and pairing.in_second[later] is some(b) {
+          a < b
+        }
+      }
+    }
+}
+
+spec fn is_reversal(before: Pair, after: Pair, log: [Event], partners: [Size?]) -> Bool {
+  is_pair(before, log, partners)
+    and is_pair(after, log, partners)
+    and before.first < after.first
+    and after.second < before.second
+    and conflict(log[before.first], log[after.first])
+}
+
+spec fn is_pair(pair: Pair, log: [Event], partners: [Size?]) -> Bool {
+  pair.first < log.size
+    and pair.first < partners.size
+    and partners[pair.first] is some(partner)
+    and partner == pair.second
+}
+
+// No write overtakes an event at or after `start`.
+spec fn has_no_overtakes(log: [Event], partners: [Size?], start: Int) -> Bool {
+  0 <= start and partners.size == log.size and every at in start..log.size {
+    every later in at + 1..log.size {
+      if partners[at] is some(a) and partners[later] is some(b) and b < a {
+        every resource in log[later].writes {
+          not log[at].reads.has(resource) and not log[at].writes.has(resource)
+        }
+      }
+    }
+  }
+}
+
+spec fn are_writes(soonest: Map<Str, Pair>, log: [Event], partners: [Size?], start: Int) -> Bool {
+  every resource, write in soonest {
+    start <= write.first and is_pair(write, log, partners) and log[write.first].writes.has(resource)
+  }
+}
+
+spec fn is_bounded(soonest: Map<Str, Pair>, resource: Str, limit: Int) -> Bool {
+  soonest.get(resource) is some(write) and write.second <= limit
+}
+
+// One of two conflicting events is a write, which overtakes the other in one log or the other.
+proof fn no_overtakes_is_match(pairing: Pairing, first: [Event], second: [Event]) {
+  require is_pairing(pairing, first, second)
+  require has_no_overtakes(first, pairing.in_second, 0)
+    and has_no_overtakes(second, pairing.in_first, 0)
+  require every partner in pairing.in_second { partner is not none }
+  require every partner in pairing.in_first { partner is not none }
+  claim is_match(pairing, first)
+
+  prove every later in 0..first.size {
+    every at in 0..later {
+      if pairing.in_second[at] is some(a) and pairing.in_second[later] is some(b) and b <= a {
+        not conflict(first[at], first[later])
+      }
+    }
+  } by {
+    spec a = pairing.in_second[at] else 0
+    spec b = pairing.in_second[later] else 0
+    prove b < a and second[a] == first[at] and second[b] == first[later]
+    prove pairing.in_first[a] == some(at) and pairing.in_first[b] == some(later)
+    prove every resource in second[a].writes {
+      not second[b].reads.has(resource) and not second[b].writes.has(resource)
+    }
+  }
 }

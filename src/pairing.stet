@@ -13,6 +13,10 @@ pub data Pairing { in_second: List<Size?>, in_first: List<Size?> }
 
 // Returns the pairs in the first log's order.
 pub fn Pairing.pairs(self) -> List<Pair> {
+  claim every pair in result {
+    pair.first < @in_second.size and @in_second[pair.first] == some(pair.second)
+  }
+
   var pairs = List<Pair>()
   for first, partner in @in_second {
     if partner is some(second) { pairs.push(Pair { first, second }) }
@@ -27,30 +31,70 @@ data Occurrences { first: List<Size> = [], second: List<Size> = [] }
 // Pairs as many equal events as it can. Equal events never need to pass each other, since swapping
 // them changes nothing, so they're paired in order.
 pub fn pair_events(first: [Event], second: [Event]) -> Pairing {
+  claim is_pairing(result, first, second)
+
   var occurrences = find_occurrences(first, second)
   drop_surplus(edit occurrences, first, second)
 
-  var in_second = List<Size?>.filled(first.size, none)
-  var in_first = List<Size?>.filled(second.size, none)
-  for _, found in occurrences {
-    for nth, at in found.first {
-      in_second[at] = found.second[nth]
-      in_first[found.second[nth]] = at
-    }
+  var pairing = Pairing {
+    in_second: List.filled(first.size, none),
+    in_first: List.filled(second.size, none),
   }
 
-  Pairing { in_second, in_first }
+  for _, found in occurrences {
+    invariant is_pairing(pairing, first, second)
+    invariant every at in 0..first.size {
+      if _rest.has(first[at]) { pairing.in_second[at] is none }
+    }
+
+    pairing.link(found)
+  }
+
+  pairing
+}
+
+fn Pairing.link(edit self, found: Occurrences) {
+  proved require is_increasing(found.first) and is_increasing(found.second)
+  claim found.first.size <= found.second.size
+  claim is_linked(@in_second, old @in_second, found.first, found.second, found.first.size)
+  claim is_linked(@in_first, old @in_first, found.second, found.first, found.first.size)
+
+  for nth, at in found.first {
+    invariant is_linked(@in_second, old @in_second, found.first, found.second, nth)
+    invariant is_linked(@in_first, old @in_first, found.second, found.first, nth)
+
+    @in_second[at] = found.second[nth]
+    @in_first[found.second[nth]] = at
+  }
 }
 
 fn find_occurrences(first: [Event], second: [Event]) -> Map<Event, Occurrences> {
+  claim are_occurrences(result, first, second)
+
   var found = Map<Event, Occurrences>()
-  for at, event in first { found.get_or_insert(event, Occurrences {}).first.push(at) }
-  for at, event in second { found.get_or_insert(event, Occurrences {}).second.push(at) }
+  for at, event in first {
+    invariant every key, each in found {
+      are_positions(each.first, key, first, at) and each.second.is_empty()
+    }
+
+    found.get_or_insert(event, Occurrences {}).first.push(at)
+  }
+
+  for at, event in second {
+    invariant every key, each in found { are_positions(each.first, key, first, first.size) }
+    invariant every key, each in found { are_positions(each.second, key, second, at) }
+
+    found.get_or_insert(event, Occurrences {}).second.push(at)
+  }
+
   found
 }
 
 // Leaves each event with equally many positions in the two logs.
 fn drop_surplus(edit occurrences: Map<Event, Occurrences>, first: [Event], second: [Event]) {
+  proved require are_occurrences(occurrences, first, second)
+  claim are_occurrences(occurrences, first, second)
+
   var first_landmarks = List.filled(first.size, false)
   var second_landmarks = List.filled(second.size, false)
   for _, found in occurrences {
@@ -62,6 +106,8 @@ fn drop_surplus(edit occurrences: Map<Event, Occurrences>, first: [Event], secon
   first_stamps = find_stamps(first, first_landmarks)
   second_stamps = find_stamps(second, second_landmarks)
   for _, edit found in occurrences {
+    invariant are_occurrences(occurrences, first, second)
+
     if found.first.size > found.second.size {
       found.first = closest(found.first, first_stamps, found.second.map(at => second_stamps[at]))
     } else if found.second.size > found.first.size {
@@ -72,11 +118,71 @@ fn drop_surplus(edit occurrences: Map<Event, Occurrences>, first: [Event], secon
 
 // Returns one of the positions for each target, which is a stamp in the other log.
 fn closest(positions: [Size], stamps: [Int], targets: [Int]) -> List<Size> {
+  proved require is_increasing(positions)
+  claim is_increasing(result) and every at in result { positions.has(at) }
+
   is_chosen = choose_closest(positions.map(at => stamps[at]), targets)
   var chosen = List<Size>()
   for nth, at in positions {
+    invariant is_increasing(chosen) and every each in chosen { positions[..nth].has(each) }
+
     if is_chosen[nth] { chosen.push(at) }
   }
 
   chosen
+}
+
+// The two directions agree, and only join equal events.
+pub spec fn is_pairing(pairing: Pairing, first: [Event], second: [Event]) -> Bool {
+  leads_back(pairing.in_second, pairing.in_first, first, second)
+    and leads_back(pairing.in_first, pairing.in_second, second, first)
+}
+
+spec fn leads_back(there: [Size?], back: [Size?], log: [Event], other: [Event]) -> Bool {
+  there.size == log.size and back.size == other.size and every at in 0..log.size {
+    if there[at] is some(partner) {
+      partner < other.size
+        and other[partner] == log[at]
+        and back[partner] is some(again)
+        and again == at
+    }
+  }
+}
+
+spec fn are_occurrences(found: Map<Event, Occurrences>, first: [Event], second: [Event]) -> Bool {
+  every event, each in found {
+    are_positions(each.first, event, first, first.size)
+      and are_positions(each.second, event, second, second.size)
+  }
+}
+
+spec fn are_positions(positions: [Size], event: Event, log: [Event], end: Int) -> Bool {
+  end <= log.size
+    and is_increasing(positions)
+    and every at in positions { at < end and log[at] == event }
+}
+
+spec fn is_increasing(positions: [Size]) -> Bool {
+  every later in 0..positions.size {
+    every nth in 0..later { positions[nth] < positions[later] }
+  }
+}
+
+// The first `count` positions in `from` now lead to those in `to`, and nothing else has changed.
+spec fn is_linked(
+  partners: [Size?],
+  before: [Size?],
+  from: [Size],
+  to: [Size],
+  count: Int,
+) -> Bool {
+  partners.size == before.size
+    and count <= from.size
+    and count <= to.size
+    and (every nth in 0..count {
+      from[nth] < partners.size and partners[from[nth]] == some(to[nth])
+    })
+    and every at in 0..partners.size {
+      partners[at] == before[at] or any nth in 0..count { from[nth] == at }
+    }
 }

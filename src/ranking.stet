@@ -19,6 +19,8 @@ pub fn sort_divergences(
   second: [Event],
   second_dependencies: [List<Size>],
 ) {
+  claim is_permutation(divergences, old divergences)
+
   depths = find_depths(first_dependencies) + find_depths(second_dependencies)
   var is_start = List.filled(depths.size, false)
   for divergence in divergences {

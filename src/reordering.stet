@@ -155,7 +155,7 @@ pub proof fn conflicts_follow(order: [Size], dependencies: [List<Size>], log: [E
   prove every later in 0..order.size {
     every nth in 0..later { order[nth] != order[later] }
   } by {
-    counts_twice(order, nth, later)
+    if order[nth] == order[later] { count_of_repeated(order, nth, later) }
   }
 
   conflicts_come_sooner(order, dependencies, log, order.size)
@@ -174,13 +174,4 @@ proof fn conflicts_come_sooner(order: [Size], dependencies: [List<Size>], log: [
   }
 
   if end > 0 { conflicts_come_sooner(order, dependencies, log, end - 1) }
-}
-
-proof fn counts_twice(order: [Size], one: Int, other: Int) {
-  require 0 <= one < other < order.size
-  claim if order[one] == order[other] { order.count_of(order[one]) >= 2 }
-
-  prove order == order[..other] + order[other..]
-  prove order[..other].count_of(order[one]) >= 1
-  prove order[other..].count_of(order[other]) >= 1
 }
