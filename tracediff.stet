@@ -11,7 +11,7 @@ import ./src/events { conflict }
 import ./src/pairing { pair_events }
 import ./src/ranking { sort_divergences }
 import ./src/reordering { conflicts_follow, has_each_once, reorder, swaps_no_conflict }
-import ./src/swaps { are_equivalent, match_is_equivalent }
+import ./src/swaps { are_equivalent, equivalent_is_match, match_is_equivalent }
 
 pub type Event = events.Event
 pub type Pair = pairing.Pair
@@ -37,7 +37,7 @@ pub data Comparison {
 pub fn Comparison.is_equivalent(self) -> Bool { @earliest.is_empty() and @downstream.is_empty() }
 
 pub fn compare(first: [Event], second: [Event]) -> Comparison {
-  claim if result.is_equivalent() { are_equivalent(first, second) }
+  claim result.is_equivalent() == are_equivalent(first, second)
   claim every pair in result.pairs { joins_equal_events(pair, first, second) }
   claim every each in result.earliest { is_difference(each, result.pairs, first, second) }
   claim every each in result.downstream {
@@ -53,6 +53,10 @@ pub fn compare(first: [Event], second: [Event]) -> Comparison {
   var found = find_divergences(first, second, paired)
   prove if found.is_empty() { are_equivalent(first, second) } by {
     match_is_equivalent(paired, first, second)
+  }
+
+  prove if are_equivalent(first, second) { found.is_empty() } by {
+    equivalent_is_match(paired, first, second)
   }
 
   sort_divergences(edit found, first, first_dependencies, second, second_dependencies)

@@ -12,7 +12,7 @@ pub type Divergence =
 pub fn find_divergences(first: [Event], second: [Event], pairing: Pairing) -> List<Divergence> {
   proved require is_pairing(pairing, first, second)
   claim every each in result { is_real(each, first, pairing) }
-  claim if result.is_empty() { is_match(pairing, first) }
+  claim result.is_empty() == is_match(pairing, first)
 
   var found = Set<Divergence>()
   for at, partner in pairing.in_second {
@@ -54,6 +54,7 @@ pub fn find_divergences(first: [Event], second: [Event], pairing: Pairing) -> Li
     no_overtakes_is_match(pairing, first, second)
   }
 
+  prove every _ in found { not is_match(pairing, first) }
   found.keys()
 }
 

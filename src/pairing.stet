@@ -32,9 +32,18 @@ data Occurrences { first: List<Size> = [], second: List<Size> = [] }
 // them changes nothing, so they're paired in order.
 pub fn pair_events(first: [Event], second: [Event]) -> Pairing {
   claim is_pairing(result, first, second)
+  claim if have_same_events(first, second) { pairs_by_repeat(result, first, second) }
 
   var occurrences = find_occurrences(first, second)
+  spec is_balanced = have_same_events(first, second)
+  prove if is_balanced {
+    every _, found in occurrences { found.first.size == found.second.size }
+  }
+
   drop_surplus(edit occurrences, first, second)
+  prove if is_balanced {
+    has_every_occurrence(occurrences, first, first.size, second, second.size)
+  }
 
   var pairing = Pairing {
     in_second: List.filled(first.size, none),
@@ -45,6 +54,18 @@ pub fn pair_events(first: [Event], second: [Event]) -> Pairing {
     invariant is_pairing(pairing, first, second)
     invariant every at in 0..first.size {
       if _rest.has(first[at]) { pairing.in_second[at] is none }
+    }
+
+    invariant if is_balanced {
+      every at in 0..first.size {
+        _rest.has(first[at])
+          or (pairing.in_second[at] is some(partner)
+            and repeat_number(second, partner) == repeat_number(first, at))
+      }
+    }
+
+    invariant if is_balanced {
+      every at in 0..second.size { _rest.has(second[at]) or pairing.in_first[at] is not none }
     }
 
     pairing.link(found)
@@ -70,6 +91,7 @@ fn Pairing.link(edit self, found: Occurrences) {
 
 fn find_occurrences(first: [Event], second: [Event]) -> Map<Event, Occurrences> {
   claim are_occurrences(result, first, second)
+  claim has_every_occurrence(result, first, first.size, second, second.size)
 
   var found = Map<Event, Occurrences>()
   for at, event in first {
@@ -77,13 +99,18 @@ fn find_occurrences(first: [Event], second: [Event]) -> Map<Event, Occurrences> 
       are_positions(each.first, key, first, at) and each.second.is_empty()
     }
 
+    invariant has_every_occurrence(found, first, at, second, 0)
+
+    prove found.has(event) or first[..at].count_of(event) == 0
     found.get_or_insert(event, Occurrences {}).first.push(at)
   }
 
   for at, event in second {
     invariant every key, each in found { are_positions(each.first, key, first, first.size) }
     invariant every key, each in found { are_positions(each.second, key, second, at) }
+    invariant has_every_occurrence(found, first, first.size, second, at)
 
+    prove found.has(event) or (first.count_of(event) == 0 and second[..at].count_of(event) == 0)
     found.get_or_insert(event, Occurrences {}).second.push(at)
   }
 
@@ -94,6 +121,9 @@ fn find_occurrences(first: [Event], second: [Event]) -> Map<Event, Occurrences> 
 fn drop_surplus(edit occurrences: Map<Event, Occurrences>, first: [Event], second: [Event]) {
   proved require are_occurrences(occurrences, first, second)
   claim are_occurrences(occurrences, first, second)
+  claim if every _, found in old occurrences { found.first.size == found.second.size } {
+    identical(occurrences, old occurrences)
+  }
 
   var first_landmarks = List.filled(first.size, false)
   var second_landmarks = List.filled(second.size, false)
@@ -184,5 +214,50 @@ spec fn is_linked(
     })
     and every at in 0..partners.size {
       partners[at] == before[at] or any nth in 0..count { from[nth] == at }
+    }
+}
+
+pub spec fn have_same_events(first: [Event], second: [Event]) -> Bool {
+  every event: Event { first.count_of(event) == second.count_of(event) }
+}
+
+// How many times the event at this position has already happened.
+pub spec fn repeat_number(log: [Event], at: Int) -> Int {
+  if 0 <= at < log.size { log[..at].count_of(log[at]) } else { -1 }
+}
+
+// Every event is paired, and the nth repeat of one is paired with its nth repeat.
+pub spec fn pairs_by_repeat(pairing: Pairing, first: [Event], second: [Event]) -> Bool {
+  (every partner in pairing.in_first { partner is not none })
+    and every at, partner in pairing.in_second {
+      partner is some(there) and repeat_number(second, there) == repeat_number(first, at)
+    }
+}
+
+spec fn has_every_occurrence(
+  found: Map<Event, Occurrences>,
+  first: [Event],
+  first_end: Int,
+  second: [Event],
+  second_end: Int,
+) -> Bool {
+  0 <= first_end <= first.size
+    and 0 <= second_end <= second.size
+    and (every at in 0..first_end { found.has(first[at]) })
+    and (every at in 0..second_end { found.has(second[at]) })
+    and every event, each in found {
+      are_all_positions(each.first, event, first, first_end)
+        and are_all_positions(each.second, event, second, second_end)
+    }
+}
+
+spec fn are_all_positions(positions: [Size], event: Event, log: [Event], end: Int) -> Bool {
+  0 <= end <= log.size
+    and positions.size == log[..end].count_of(event)
+    and (every nth, at in positions { repeat_number(log, at) == nth })
+    and every at in 0..end {
+      if log[at] == event {
+        any each in positions { each == at }
+      }
     }
 }

@@ -3,7 +3,7 @@
 
 import ./divergences { is_match }
 import ./events { Event, conflict }
-import ./pairing { Pairing, is_pairing }
+import ./pairing { Pairing, have_same_events, is_pairing, pairs_by_repeat, repeat_number }
 
 // Whether swapping adjacent independent events can turn one log into the other.
 pub spec fn are_equivalent(first: [Event], second: [Event]) -> Bool {
@@ -100,4 +100,146 @@ proof fn one_more_swap(log: [Event], at: Int, target: [Event]) {
 proof fn has_swaps(swaps: Swaps, log: [Event], target: [Event]) {
   require after_swaps(log, swaps.positions) == target
   claim are_equivalent(log, target)
+}
+
+// Equivalent logs match, since no swap changes how many conflicting events come before a repeat.
+pub proof fn equivalent_is_match(pairing: Pairing, first: [Event], second: [Event]) {
+  require are_equivalent(first, second) and is_pairing(pairing, first, second)
+  require if have_same_events(first, second) { pairs_by_repeat(pairing, first, second) }
+  claim is_match(pairing, first)
+
+  prove every swaps: Swaps {
+    if after_swaps(first, swaps.positions) == second { have_same_pasts(first, second) }
+  } by {
+    swaps_keep_pasts(first, swaps.positions)
+  }
+
+  prove have_same_pasts(first, second)
+  prove every later in 0..first.size {
+    every at in 0..later {
+      if conflict(first[at], first[later]) {
+        (pairing.in_second[at] else 0) < (pairing.in_second[later] else 0)
+      }
+    }
+  } by {
+    keeps_order(
+      first,
+      at,
+      later,
+      second,
+      pairing.in_second[at] else 0,
+      pairing.in_second[later] else 0,
+    )
+  }
+}
+
+spec fn have_same_pasts(first: [Event], second: [Event]) -> Bool {
+  have_same_events(first, second) and every at in 0..first.size {
+    every there in 0..second.size { has_same_past(first, at, second, there) }
+  }
+}
+
+// If these are the same repeat of an event, whatever conflicts with it came before it equally
+// often.
+spec fn has_same_past(first: [Event], at: Int, second: [Event], there: Int) -> Bool {
+  if is_same_repeat(first, at, second, there) {
+    every other: Event {
+      if conflict(other, first[at]) {
+        first[..at].count_of(other) == second[..there].count_of(other)
+      }
+    }
+  } else {
+    true
+  }
+}
+
+spec fn is_same_repeat(first: [Event], at: Int, second: [Event], there: Int) -> Bool {
+  0 <= at < first.size
+    and 0 <= there < second.size
+    and first[at] == second[there]
+    and repeat_number(first, at) == repeat_number(second, there)
+}
+
+proof fn keeps_order(first: [Event], at: Int, later: Int, second: [Event], a: Int, b: Int) {
+  require is_same_repeat(first, at, second, a) and is_same_repeat(first, later, second, b)
+  require at < later
+    and conflict(first[at], first[later])
+    and has_same_past(first, later, second, b)
+  claim a < b
+
+  counts_grow(first, at + 1, later, first[at])
+  counts_next(first, at, first[at])
+  if b <= a { counts_grow(second, b, a, first[at]) }
+}
+
+proof fn swaps_keep_pasts(log: [Event], positions: [Int]) {
+  decreases positions.size
+  claim have_same_pasts(log, after_swaps(log, positions))
+
+  if positions.is_empty() {
+    prove every at in 0..log.size {
+      every there in 0..log.size { has_same_past(log, at, log, there) }
+    } by {
+      counts_next(log, min(at, there), log[at])
+      if at != there {
+        counts_grow(log, min(at, there) + 1, max(at, there), log[at])
+      }
+    }
+  } else if can_swap(log, positions[0]) {
+    swaps_keep_pasts(swapped(log, positions[0]), positions[1..])
+    swap_keeps_pasts(log, positions[0], after_swaps(log, positions))
+  } else {
+    swaps_keep_pasts(log, positions[1..])
+  }
+}
+
+proof fn swap_keeps_pasts(log: [Event], place: Int, target: [Event]) {
+  require can_swap(log, place) and have_same_pasts(swapped(log, place), target)
+  claim have_same_pasts(log, target)
+
+  next = swapped(log, place)
+  if log[place] == log[place + 1] {
+    prove next == log
+  } else {
+    prove every event: Event { log.count_of(event) == next.count_of(event) }
+    prove every at in 0..log.size {
+      every there in 0..target.size { has_same_past(log, at, target, there) }
+    } by {
+      moved = if at == place { at + 1 } else if at == place + 1 { place } else { at }
+      prove next[moved] == log[at]
+      prove every other: Event {
+        if other == log[at] or conflict(other, log[at]) {
+          next[..moved].count_of(other) == log[..at].count_of(other)
+        }
+      } by {
+        swap_keeps_counts(log, place, moved, other)
+        counts_next(log, place, other)
+        counts_next(next, place, other)
+        swap_keeps_counts(log, place, place, other)
+      }
+
+      prove has_same_past(next, moved, target, there)
+    }
+  }
+}
+
+proof fn swap_keeps_counts(log: [Event], place: Int, end: Int, event: Event) {
+  require 0 <= place < log.size - 1 and 0 <= end <= log.size
+  claim end == place + 1 or swapped(log, place)[..end].count_of(event) == log[..end].count_of(event)
+
+  if end <= place {
+    prove swapped(log, place)[..end] == log[..end]
+  } else if end > place + 1 {
+    prove swapped(log, place)[..end] == swapped(log[..end], place)
+  }
+}
+
+proof fn counts_next(log: [Event], at: Int, event: Event) {
+  require 0 <= at < log.size
+  claim log[..at + 1].count_of(event) == log[..at].count_of(event) + Int(log[at] == event)
+}
+
+proof fn counts_grow(log: [Event], at: Int, later: Int, event: Event) {
+  require 0 <= at <= later <= log.size
+  claim log[..at].count_of(event) <= log[..later].count_of(event)
 }
