@@ -33,7 +33,6 @@ pub fn find_causes(
   var earliest = List<Divergence>(), later = List<Divergence>()
   for at, divergence in divergences {
     invariant earliest.size + later.size == at
-    invariant every each in earliest { divergences.has(each) }
     invariant every each in later { divergences.has(each) }
 
     if is_earliest[at] { earliest.push(divergence) } else { later.push(divergence) }
@@ -43,10 +42,7 @@ pub fn find_causes(
   causes = merged.graph.reversed().first_goal(earliest.map(each => merged.node_of(each)))
 
   var downstream = List<Consequence>()
-  for at, divergence in later {
-    invariant downstream.size == at
-      and every each in downstream { divergences.has(each.divergence) }
-
+  for divergence in later {
     cause = causes[merged.node_of(divergence)] else panic("an earliest divergence leads to it")
     downstream.push(Consequence { divergence, cause })
   }

@@ -13,10 +13,8 @@ pub fn find_dependencies(log: [Event]) -> List<List<Size>> {
 
   var dependencies = List<List<Size>>(), uses = Map<Str, Uses>()
   for at in 0..log.size {
-    invariant dependencies.size == at
-    invariant every done in 0..at { are_direct(dependencies[done], log, done) }
-    invariant are_real(uses, log, at)
-    invariant are_complete(uses, log, at)
+    // `uses` sums up the events so far.
+    invariant are_real(uses, log, at) and are_complete(uses, log, at)
 
     dependencies.push(direct_dependencies(log, at, uses))
     record_uses(log, at, edit uses)
@@ -32,7 +30,6 @@ fn direct_dependencies(log: [Event], at: Size, uses: Map<Str, Uses>) -> List<Siz
   event = log[at]
   var found = List<Size>()
   for nth, resource in event.reads {
-    invariant every each in found { each < at and conflict(log[each], event) }
     invariant every done in event.reads[..nth] {
       if uses.get(done) is some(earlier) and earlier.last_write is some(write) { found.has(write) }
     }

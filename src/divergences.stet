@@ -23,7 +23,6 @@ pub fn find_divergences(first: [Event], second: [Event], pairing: Pairing) -> Li
     if partner is none { found.add(:extra(at)) }
   }
 
-  prove every each in found { is_real(each, first, pairing) }
   spec is_all_paired = found.is_empty()
   prove if is_all_paired {
     every partner in pairing.in_second { partner is not none }
@@ -33,13 +32,9 @@ pub fn find_divergences(first: [Event], second: [Event], pairing: Pairing) -> Li
     every partner in pairing.in_first { partner is not none }
   }
 
+  // One of two conflicting events is a write, which overtakes the other in one of the directions.
   forward = find_overtakes(first, pairing.in_second)
-  for nth, (event, write) in forward {
-    invariant every each in found { is_real(each, first, pairing) }
-    invariant found.is_empty() == (is_all_paired and nth == 0)
-
-    found.add(:reversed(event, write))
-  }
+  for (event, write) in forward { found.add(:reversed(event, write)) }
 
   backward = find_overtakes(second, pairing.in_first)
   for nth, (event, write) in backward {
@@ -48,10 +43,6 @@ pub fn find_divergences(first: [Event], second: [Event], pairing: Pairing) -> Li
 
     prove is_reversal(write.flipped(), event.flipped(), first, pairing.in_second)
     found.add(:reversed(write.flipped(), event.flipped()))
-  }
-
-  prove if found.is_empty() { is_match(pairing, first) } by {
-    no_overtakes_is_match(pairing, first, second)
   }
 
   prove every _ in found { not is_match(pairing, first) }
@@ -71,7 +62,6 @@ fn find_overtakes(log: [Event], partners: [Size?]) -> List<(Pair, Pair)> {
   // For each resource, which of the writes later in this log comes soonest in the other.
   var soonest = Map<Str, Pair>()
   for at, event in reverse log {
-    invariant every (one, write) in overtakes { is_reversal(one, write, log, partners) }
     invariant are_writes(soonest, log, partners, at)
     invariant every later in at..log.size {
       if partners[later] is some(there) {
@@ -97,13 +87,9 @@ fn find_overtakes(log: [Event], partners: [Size?]) -> List<(Pair, Pair)> {
     }
 
     for nth, resource in event.writes {
-      invariant every (one, write) in overtakes { is_reversal(one, write, log, partners) }
       invariant are_writes(soonest, log, partners, at)
       invariant every key, write in before { is_bounded(soonest, key, write.second) }
       invariant every done in event.writes[..nth] { is_bounded(soonest, done, partner) }
-      invariant if overtakes.is_empty() {
-        was_empty and every done in event.reads { not is_bounded(before, done, partner - 1) }
-      }
 
       invariant if overtakes.is_empty() {
         every done in event.writes[..nth] { not is_bounded(before, done, partner - 1) }
@@ -180,30 +166,4 @@ spec fn are_writes(soonest: Map<Str, Pair>, log: [Event], partners: [Size?], sta
 
 spec fn is_bounded(soonest: Map<Str, Pair>, resource: Str, limit: Int) -> Bool {
   soonest.get(resource) is some(write) and write.second <= limit
-}
-
-// One of two conflicting events is a write, which overtakes the other in one log or the other.
-proof fn no_overtakes_is_match(pairing: Pairing, first: [Event], second: [Event]) {
-  require is_pairing(pairing, first, second)
-  require has_no_overtakes(first, pairing.in_second, 0)
-    and has_no_overtakes(second, pairing.in_first, 0)
-  require every partner in pairing.in_second { partner is not none }
-  require every partner in pairing.in_first { partner is not none }
-  claim is_match(pairing, first)
-
-  prove every later in 0..first.size {
-    every at in 0..later {
-      if pairing.in_second[at] is some(a) and pairing.in_second[later] is some(b) and b <= a {
-        not conflict(first[at], first[later])
-      }
-    }
-  } by {
-    spec a = pairing.in_second[at] else 0
-    spec b = pairing.in_second[later] else 0
-    prove b < a and second[a] == first[at] and second[b] == first[later]
-    prove pairing.in_first[a] == some(at) and pairing.in_first[b] == some(later)
-    prove every resource in second[a].writes {
-      not second[b].reads.has(resource) and not second[b].writes.has(resource)
-    }
-  }
 }

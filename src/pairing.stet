@@ -81,9 +81,6 @@ fn Pairing.link(edit self, found: Occurrences) {
   claim is_linked(@in_first, old @in_first, found.second, found.first, found.first.size)
 
   for nth, at in found.first {
-    invariant is_linked(@in_second, old @in_second, found.first, found.second, nth)
-    invariant is_linked(@in_first, old @in_first, found.second, found.first, nth)
-
     @in_second[at] = found.second[nth]
     @in_first[found.second[nth]] = at
   }
@@ -154,8 +151,6 @@ fn closest(positions: [Size], stamps: [Int], targets: [Int]) -> List<Size> {
   is_chosen = choose_closest(positions.map(at => stamps[at]), targets)
   var chosen = List<Size>()
   for nth, at in positions {
-    invariant is_increasing(chosen) and every each in chosen { positions[..nth].has(each) }
-
     if is_chosen[nth] { chosen.push(at) }
   }
 

@@ -26,7 +26,7 @@ pub fn reorder(take dependencies: List<List<Size>>, in_first: [Size?]) -> List<S
     candidates.push(at, (a, b) => is_sooner(in_first, a, b))
   }
 
-  // The dependency that each event last had to wait for.
+  // The dependency that each event last had to wait for, or -1.
   spec var blockers = List<Int>.filled(size, -1)
   while candidates.pop((a, b) => is_sooner(in_first, a, b)) is some(at) {
     invariant dependencies.size == size
@@ -120,6 +120,7 @@ spec fn follows(order: [Size], dependencies: [List<Size>]) -> Bool {
   }
 }
 
+// Whether an event isn't waiting for a dependency.
 spec fn is_free(at: Int, blockers: [Int], is_placed: [Bool]) -> Bool {
   0 <= at < blockers.size
     and (blockers[at] < 0 or (blockers[at] < is_placed.size and is_placed[blockers[at]]))

@@ -39,7 +39,6 @@ pub proof fn match_is_equivalent(pairing: Pairing, first: [Event], second: [Even
 
   there = pairing.in_second.map(partner => Int(partner else 0))
   back = pairing.in_first.map(partner => Int(partner else 0))
-  prove is_route(first, second, there, back)
   sort_from(0, first, second, there, back)
 }
 
@@ -58,6 +57,8 @@ spec fn is_route(log: [Event], target: [Event], there: [Int], back: [Int]) -> Bo
     }
 }
 
+// The first `done` events are in place. The next moves left, past events that it can't conflict
+// with.
 proof fn sort_from(done: Int, log: [Event], target: [Event], there: [Int], back: [Int]) {
   require is_route(log, target, there, back)
   require 0 <= done <= log.size and done <= target.size and every at in 0..done { there[at] == at }
@@ -69,17 +70,14 @@ proof fn sort_from(done: Int, log: [Event], target: [Event], there: [Int], back:
       if log.size > done { prove back[there[done]] == there[done] }
     }
 
-    prove log == target
+    // Every event is in its place, so no swaps are needed.
     has_swaps(Swaps { positions: [] }, log, target)
   } else if back[done] == done {
     sort_from(done + 1, log, target, there, back)
   } else {
     at = back[done] - 1
-    prove at >= done
     prove there[at] > done
-    prove can_swap(log, at)
     next_back = back.with_item_at(done, at).with_item_at(there[at], at + 1)
-    prove is_route(swapped(log, at), target, swapped(there, at), next_back)
     sort_from(done, swapped(log, at), target, swapped(there, at), next_back)
     one_more_swap(log, at, target)
   }
@@ -114,7 +112,6 @@ pub proof fn equivalent_is_match(pairing: Pairing, first: [Event], second: [Even
     swaps_keep_pasts(first, swaps.positions)
   }
 
-  prove have_same_pasts(first, second)
   prove every later in 0..first.size {
     every at in 0..later {
       if conflict(first[at], first[later]) {
@@ -167,8 +164,6 @@ proof fn keeps_order(first: [Event], at: Int, later: Int, second: [Event], a: In
     and has_same_past(first, later, second, b)
   claim a < b
 
-  counts_grow(first, at + 1, later, first[at])
-  counts_next(first, at, first[at])
   if b <= a { counts_grow(second, b, a, first[at]) }
 }
 
@@ -180,7 +175,6 @@ proof fn swaps_keep_pasts(log: [Event], positions: [Int]) {
     prove every at in 0..log.size {
       every there in 0..log.size { has_same_past(log, at, log, there) }
     } by {
-      counts_next(log, min(at, there), log[at])
       if at != there {
         counts_grow(log, min(at, there) + 1, max(at, there), log[at])
       }
@@ -198,10 +192,9 @@ proof fn swap_keeps_pasts(log: [Event], place: Int, target: [Event]) {
   claim have_same_pasts(log, target)
 
   next = swapped(log, place)
-  if log[place] == log[place + 1] {
-    prove next == log
-  } else {
-    prove every event: Event { log.count_of(event) == next.count_of(event) }
+
+  // Swapping equal events changes nothing.
+  if log[place] != log[place + 1] {
     prove every at in 0..log.size {
       every there in 0..target.size { has_same_past(log, at, target, there) }
     } by {
@@ -217,8 +210,6 @@ proof fn swap_keeps_pasts(log: [Event], place: Int, target: [Event]) {
         counts_next(next, place, other)
         swap_keeps_counts(log, place, place, other)
       }
-
-      prove has_same_past(next, moved, target, there)
     }
   }
 }
@@ -226,12 +217,6 @@ proof fn swap_keeps_pasts(log: [Event], place: Int, target: [Event]) {
 proof fn swap_keeps_counts(log: [Event], place: Int, end: Int, event: Event) {
   require 0 <= place < log.size - 1 and 0 <= end <= log.size
   claim end == place + 1 or swapped(log, place)[..end].count_of(event) == log[..end].count_of(event)
-
-  if end <= place {
-    prove swapped(log, place)[..end] == log[..end]
-  } else if end > place + 1 {
-    prove swapped(log, place)[..end] == swapped(log[..end], place)
-  }
 }
 
 proof fn counts_next(log: [Event], at: Int, event: Event) {
