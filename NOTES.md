@@ -8,6 +8,15 @@
 1. Two logs are called equivalent exactly when swapping adjacent independent events can turn one into the other.
 2. The reordered log keeps every event and never swaps a dependent pair.
 3. Two reads of the same resource never count as a conflict.
-4. Every difference that I'm shown is real: one log has the event more often than the other, or two conflicting events ran in opposite orders.
+4. Every difference that I'm shown is real: one log has the event more often than the other, or two paired events conflict and ran in opposite orders.
 5. No root cause is hidden from me. A difference with nothing different before it is among the earliest, and every other one is downstream of one that is.
-6. The order of independent events never changes what I'm told, apart from the positions.
+6. The order of independent events never changes the pairs or the divergences, apart from their positions.
+
+## Other rules
+- An event's reads and writes are sets, so their order and repeats don't matter. An event that lists a resource in both isn't equal to one that only writes it. Labels and resources are compared byte for byte.
+- Repeats of an event are paired in order. If one log has more of them, the ones left out are those that leave the rest best lined up with the conflicting events that both logs have equally often. On a tie, the last are left out.
+- For each paired event and each of its resources, a reversal is listed with the first write that overtook it, in each direction. So of any two events that are reversed, at least one is in a listed reversal.
+- Divergences can form a knot, in which each is downstream of the others. If none of them has a past that both logs share, and nothing outside leads to the knot, its first divergence is listed as earliest.
+- Divergences are listed by the length of the chain of dependencies before them, and then by their events' labels, and not by position. One that's downstream of several earliest ones names the first as its cause.
+- The reordering always takes, of the events that could come next, the one that the first log has soonest. An extra event goes as early as its dependencies allow. That needn't give the shortest possible diff.
+- A report shows a control character in a label or a resource as U+FFFD, so each divergence takes one line.
