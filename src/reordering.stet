@@ -12,6 +12,7 @@ pub fn reorder(take dependencies: List<List<Size>>, in_first: [Size?]) -> List<S
     every each in direct { each < at }
   }
 
+  claim terminates
   claim has_each_once(result, in_first.size)
   claim follows(result, old dependencies)
 
@@ -29,6 +30,7 @@ pub fn reorder(take dependencies: List<List<Size>>, in_first: [Size?]) -> List<S
   // The dependency that each event last had to wait for, or -1.
   spec var blockers = List<Int>.filled(size, -1)
   while candidates.pop((a, b) => is_sooner(in_first, a, b)) is some(at) {
+    decreases (is_placed.count(each => not each), candidates.size)
     invariant dependencies.size == size
       and is_placed.size == size
       and waiting_for.size == size
