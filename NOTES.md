@@ -14,7 +14,7 @@
 
 ## Other rules
 - An event's reads and writes are sets, so their order and repeats don't matter. An event that lists a resource in both isn't equal to one that only writes it. Labels and resources are compared byte for byte.
-- Repeats of an event are paired in order. If one log has more of them, the ones left out are those that leave the rest best lined up with the conflicting events that both logs have equally often. On a tie, the last are left out.
+- Repeats of an event are paired in order. If one log has more of them, the ones left out are those that leave the rest best lined up with the conflicting events that both logs have equally often. That is, each repeat counts the earlier reads and writes by such events that conflict with its own, and the pairs' counts differ as little as they can in total. On a tie, the last are left out.
 - For each paired event and each of its resources, a reversal is listed with the first write that overtook it, in each direction. So of any two events that are reversed, at least one is in a listed reversal.
 - Divergences can form a knot, in which each is downstream of the others. If none of them has a past that both logs share, and nothing outside leads to the knot, its first divergence is listed as earliest.
 - Divergences are listed by the length of the chain of dependencies before them, and then by their events' labels, and not by position. One that's downstream of several earliest ones names the first as its cause.

@@ -35,15 +35,16 @@ pub fn find_stamps(log: [Event], is_landmark: [Bool]) -> List<Int> {
 // `balance` less that stamp. Costs omit a constant, so they only compare within a level.
 data Level { left_out: Size, cost: Int, balance: Int }
 
-// Returns a flag for each of the longer list's stamps, with as many set as the shorter list has.
-// Pairing those in order gives the least total distance. Both lists have to be sorted.
+// Returns the index of one of the longer list's stamps for each of the shorter's. Pairing those in
+// order gives the least total distance, and on a tie the last stamps are left out, so that a start
+// which the lists have in common is always paired. Both lists have to be sorted.
 //
 // This is Karp and Li's linear method. In a merge of the lists, a stamp's level is how far ahead
 // the longer list is. On each level from 1 to the surplus the two lists alternate, and the longer
-// has one stamp over, which can be chosen without regard to other levels. Ties leave out the later
-// stamp, so that a start which the lists have in common is always paired.
-pub fn choose_closest(longer: [Int], shorter: [Int]) -> List<Bool> {
+// has one stamp over, which can be chosen without regard to other levels.
+pub fn choose_closest(longer: [Int], shorter: [Int]) -> List<Size> {
   require longer.size >= shorter.size
+  claim are_indexes(result, longer.size)
 
   surplus = longer.size - shorter.size
   var levels = List<Level>(), passed = 0
@@ -67,5 +68,30 @@ pub fn choose_closest(longer: [Int], shorter: [Int]) -> List<Bool> {
 
   var is_chosen = List.filled(longer.size, true)
   for level in levels { is_chosen[level.left_out] = false }
-  is_chosen
+  prefer_first(longer, is_chosen)
+}
+
+// Returns the chosen stamps' indexes, after trading each for the first equal stamp that's free.
+// Equal stamps tie, but a level can't settle that, since they needn't be on the same one.
+fn prefer_first(stamps: [Int], is_chosen: [Bool]) -> List<Size> {
+  claim are_indexes(result, stamps.size)
+
+  var chosen = List<Size>(), next = 0
+  for at, stamp in stamps {
+    invariant are_indexes(chosen, next) and 0 <= next <= stamps.size
+
+    if not is_chosen[at] { continue }
+    while stamps[next] != stamp { next += 1 }
+    chosen.push(next)
+    next += 1
+  }
+
+  chosen
+}
+
+// The indexes increase, and are all less than `end`.
+spec fn are_indexes(indexes: [Size], end: Int) -> Bool {
+  every later in 0..indexes.size {
+    indexes[later] < end and every nth in 0..later { indexes[nth] < indexes[later] }
+  }
 }

@@ -19,18 +19,26 @@ fn least_distance(longer: [Int], shorter: [Int]) -> Int {
 type Stamp = Int where 0 <= it <= 12
 type Stamps = List<Stamp> where it.size <= 10
 
-test "no other choice of stamps is closer" (one: Stamps, other: Stamps) {
+test "no other choice of stamps is closer, or as close and sooner" (one: Stamps, other: Stamps) {
   (longer, shorter) = if one.size >= other.size { (one, other) } else { (other, one) }
   check_choice(longer.map(stamp => Int(stamp)).sorted(), shorter.map(stamp => Int(stamp)).sorted())
 }
 
 fn check_choice(longer: [Int], shorter: [Int]) {
-  var chosen = List<Int>(), distance = 0
-  for at, is_chosen in choose_closest(longer, shorter) {
-    if is_chosen { chosen.push(longer[at]) }
-  }
-
+  chosen = choose_closest(longer, shorter)
+  var distance = 0
   expect chosen.size == shorter.size
-  for nth, stamp in chosen { distance += (stamp - shorter[nth]).abs() }
+  for nth, at in chosen { distance += (longer[at] - shorter[nth]).abs() }
   expect distance == least_distance(longer, shorter)
+
+  // Each stamp is chosen unless that would add to the distance.
+  var passed = 0
+  for at, stamp in longer {
+    if passed == shorter.size { break }
+    if_chosen =
+      (stamp - shorter[passed]).abs() + least_distance(longer[at + 1..], shorter[passed + 1..])
+
+    expect chosen.has(at) == (if_chosen == least_distance(longer[at..], shorter[passed..]))
+    if chosen.has(at) { passed += 1 }
+  }
 }

@@ -148,13 +148,7 @@ fn closest(positions: [Size], stamps: [Int], targets: [Int]) -> List<Size> {
   proved require is_increasing(positions)
   claim is_increasing(result) and every at in result { positions.has(at) }
 
-  is_chosen = choose_closest(positions.map(at => stamps[at]), targets)
-  var chosen = List<Size>()
-  for nth, at in positions {
-    if is_chosen[nth] { chosen.push(at) }
-  }
-
-  chosen
+  choose_closest(positions.map(at => stamps[at]), targets).map(nth => positions[nth])
 }
 
 // The two directions agree, and only join equal events.

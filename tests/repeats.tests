@@ -1,0 +1,109 @@
+// Which repeats of an event are paired, when one log has more of them.
+
+import ../tracediff { Event, Pair, compare }
+import ./samples { Edit, Sample, all_logs, edited, log, sample_log }
+
+fn pairs(first: Str, second: Str) -> List<(Size, Size)> {
+  compare(log(first), log(second)).pairs.map(pair => (pair.first, pair.second))
+}
+
+test "of repeats on the same side of a write, the last are left out" {
+  expect pairs("w:X a:x", "a:x a:x w:X") == [(0, 2), (1, 0)]
+  expect pairs("a:x a:x w:X", "w:X a:x") == [(0, 1), (2, 0)]
+  expect pairs("a:x w:X", "w:X a:x a:x") == [(0, 1), (1, 0)]
+  expect pairs("w:X a:x a:x", "a:x a:x a:x a:x w:X") == [(0, 4), (1, 0), (2, 1)]
+}
+
+test "of two repeats that are equally far off, in opposite directions, the last is left out" {
+  expect pairs("v:X a:x w:X", "a:x v:X w:X a:x") == [(0, 1), (1, 0), (2, 2)]
+}
+
+// An event's uses of resources, each with whether it's a write.
+fn uses(event: Event) -> List<(Text, Bool)> {
+  event.reads.map(name => (name, false)) + event.writes.map(name => (name, true))
+}
+
+// Counts the uses that come before this event's and conflict with them, by events that both logs
+// have equally often.
+fn progress(events: [Event], at: Size, other: [Event]) -> Int {
+  var count = 0
+  for earlier in events[..at] {
+    if events.count(one => one == earlier) != other.count(one => one == earlier) { continue }
+    for (name, is_write) in uses(earlier) {
+      count += uses(events[at]).count(use => use.0 == name and (use.1 or is_write))
+    }
+  }
+
+  count
+}
+
+// Returns every way to keep this many of the positions, beginning with those that keep the soonest.
+fn choices(positions: [Size], count: Int) -> List<List<Size>> {
+  if count == 0 { return [[]] }
+  if positions.size < count { return [] }
+  choices(positions[1..], count - 1).map(rest => positions[..1] + rest)
+    + choices(positions[1..], count)
+}
+
+fn positions_of(event: Event, events: [Event]) -> List<Size> {
+  List<Size>.filled_by(events.size, at => at).filter(at => events[at] == event)
+}
+
+// Tries every way to pair each event's repeats in order, and keeps the first of the best.
+fn expected_pairs(first: [Event], second: [Event]) -> List<Pair> {
+  first_progress = List.filled_by(first.size, at => progress(first, at, second))
+  second_progress = List.filled_by(second.size, at => progress(second, at, first))
+  var expected = List<Pair>()
+  for event in Set.of(first) {
+    here = positions_of(event, first)
+    there = positions_of(event, second)
+    count = min(here.size, there.size)
+    var best = List<Pair>(), least = Int.max_value()
+    for left in choices(here, count) {
+      for right in choices(there, count) {
+        way = List.filled_by(count, nth => Pair { first: left[nth], second: right[nth] })
+        distance =
+          way.sum(pair => (first_progress[pair.first] - second_progress[pair.second]).abs())
+        if distance < least {
+          best = way
+          least = distance
+        }
+      }
+    }
+
+    expected += best
+  }
+
+  expected.sorted_by(pair => pair.first)
+}
+
+test "the repeats of every two short logs are paired as the model says" {
+  logs = all_logs(log(each("a:x w:X", "a:xY w:Xy")), 6)
+  for first in logs {
+    for second in logs {
+      expect compare(first, second).pairs == expected_pairs(first, second)
+    }
+  }
+}
+
+// The model's time is exponential in an event's repeats, so these lists are bounded.
+type Samples = List<Sample> where it.size <= 16
+type Edits = List<Edit> where it.size <= 6
+type Picks = List<u8> where it.size <= 12
+
+test "the repeats of edited logs are paired as the model says" (samples: Samples, edits: Edits) {
+  first = sample_log(samples)
+  second = edited(first, edits)
+  expect compare(first, second).pairs == expected_pairs(first, second)
+}
+
+test "repeats that are scattered among the same events are paired as the model says" (
+  samples: Samples,
+  first_picks: Picks,
+  second_picks: Picks,
+) {
+  common = sample_log(samples.filter(sample => sample is not :read_both))
+  first = edited(common, first_picks.map(at => Edit.insert(at, :read_both)))
+  second = edited(common, second_picks.map(at => Edit.insert(at, :read_both)))
+  expect compare(first, second).pairs == expected_pairs(first, second)
+}
