@@ -47,11 +47,12 @@ For all logs, whenever `compare` returns:
 - Two logs are called equivalent exactly when swapping adjacent independent events can turn one into the other.
 - The reordering has every event of the second log once, and never swaps two that conflict.
 - Two events conflict exactly when one writes a resource that the other uses, so two reads never do.
-- Each pair joins equal events. Each reported reversal is of two conflicting events that come in opposite orders, and no paired event is reported as missing or extra.
+- The pairs join equal events one to one, and the repeats of an event in order. As many events as possible are paired, and every other one is reported.
+- Every divergence is real, and is reported once. A missing or extra event is unpaired, and its log has it more often than the other does. A reversal is of two of the pairs, whose events conflict and come in opposite orders.
 
 ## What's only tested
 These are checked on examples, and on generated logs against slow, plain models:
-- As many events as possible are paired, and every other one is reported. So is the choice of which repeats to pair, and of which reversals to list.
+- Which repeats are paired when one log has more of them, and which reversals are listed.
 - Which divergences are earliest, and what each other one is downstream of.
 - Shuffling independent events changes nothing in the pairs and divergences but the positions.
 - The reordering resembles the first log, and equals it if the logs are equivalent.

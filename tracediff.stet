@@ -8,7 +8,7 @@ import ./src/causes { find_causes }
 import ./src/dependencies { find_dependencies }
 import ./src/divergences { find_divergences }
 import ./src/events { conflict }
-import ./src/pairing { pair_events }
+import ./src/pairing { has_more, pair_events }
 import ./src/ranking { sort_divergences }
 import ./src/reordering { conflicts_follow, has_each_once, reorder, swaps_no_conflict }
 import ./src/swaps { are_equivalent, equivalent_is_match, match_is_equivalent }
@@ -38,11 +38,28 @@ pub fn Comparison.is_equivalent(self) -> Bool { @earliest.is_empty() and @downst
 
 pub fn compare(first: [Event], second: [Event]) -> Comparison {
   claim result.is_equivalent() == are_equivalent(first, second)
+
+  // The pairs join equal events one to one, and the repeats of an event in order.
   claim every pair in result.pairs { joins_equal_events(pair, first, second) }
-  claim every each in result.earliest { is_difference(each, result.pairs, first, second) }
-  claim every each in result.downstream {
-    is_difference(each.divergence, result.pairs, first, second)
+  claim every later, b in result.pairs {
+    every a in result.pairs[..later] {
+      a.first < b.first
+        and a.second != b.second
+        and (first[a.first] != first[b.first] or a.second < b.second)
+    }
   }
+
+  // Every event that's left over is reported, and only real differences are.
+  claim every at in 0..first.size {
+    (any pair in result.pairs { pair.first == at }) or result.divergences().has(:missing(at))
+  }
+
+  claim every at in 0..second.size {
+    (any pair in result.pairs { pair.second == at }) or result.divergences().has(:extra(at))
+  }
+
+  claim every each in result.divergences() { is_difference(each, result.pairs, first, second) }
+  claim every each in result.divergences() { result.divergences().count_of(each) == 1 }
 
   claim has_each_once(result.reordering, second.size)
   claim swaps_no_conflict(result.reordering, second)
@@ -102,6 +119,10 @@ fn mention(pair: Pair, first: [Event]) -> Text {
   "\"{first[pair.first].label}\" (first[{pair.first}], second[{pair.second}])"
 }
 
+spec fn Comparison.divergences(self) -> [Divergence] {
+  @earliest + @downstream.map(each => each.divergence)
+}
+
 spec fn joins_equal_events(pair: Pair, first: [Event], second: [Event]) -> Bool {
   pair.first < first.size and pair.second < second.size and first[pair.first] == second[pair.second]
 }
@@ -113,10 +134,16 @@ spec fn is_difference(
   second: [Event],
 ) -> Bool {
   match divergence {
-    :missing(at) => at < first.size and every pair in pairs { pair.first != at }
-    :extra(at) => at < second.size and every pair in pairs { pair.second != at }
+    :missing(at) => at < first.size
+      and has_more(first, second, first[at])
+      and every pair in pairs { pair.first != at }
+    :extra(at) => at < second.size
+      and has_more(second, first, second[at])
+      and every pair in pairs { pair.second != at }
     :reversed(before, after) => {
-      joins_equal_events(before, first, second)
+      pairs.has(before)
+        and pairs.has(after)
+        and joins_equal_events(before, first, second)
         and joins_equal_events(after, first, second)
         and before.first < after.first
         and after.second < before.second

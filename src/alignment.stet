@@ -44,12 +44,18 @@ data Level { left_out: Size, cost: Int, balance: Int }
 // has one stamp over, which can be chosen without regard to other levels.
 pub fn choose_closest(longer: [Int], shorter: [Int]) -> List<Size> {
   require longer.size >= shorter.size
-  claim are_indexes(result, longer.size)
+  claim result.size == shorter.size and are_indexes(result, longer.size)
 
   surplus = longer.size - shorter.size
   var levels = List<Level>(), passed = 0
   for at, stamp in longer {
+    invariant min(surplus, at - passed) <= levels.size <= surplus and 0 <= passed <= shorter.size
+    invariant leave_out_different(levels, at)
+
     while passed < shorter.size and shorter[passed] <= stamp {
+      invariant min(surplus, at - passed) <= levels.size <= surplus and 0 <= passed <= shorter.size
+      invariant leave_out_different(levels, at)
+
       if edit levels.get(at - passed - 1) is some(level) { level.balance += 2 * shorter[passed] }
       passed += 1
     }
@@ -67,18 +73,26 @@ pub fn choose_closest(longer: [Int], shorter: [Int]) -> List<Size> {
   }
 
   var is_chosen = List.filled(longer.size, true)
-  for level in levels { is_chosen[level.left_out] = false }
+  for nth, level in levels {
+    invariant is_chosen.size == longer.size and is_chosen.count_of(true) == longer.size - nth
+    invariant every later in nth..levels.size { is_chosen[levels[later].left_out] }
+
+    is_chosen[level.left_out] = false
+  }
+
   prefer_first(longer, is_chosen)
 }
 
 // Returns the chosen stamps' indexes, after trading each for the first equal stamp that's free.
 // Equal stamps tie, but a level can't settle that, since they needn't be on the same one.
 fn prefer_first(stamps: [Int], is_chosen: [Bool]) -> List<Size> {
-  claim are_indexes(result, stamps.size)
+  proved require is_chosen.size == stamps.size
+  claim result.size == is_chosen.count_of(true) and are_indexes(result, stamps.size)
 
   var chosen = List<Size>(), next = 0
   for at, stamp in stamps {
     invariant are_indexes(chosen, next) and 0 <= next <= stamps.size
+    invariant chosen.size == is_chosen[..at].count_of(true)
 
     if not is_chosen[at] { continue }
     while stamps[next] != stamp { next += 1 }
@@ -93,5 +107,13 @@ fn prefer_first(stamps: [Int], is_chosen: [Bool]) -> List<Size> {
 spec fn are_indexes(indexes: [Size], end: Int) -> Bool {
   every later in 0..indexes.size {
     indexes[later] < end and every nth in 0..later { indexes[nth] < indexes[later] }
+  }
+}
+
+// Each level leaves out a stamp of its own, from those before `end`.
+spec fn leave_out_different(levels: [Level], end: Int) -> Bool {
+  every later in 0..levels.size {
+    levels[later].left_out < end
+      and every nth in 0..later { levels[nth].left_out != levels[later].left_out }
   }
 }

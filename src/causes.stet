@@ -27,12 +27,17 @@ pub fn find_causes(
   claim result.earliest.size + result.downstream.size == divergences.size
   claim every each in result.earliest { divergences.has(each) }
   claim every each in result.downstream { divergences.has(each.divergence) }
+  claim is_permutation(
+    result.earliest + result.downstream.map(each => each.divergence),
+    divergences,
+  )
 
   merged = merge(first_dependencies, second_dependencies, in_first)
   is_earliest = merged.choose_earliest(divergences)
   var earliest = List<Divergence>(), later = List<Divergence>()
   for at, divergence in divergences {
     invariant earliest.size + later.size == at
+    invariant is_permutation(earliest + later, divergences[..at])
     invariant every each in later { divergences.has(each) }
 
     if is_earliest[at] { earliest.push(divergence) } else { later.push(divergence) }
@@ -42,7 +47,9 @@ pub fn find_causes(
   causes = merged.graph.reversed().first_goal(earliest.map(each => merged.node_of(each)))
 
   var downstream = List<Consequence>()
-  for divergence in later {
+  for nth, divergence in later {
+    invariant downstream.map(each => each.divergence) == later[..nth]
+
     cause = causes[merged.node_of(divergence)] else panic("an earliest divergence leads to it")
     downstream.push(Consequence { divergence, cause })
   }

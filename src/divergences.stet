@@ -13,6 +13,9 @@ pub fn find_divergences(first: [Event], second: [Event], pairing: Pairing) -> Li
   proved require is_pairing(pairing, first, second)
   claim every each in result { is_real(each, first, pairing) }
   claim result.is_empty() == is_match(pairing, first)
+  claim every at, partner in pairing.in_second { partner is not none or result.has(:missing(at)) }
+  claim every at, partner in pairing.in_first { partner is not none or result.has(:extra(at)) }
+  claim every each in result { result.count_of(each) == 1 }
 
   var found = Set<Divergence>()
   for at, partner in pairing.in_second {
@@ -20,9 +23,14 @@ pub fn find_divergences(first: [Event], second: [Event], pairing: Pairing) -> Li
   }
 
   for at, partner in pairing.in_first {
+    invariant every done in 0..at {
+      pairing.in_first[done] is not none or found.has(:extra(done))
+    }
+
     if partner is none { found.add(:extra(at)) }
   }
 
+  spec unpaired = found
   spec is_all_paired = found.is_empty()
   prove if is_all_paired {
     every partner in pairing.in_second { partner is not none }
@@ -34,10 +42,15 @@ pub fn find_divergences(first: [Event], second: [Event], pairing: Pairing) -> Li
 
   // One of two conflicting events is a write, which overtakes the other in one of the directions.
   forward = find_overtakes(first, pairing.in_second)
-  for (event, write) in forward { found.add(:reversed(event, write)) }
+  for (event, write) in forward {
+    invariant every each in unpaired { found.has(each) }
+
+    found.add(:reversed(event, write))
+  }
 
   backward = find_overtakes(second, pairing.in_first)
   for nth, (event, write) in backward {
+    invariant every each in unpaired { found.has(each) }
     invariant every each in found { is_real(each, first, pairing) }
     invariant found.is_empty() == (is_all_paired and forward.is_empty() and nth == 0)
 

@@ -13,12 +13,12 @@ pub data Pairing { in_second: List<Size?>, in_first: List<Size?> }
 
 // Returns the pairs in the first log's order.
 pub fn Pairing.pairs(self) -> List<Pair> {
-  claim every pair in result {
-    pair.first < @in_second.size and @in_second[pair.first] == some(pair.second)
-  }
+  claim are_pairs(result, @in_second)
 
   var pairs = List<Pair>()
   for first, partner in @in_second {
+    invariant are_pairs(pairs, @in_second[..first])
+
     if partner is some(second) { pairs.push(Pair { first, second }) }
   }
 
@@ -32,6 +32,9 @@ data Occurrences { first: List<Size> = [], second: List<Size> = [] }
 // them changes nothing, so they're paired in order.
 pub fn pair_events(first: [Event], second: [Event]) -> Pairing {
   claim is_pairing(result, first, second)
+  claim leaves_only_surplus(result.in_second, first, second)
+  claim leaves_only_surplus(result.in_first, second, first)
+  claim keeps_repeats_in_order(result.in_second, first)
   claim if have_same_events(first, second) { pairs_by_repeat(result, first, second) }
 
   var occurrences = find_occurrences(first, second)
@@ -54,6 +57,19 @@ pub fn pair_events(first: [Event], second: [Event]) -> Pairing {
     invariant is_pairing(pairing, first, second)
     invariant every at in 0..first.size {
       if _rest.has(first[at]) { pairing.in_second[at] is none }
+    }
+
+    invariant keeps_repeats_in_order(pairing.in_second, first)
+    invariant every at in 0..first.size {
+      _rest.has(first[at])
+        or pairing.in_second[at] is not none
+        or has_more(first, second, first[at])
+    }
+
+    invariant every at in 0..second.size {
+      _rest.has(second[at])
+        or pairing.in_first[at] is not none
+        or has_more(second, first, second[at])
     }
 
     invariant if is_balanced {
@@ -117,7 +133,11 @@ fn find_occurrences(first: [Event], second: [Event]) -> Map<Event, Occurrences> 
 // Leaves each event with equally many positions in the two logs.
 fn drop_surplus(edit occurrences: Map<Event, Occurrences>, first: [Event], second: [Event]) {
   proved require are_occurrences(occurrences, first, second)
+  proved require has_every_occurrence(occurrences, first, first.size, second, second.size)
   claim are_occurrences(occurrences, first, second)
+  claim (every event in first { occurrences.has(event) })
+    and every event in second { occurrences.has(event) }
+  claim every event, found in occurrences { lacks_only_surplus(found, event, first, second) }
   claim if every _, found in old occurrences { found.first.size == found.second.size } {
     identical(occurrences, old occurrences)
   }
@@ -134,6 +154,14 @@ fn drop_surplus(edit occurrences: Map<Event, Occurrences>, first: [Event], secon
   second_stamps = find_stamps(second, second_landmarks)
   for _, edit found in occurrences {
     invariant are_occurrences(occurrences, first, second)
+    invariant every event, each in occurrences {
+      if _rest.has(event) {
+        are_all_positions(each.first, event, first, first.size)
+          and are_all_positions(each.second, event, second, second.size)
+      } else {
+        lacks_only_surplus(each, event, first, second)
+      }
+    }
 
     if found.first.size > found.second.size {
       found.first = closest(found.first, first_stamps, found.second.map(at => second_stamps[at]))
@@ -146,9 +174,25 @@ fn drop_surplus(edit occurrences: Map<Event, Occurrences>, first: [Event], secon
 // Returns one of the positions for each target, which is a stamp in the other log.
 fn closest(positions: [Size], stamps: [Int], targets: [Int]) -> List<Size> {
   proved require is_increasing(positions)
+  claim result.size == targets.size
   claim is_increasing(result) and every at in result { positions.has(at) }
 
   choose_closest(positions.map(at => stamps[at]), targets).map(nth => positions[nth])
+}
+
+// The pairs are exactly those that `partners` gives, in order.
+pub spec fn are_pairs(pairs: [Pair], partners: [Size?]) -> Bool {
+  (every pair in pairs {
+    pair.first < partners.size and partners[pair.first] == some(pair.second)
+  })
+    and (every at in 0..partners.size {
+      if partners[at] is some(partner) {
+        any pair in pairs { pair.first == at and pair.second == partner }
+      }
+    })
+    and every later in 0..pairs.size {
+      every nth in 0..later { pairs[nth].first < pairs[later].first }
+    }
 }
 
 // The two directions agree, and only join equal events.
@@ -166,6 +210,37 @@ spec fn leads_back(there: [Size?], back: [Size?], log: [Event], other: [Event]) 
         and again == at
     }
   }
+}
+
+// An event is only left unpaired if this log has it more often than the other.
+pub spec fn leaves_only_surplus(partners: [Size?], log: [Event], other: [Event]) -> Bool {
+  partners.size == log.size
+    and every at in 0..log.size { partners[at] is not none or has_more(log, other, log[at]) }
+}
+
+pub spec fn has_more(log: [Event], other: [Event], event: Event) -> Bool {
+  log.count_of(event) > other.count_of(event)
+}
+
+pub spec fn keeps_repeats_in_order(partners: [Size?], log: [Event]) -> Bool {
+  partners.size == log.size and every later in 0..log.size {
+    every at in 0..later {
+      if log[at] == log[later] and partners[at] is some(a) and partners[later] is some(b) { a < b }
+    }
+  }
+}
+
+// Both logs have equally many positions left, and one has only lost some if it had more.
+spec fn lacks_only_surplus(
+  found: Occurrences,
+  event: Event,
+  first: [Event],
+  second: [Event],
+) -> Bool {
+  found.first.size == found.second.size
+    and (has_more(first, second, event) or are_all_positions(found.first, event, first, first.size))
+    and (has_more(second, first, event)
+      or are_all_positions(found.second, event, second, second.size))
 }
 
 spec fn are_occurrences(found: Map<Event, Occurrences>, first: [Event], second: [Event]) -> Bool {
