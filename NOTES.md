@@ -17,6 +17,7 @@
 - Repeats of an event are paired in order. If one log has more of them, the ones left out are those that leave the rest best lined up with the conflicting events that both logs have equally often. That is, each repeat counts the earlier reads and writes by such events that conflict with its own, and the pairs' counts differ as little as they can in total. On a tie, the last are left out.
 - For each paired event and each of its resources, a reversal is listed with the first write that overtook it, in each direction. So of any two events that are reversed, at least one is in a listed reversal.
 - Divergences can form a knot, in which each is downstream of the others. If none of them has a past that both logs share, and nothing outside leads to the knot, its first divergence is listed as earliest.
-- Divergences are listed by the length of the chain of dependencies before them, and then by their events' labels, and not by position. One that's downstream of several earliest ones names the first as its cause.
+- Divergences are listed by the event at which they begin: by the length of the longest chain of dependencies before it, and then by its label, reads and writes. Only equal events go by position, with the first log's ahead. A reversal begins in each log at whichever of its events that log has first, and is listed by the sooner of those two and then by the other.
+- A divergence that's downstream of several earliest ones names the first as its cause.
 - The reordering always takes, of the events that could come next, the one that the first log has soonest. An extra event goes as early as its dependencies allow. That needn't give the shortest possible diff.
 - A report shows a control character in a label or a resource as U+FFFD, so each divergence takes one line.

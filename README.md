@@ -54,6 +54,7 @@ For all logs, whenever `compare` returns:
 These are checked on examples, and on generated logs against slow, plain models:
 - Which repeats are paired when one log has more of them, and which reversals are listed.
 - Which divergences are earliest, and what each other one is downstream of.
+- The order in which the divergences are listed.
 - Shuffling independent events changes nothing in the pairs and divergences but the positions.
 - The reordering resembles the first log, and equals it if the logs are equivalent.
 

@@ -1,5 +1,5 @@
 import ../tracediff { Comparison, Divergence, Event, Pair, compare }
-import ./model { after_common_start, are_dependent, could_be_next }
+import ./model { after_common_start, are_dependent, could_be_next, depths }
 import ./samples { Edit, Sample, all_logs, edited, log, sample_log }
 
 // Lists each earliest divergence with its consequences. "-a" is missing, "+a" is extra, and "a/b"
@@ -54,6 +54,23 @@ test "a knot isn't earliest if something outside it comes before" {
 
 test "missing and extra events can form a knot too" {
   expect outline("a:P old:PQ b:Q", "b:Q new:PQ a:P") == ["+new -old"]
+}
+
+test "divergences are listed by the chain before them, and then by label" {
+  expect outline("s:X a:X c:Y b:Z", "s:X") == ["-b", "-c", "-a"]
+  expect outline("b:X d:Y", "c:Z a:W") == ["+a", "-b", "+c", "-d"]
+  expect outline("s:X t:X a:X u:Y z:Y", "s:X t:X u:Y") == ["-z", "-a"]
+}
+
+test "a reversal is listed by the sooner of its two starts, and then by the other" {
+  expect outline("m:Z s:X z:X a:XY", "s:X a:XY z:X") == ["-m", "z/a"]
+  expect outline("m:Z z:X a:X", "a:X z:X") == ["z/a", "-m"]
+  expect outline("a:X c:x b:x", "c:x b:x a:X") == ["a/b", "a/c"]
+}
+
+test "a divergence with two causes is put under the one that's listed first" {
+  expect outline("b:X a:Y c:xy", "") == ["-a -c", "-b"]
+  expect outline("s:Y b:X a:Y c:xy", "s:Y") == ["-b -c", "-a"]
 }
 
 test "dropping any one event is the only divergence" (samples: List<Sample>, at: u8) {
@@ -121,10 +138,33 @@ fn stopping_points(first: [Event], second: [Event], pairs: [Pair]) -> List<Diver
   found
 }
 
+// Where a divergence begins, as positions in the two logs laid end to end.
+fn starts_of(divergence: Divergence, first_size: Size) -> List<Int> {
+  match divergence {
+    :missing(at) => [at]
+    :extra(at) => [first_size + at]
+    :reversed(before, after) => [before.first, first_size + after.second]
+  }
+}
+
+// Sorts divergences in the order that NOTES.md gives.
+fn in_listed_order(divergences: [Divergence], first: [Event], second: [Event]) -> List<Divergence> {
+  both = first + second
+  depth = depths(first) + depths(second)
+  divergences.sorted_by(divergence => {
+    starts_of(divergence, first.size)
+      .map(at => (depth[at], copy both[at].label, copy both[at].reads, copy both[at].writes, at))
+      .sorted()
+  })
+}
+
 fn check_causes(first: [Event], second: [Event]) {
   Comparison { pairs, earliest, downstream, .. } = compare(first, second)
-  all = earliest + downstream.map(each => each.divergence)
+  later = downstream.map(each => each.divergence)
+  all = in_listed_order(earliest + later, first, second)
   expect Set.of(all).size == all.size
+  expect earliest == all.filter(each => earliest.has(each))
+  expect later == all.filter(each => later.has(each))
 
   influence = Map.of(all, each => (each, influenced_by(each, first, second, pairs)))
   for each in downstream {
@@ -135,11 +175,13 @@ fn check_causes(first: [Event], second: [Event]) {
   stops = stopping_points(first, second, pairs)
   expect stops.all(stop => earliest.has(stop))
 
-  // Any other earliest divergence stands alone for a knot that nothing outside leads to.
+  // Any other earliest divergence stands alone for a knot that nothing outside leads to, and is the
+  // first in it.
   for knot in earliest.filter(each => not stops.has(each)) {
     for other in all {
       if other == knot or not influence[other].has(events_of(knot, first.size)[0]) { continue }
       expect influence[knot].has(events_of(other, first.size)[0]) and not earliest.has(other)
+      expect not all[all.find(other) else panic("it's one of them")..].has(knot)
     }
   }
 }
@@ -154,6 +196,30 @@ test "the earliest divergences of edited logs are where they stop agreeing" (
 
 test "the earliest divergences of every two short logs are where they stop agreeing" {
   logs = all_logs(log("a:X b:Y c:XY d:xy"), 4)
+  for first in logs {
+    for second in logs { check_causes(first, second) }
+  }
+}
+
+// Few of these events have a past in common, so there are many knots, some downstream of others.
+test "the earliest divergences of jumbled logs are where they stop agreeing" (
+  steps: [(Resource, Resource, u8, u8); 10],
+) {
+  events = List.filled_by(steps.size, at => {
+    Event("{at % 7}", writes: ["{steps[at].0.name}", "{steps[at].1.name}"])
+  })
+
+  positions = List<Size>.filled_by(steps.size, at => at)
+  first = positions.sorted_by(at => steps[at].2).map(at => events[at])
+  second = positions.sorted_by(at => steps[at].3).map(at => events[at])
+  check_causes(first, second)
+  check_causes(first[1..], second[..second.size - 1])
+}
+
+type Resource = p | q | r | s | t | u | v | w
+
+test "divergences whose events have the same label are listed as the model says" {
+  logs = all_logs(log("a:X a:x a:y a:xY"), 3)
   for first in logs {
     for second in logs { check_causes(first, second) }
   }

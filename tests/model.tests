@@ -90,3 +90,18 @@ pub fn could_be_next(events: [Event], left: [Int]) -> List<Int> {
     at => not left.any(earlier => earlier < at and are_dependent(events[earlier], events[at]))
   )
 }
+
+// Returns, for each event, the length of the longest chain of conflicts that ends just before it.
+pub fn depths(events: [Event]) -> List<Int> {
+  var found = List<Int>()
+  for at, event in events {
+    var depth = 0
+    for earlier in 0..at {
+      if are_dependent(events[earlier], event) { depth = max(depth, found[earlier] + 1) }
+    }
+
+    found.push(depth)
+  }
+
+  found
+}
