@@ -45,7 +45,7 @@ Time grows about in proportion to the logs. Two logs of a million events each to
 ## What's proved
 For all logs, whenever `compare` returns:
 - Two logs are called equivalent exactly when swapping adjacent independent events can turn one into the other.
-- The reordering has every event of the second log once, and never swaps two that conflict.
+- The reordering has every event of the second log once, and never swaps two that conflict. If the logs are equivalent, it gives the first log exactly.
 - Two events conflict exactly when one writes a resource that the other uses, so two reads never do.
 - The pairs join equal events one to one, and the repeats of an event in order. As many events as possible are paired, and every other one is reported.
 - Every divergence is real, and is reported once. A missing or extra event is unpaired, and its log has it more often than the other does. A reversal is of two of the pairs, whose events conflict and come in opposite orders.
@@ -56,6 +56,6 @@ These are checked on examples, and on generated logs against slow, plain models:
 - Which divergences are earliest, and what each other one is downstream of.
 - The order in which the divergences are listed.
 - Shuffling independent events changes nothing in the pairs and divergences but the positions.
-- The reordering resembles the first log, and equals it if the logs are equivalent.
+- How closely the reordering resembles the first log, if the logs aren't equivalent.
 
 The report's text, and speed on long logs (test/large.stet), are tested on examples alone. Nothing proves that a call can't panic. `compare` does if the logs have more than 2^30 events or dependencies between them, and `report` and `describe` may if they're given other logs than the ones that were compared.

@@ -10,7 +10,9 @@ import ./src/divergences { find_divergences }
 import ./src/events { conflict }
 import ./src/pairing { has_more, pair_events }
 import ./src/ranking { sort_divergences }
-import ./src/reordering { conflicts_follow, has_each_once, reorder, swaps_no_conflict }
+import ./src/reordering {
+  conflicts_follow, has_each_once, match_is_restored, reorder, swaps_no_conflict,
+}
 import ./src/swaps { are_equivalent, equivalent_is_match, match_is_equivalent }
 
 pub type Event = events.Event
@@ -63,6 +65,7 @@ pub fn compare(first: [Event], second: [Event]) -> Comparison {
 
   claim has_each_once(result.reordering, second.size)
   claim swaps_no_conflict(result.reordering, second)
+  claim if are_equivalent(first, second) { result.reordering.map(at => second[at]) == first }
 
   paired = pair_events(first, second)
   first_dependencies = find_dependencies(first)
@@ -81,6 +84,10 @@ pub fn compare(first: [Event], second: [Event]) -> Comparison {
   spec dependencies = second_dependencies
   order = reorder(second_dependencies, paired.in_first)
   proof conflicts_follow(order, dependencies, second)
+  prove if found.is_empty() { order.map(at => second[at]) == first } by {
+    match_is_restored(order, dependencies, paired, first, second)
+  }
+
   Comparison {
     pairs: paired.pairs(),
     earliest: split.earliest,

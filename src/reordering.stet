@@ -1,7 +1,9 @@
 // Reorders the second log to resemble the first.
 
 import ./dependencies { are_dependencies }
+import ./divergences { is_match }
 import ./events { Event, conflict }
+import ./pairing { Pairing, is_pairing }
 
 // Returns the second log's positions in their new order. Of the events whose dependencies have all
 // been placed, the next is always the one that the first log has soonest. An extra event goes as
@@ -15,6 +17,7 @@ pub fn reorder(take dependencies: List<List<Size>>, in_first: [Size?]) -> List<S
   claim terminates
   claim has_each_once(result, in_first.size)
   claim follows(result, old dependencies)
+  claim takes_soonest(result, old dependencies, in_first)
 
   size = in_first.size
   var order = List<Size>(), is_placed = List.filled(size, false)
@@ -23,7 +26,9 @@ pub fn reorder(take dependencies: List<List<Size>>, in_first: [Size?]) -> List<S
   var candidates = Heap<Size>(), waiting_for = List.filled(size, List<Size>())
   for at in 0..size {
     invariant every each: Size { candidates.items().count_of(each) == Int(each < at) }
+    invariant is_heap(candidates.items(), (a, b) => is_sooner(in_first, a, b))
 
+    proof is_valid_order(candidates.items() + [at], in_first)
     candidates.push(at, (a, b) => is_sooner(in_first, a, b))
   }
 
@@ -65,12 +70,33 @@ pub fn reorder(take dependencies: List<List<Size>>, in_first: [Size?]) -> List<S
     }
 
     invariant follows(order, old dependencies)
+    invariant is_heap(candidates.items(), (a, b) => is_sooner(in_first, a, b))
+    invariant every each in 0..size {
+      every unmet in dependencies[each] { (old dependencies)[each].has(unmet) }
+    }
+
+    invariant every each in 0..size {
+      blockers[each] < 0 or any needed in (old dependencies)[each] { needed == blockers[each] }
+    }
+
+    invariant is_strict_weak_order(candidates.items(), (a, b) => is_sooner(in_first, a, b)) by {
+      is_valid_order(candidates.items(), in_first)
+    }
+
+    invariant takes_soonest(order, old dependencies, in_first)
 
     prove at < size and not is_placed[at] and is_free(at, blockers, is_placed)
     if last_unplaced(edit dependencies[at], is_placed) is some(dependency) {
       waiting_for[dependency].push(at)
       spec blockers[at] = dependency
       continue
+    }
+
+    prove every each in 0..size {
+      if is_ready(each, order, old dependencies) { not is_sooner(in_first, each, at) }
+    } by {
+      prove not is_placed[each] and is_free(each, blockers, is_placed)
+      prove each == at or candidates.items().has(each)
     }
 
     order.push(at)
@@ -82,6 +108,9 @@ pub fn reorder(take dependencies: List<List<Size>>, in_first: [Size?]) -> List<S
           == before.count_of(each) + waiting_for[at][..nth].count_of(each)
       }
 
+      invariant is_heap(candidates.items(), (a, b) => is_sooner(in_first, a, b))
+
+      proof is_valid_order(candidates.items() + [waiter], in_first)
       candidates.push(waiter, (a, b) => is_sooner(in_first, a, b))
     }
   }
@@ -92,6 +121,12 @@ pub fn reorder(take dependencies: List<List<Size>>, in_first: [Size?]) -> List<S
 
 fn is_sooner(in_first: [Size?], a: Size, b: Size) -> Bool {
   (in_first[a] else -1, a) < (in_first[b] else -1, b)
+}
+
+// A heap only works if its order is a valid one.
+proof fn is_valid_order(events: [Size], in_first: [Size?]) {
+  require every at in events { at < in_first.size }
+  claim is_strict_weak_order(events, (a, b) => is_sooner(in_first, a, b))
 }
 
 // Drops the placed events that it passes, so that no dependency is looked at again once it's met.
@@ -120,6 +155,25 @@ spec fn follows(order: [Size], dependencies: [List<Size>]) -> Bool {
       any sooner in 0..nth { order[sooner] == needed }
     }
   }
+}
+
+// Each event in the order is, of those that could have come next, the one that the first log has
+// soonest.
+pub spec fn takes_soonest(order: [Size], dependencies: [List<Size>], in_first: [Size?]) -> Bool {
+  every nth, at in order {
+    at < in_first.size and every other in 0..in_first.size {
+      if is_ready(other, order[..nth], dependencies) {
+        (in_first[at] else -1) <= (in_first[other] else -1)
+      }
+    }
+  }
+}
+
+// Whether an event is still to be placed, and all its direct dependencies have been.
+spec fn is_ready(at: Int, placed: [Size], dependencies: [List<Size>]) -> Bool {
+  0 <= at < dependencies.size
+    and (every each in placed { each != at })
+    and every needed in dependencies[at] { placed.has(needed) }
 }
 
 // Whether an event isn't waiting for a dependency.
@@ -177,4 +231,58 @@ proof fn conflicts_come_sooner(order: [Size], dependencies: [List<Size>], log: [
   }
 
   if end > 0 { conflicts_come_sooner(order, dependencies, log, end - 1) }
+}
+
+// If the logs match, the first log's next event is always ready, so it's the one that's taken.
+pub proof fn match_is_restored(
+  order: [Size],
+  dependencies: [List<Size>],
+  pairing: Pairing,
+  first: [Event],
+  second: [Event],
+) {
+  require is_pairing(pairing, first, second) and is_match(pairing, first)
+  require are_dependencies(dependencies, second) and has_each_once(order, second.size)
+  require takes_soonest(order, dependencies, pairing.in_first)
+  claim order.size == first.size
+  claim every nth, at in order { at < second.size and second[at] == first[nth] }
+
+  restored_up_to(order.size, order, dependencies, pairing, first, second)
+  if order.size < first.size { prove order.has(pairing.in_second[order.size] else 0) }
+}
+
+proof fn restored_up_to(
+  end: Int,
+  order: [Size],
+  dependencies: [List<Size>],
+  pairing: Pairing,
+  first: [Event],
+  second: [Event],
+) {
+  require is_pairing(pairing, first, second) and is_match(pairing, first)
+  require are_dependencies(dependencies, second) and has_each_once(order, second.size)
+  require takes_soonest(order, dependencies, pairing.in_first) and 0 <= end <= order.size
+  claim end <= first.size
+  claim every nth in 0..end { (pairing.in_first[order[nth]] else -1) == nth }
+
+  if end == 0 { return }
+  last = end - 1
+  restored_up_to(last, order, dependencies, pairing, first, second)
+
+  // No event is placed twice, so this one isn't among the first log's earlier ones.
+  taken = pairing.in_first[order[last]] else 0
+  if taken < last {
+    prove order[taken] == order[last]
+    count_of_repeated(order, taken, last)
+  }
+
+  next = pairing.in_second[last] else 0
+  prove every needed in dependencies[next] { order[..last].has(needed) } by {
+    there = pairing.in_first[needed] else 0
+    prove conflict(first[last], first[there])
+    prove there < last
+    prove order[there] == needed
+  }
+
+  prove is_ready(next, order[..last], dependencies)
 }

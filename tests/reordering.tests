@@ -1,5 +1,5 @@
 import ../tracediff { Event, compare }
-import ./model { are_dependent, pasts, shuffled }
+import ./model { are_dependent, could_be_next, pasts, shuffled }
 import ./samples { Edit, Sample, edited, log, sample_log }
 
 fn reordered(first: [Event], second: [Event]) -> List<Event> {
@@ -58,5 +58,27 @@ test "a reordering only departs from the first log where a dependency forces it 
         expect order[passed_at..].any(at => past[pair.second].has(at))
       }
     }
+  }
+}
+
+test "a reordering always takes an extra event if it can, or else the first log's soonest" (
+  samples: List<Sample>,
+  edits: List<Edit>,
+  swaps: List<u8>,
+) {
+  first = sample_log(samples)
+  second = shuffled(edited(first, edits), swaps)
+  comparison = compare(first, second)
+  var left = List.filled_by(second.size, at => at)
+  for at in comparison.reordering {
+    ready = could_be_next(second, left)
+    extras = ready.filter(each => not comparison.pairs.any(pair => pair.second == each))
+    if extras.first() is some(extra) {
+      expect at == extra
+    } else {
+      expect comparison.pairs.first_where(pair => ready.has(pair.second))?.second == at
+    }
+
+    left.retain(each => each != at)
   }
 }
