@@ -49,6 +49,7 @@ For all logs, whenever `compare` returns:
 - Two events conflict exactly when one writes a resource that the other uses, so two reads never do.
 - The pairs join equal events one to one, and the repeats of an event in order. As many events as possible are paired, and every other one is reported.
 - Every divergence is real, and is reported once. A missing or extra event is unpaired, and its log has it more often than the other does. A reversal is of two of the pairs, whose events conflict and come in opposite orders.
+- Logs that aren't equivalent have an earliest divergence, and each `cause` is a position in `earliest`.
 
 ## What's only tested
 These are checked on examples, and on generated logs against slow, plain models:

@@ -63,6 +63,10 @@ pub fn compare(first: [Event], second: [Event]) -> Comparison {
   claim every each in result.divergences() { is_difference(each, result.pairs, first, second) }
   claim every each in result.divergences() { result.divergences().count_of(each) == 1 }
 
+  // Logs that differ have an earliest divergence, and each `cause` is one of those.
+  claim result.earliest.is_empty() == are_equivalent(first, second)
+  claim every each in result.downstream { each.cause < result.earliest.size }
+
   claim has_each_once(result.reordering, second.size)
   claim swaps_no_conflict(result.reordering, second)
   claim if are_equivalent(first, second) { result.reordering.map(at => second[at]) == first }

@@ -6,6 +6,7 @@
 
 import graph { Graph }
 import ./divergences { Divergence }
+import ./reach { first_sources }
 
 // `cause` is the index of the first of the earliest divergences that this one is downstream of.
 pub data Consequence { divergence: Divergence, cause: Size }
@@ -16,6 +17,8 @@ pub data Causes { earliest: List<Divergence>, downstream: List<Consequence> }
 type Run { dependencies: [List<Size>], nodes: List<Size> }
 
 type Merged { first: Run, second: Run, graph: Graph }
+  claim every node in @first.nodes { node < @graph.node_count }
+  claim every node in @second.nodes { node < @graph.node_count }
 
 // Both lists keep the order of `divergences`.
 pub fn find_causes(
@@ -24,7 +27,9 @@ pub fn find_causes(
   second_dependencies: [List<Size>],
   in_first: [Size?],
 ) -> Causes {
+  proved require every partner in in_first { (partner else -1) < first_dependencies.size }
   claim result.earliest.size + result.downstream.size == divergences.size
+  claim every each in result.downstream { each.cause < result.earliest.size }
   claim every each in result.earliest { divergences.has(each) }
   claim every each in result.downstream { divergences.has(each.divergence) }
   claim is_permutation(
@@ -43,9 +48,7 @@ pub fn find_causes(
     if is_earliest[at] { earliest.push(divergence) } else { later.push(divergence) }
   }
 
-  // allow(slow-guard): It runs once in a comparison.
-  causes = merged.graph.reversed().first_goal(earliest.map(each => merged.node_of(each)))
-
+  causes = first_sources(merged.graph, earliest.map(each => merged.node_of(each)))
   var downstream = List<Consequence>()
   for nth, divergence in later {
     invariant downstream.map(each => each.divergence) == later[..nth]
@@ -62,6 +65,8 @@ fn merge(
   second_dependencies: [List<Size>],
   in_first: [Size?],
 ) -> Merged {
+  proved require every partner in in_first { (partner else -1) < first_dependencies.size }
+
   first_size = first_dependencies.size
   first = Run { dependencies: first_dependencies, nodes: List.filled_by(first_size, at => at) }
   second = Run {
