@@ -6,6 +6,7 @@
 
 import graph { Graph }
 import ./divergences { Divergence }
+import ./knots { flag_knots }
 import ./reach { first_sources }
 
 // `cause` is the index of the first of the earliest divergences that this one is downstream of.
@@ -102,32 +103,14 @@ fn Merged.node_of(self, divergence: Divergence) -> Int {
 // Returns a flag for each divergence.
 fn Merged.choose_earliest(self, divergences: [Divergence]) -> List<Bool> {
   nodes = divergences.map(each => @node_of(each))
-  is_affected = @graph.reached(nodes)  // allow(slow-guard): It runs once in a comparison.
-  in_first = @first.common_pasts(is_affected)
-  in_second = @second.common_pasts(is_affected)
+  sources = first_sources(@graph, nodes)
+  in_first = @first.common_pasts(sources)
+  in_second = @second.common_pasts(sources)
   var is_earliest = divergences.map(each => has_common_past(each, in_first, in_second))
 
   // Reversals can form a knot, in which each is downstream of another and none has a common past.
   // If nothing outside a knot explains it, its first divergence stands for it.
-  knots = @graph.strongly_connected_components()
-  var is_explained = List.filled(knots.count, false)
-  for node in 0..@graph.node_count {
-    if not is_affected[node] { continue }
-    for next in @graph.successors(node) {
-      if knots.labels[next] != knots.labels[node] { is_explained[knots.labels[next]] = true }
-    }
-  }
-
-  for at, node in nodes {
-    if is_earliest[at] { is_explained[knots.labels[node]] = true }
-  }
-
-  for at, node in nodes {
-    if is_explained[knots.labels[node]] { continue }
-    is_earliest[at] = true
-    is_explained[knots.labels[node]] = true
-  }
-
+  flag_knots(@graph, nodes, sources, edit is_earliest)
   is_earliest
 }
 
@@ -141,7 +124,8 @@ fn has_common_past(divergence: Divergence, in_first: [Bool], in_second: [Bool]) 
   }
 }
 
-// Returns, for each event, whether no divergence affects anything that it depends on.
-fn Run.common_pasts(self, is_affected: [Bool]) -> List<Bool> {
-  @dependencies.map(direct => not direct.any(earlier => is_affected[@nodes[earlier]]))
+// Returns, for each event, whether no divergence affects anything that it depends on. `sources`
+// has, for each node, the first divergence that does.
+fn Run.common_pasts(self, sources: [Size?]) -> List<Bool> {
+  @dependencies.map(direct => direct.all(earlier => sources[@nodes[earlier]] is none))
 }

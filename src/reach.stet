@@ -138,6 +138,33 @@ pub proof fn leads_on(graph: Graph, from: Int, last: Int, to: Int) {
   }
 }
 
+pub proof fn leads_through(graph: Graph, from: Int, middle: Int, to: Int) {
+  require leads_to(graph, from, middle) and leads_to(graph, middle, to)
+  claim leads_to(graph, from, to)
+
+  prove every steps: Steps {
+    if is_within(graph, middle, to, steps.count) { leads_to(graph, from, to) }
+  } by {
+    leads_through_within(graph, from, middle, to, steps.count)
+  }
+}
+
+proof fn leads_through_within(graph: Graph, from: Int, middle: Int, to: Int, count: Int) {
+  require leads_to(graph, from, middle) and is_within(graph, middle, to, count)
+  decreases count
+  claim leads_to(graph, from, to)
+
+  if middle == to { return }
+  prove every last in 0..graph.node_count {
+    if is_edge(graph, last, to) and is_within(graph, middle, last, count - 1) {
+      leads_to(graph, from, to)
+    }
+  } by {
+    leads_through_within(graph, from, middle, last, count - 1)
+    leads_on(graph, from, last, to)
+  }
+}
+
 proof fn stays_marked(graph: Graph, is_marked: [Bool], from: Int, to: Int) {
   require is_closed(graph, is_marked) and 0 <= from < graph.node_count and is_marked[from]
   require 0 <= to < graph.node_count and leads_to(graph, from, to)

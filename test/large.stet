@@ -46,6 +46,15 @@ fn racing_step(thread: Int, nth: Int) -> Event {
   )
 }
 
+// Runs groups of four events in turn, with each group's in this order.
+fn knots(size: Size, order: [Int]) -> List<Event> {
+  resources = [["x", "p"], ["y", "p"], ["y", "q"], ["x", "q"]]
+  List.filled_by(size / 4 * 4, at => {
+    nth = order[at % 4]
+    Event("{at / 4}.{nth}", writes: resources[nth].map(name => "{name}"))
+  })
+}
+
 fn main() {
   size = match Env.args() {
     [argument] => argument.to_int() else panic("the size has to be a number")
@@ -70,6 +79,17 @@ fn main() {
   turns = List.filled_by(size, nth => Event("turn {nth % 2}", writes: ["lock"]))
   check("a loop that skips a pass", turns, turns[..10] + turns[11..], found => {
     found.earliest == [:missing(10)] and found.downstream.is_empty()
+  })
+
+  // Each four events are a knot, and each knot is downstream of the one before.
+  check("a chain of knots", knots(size, [0, 1, 2, 3]), knots(size, [2, 3, 0, 1]), found => {
+    found.earliest.size == 1 and found.downstream.size == size / 4 * 2 - 1
+  })
+
+  polls = List.filled(size, Event("poll", reads: ["flag"]))
+  set: List<Event> = [Event("set", writes: ["flag"])]
+  check("repeats that all tie", set + polls[..size / 2], polls + set, found => {
+    found.pairs[1..].all(pair => pair.second == pair.first - 1)
   })
 
   cells = List.filled_by(size, nth => Event("fill {nth}", writes: ["cell {nth}"]))
