@@ -7,8 +7,9 @@ import printf
 import ./src/causes { find_causes }
 import ./src/dependencies { find_dependencies }
 import ./src/divergences { find_divergences }
-import ./src/events { conflict }
-import ./src/pairing { has_more, pair_events }
+import ./src/events
+import ./src/influence { Logs, nothing_is_hidden }
+import ./src/pairing { pair_events }
 import ./src/ranking { sort_divergences }
 import ./src/reordering {
   conflicts_follow, has_each_once, match_is_restored, reorder, swaps_no_conflict,
@@ -39,6 +40,8 @@ pub data Comparison {
 pub fn Comparison.is_equivalent(self) -> Bool { @earliest.is_empty() and @downstream.is_empty() }
 
 pub fn compare(first: [Event], second: [Event]) -> Comparison {
+  spec logs = Logs { first, second, pairs: result.pairs }
+
   claim result.is_equivalent() == are_equivalent(first, second)
 
   // The pairs join equal events one to one, and the repeats of an event in order.
@@ -60,12 +63,20 @@ pub fn compare(first: [Event], second: [Event]) -> Comparison {
     (any pair in result.pairs { pair.second == at }) or result.divergences().has(:extra(at))
   }
 
-  claim every each in result.divergences() { is_difference(each, result.pairs, first, second) }
+  claim every each in result.divergences() { logs.is_difference(each) }
   claim every each in result.divergences() { result.divergences().count_of(each) == 1 }
 
   // Logs that differ have an earliest divergence, and each `cause` is one of those.
   claim result.earliest.is_empty() == are_equivalent(first, second)
   claim every each in result.downstream { each.cause < result.earliest.size }
+
+  // No root cause is hidden, though not every reversal is listed.
+  claim every each: Divergence {
+    if logs.is_difference(each) {
+      (any cause in result.divergences() { logs.is_downstream(each, cause) })
+        and (result.divergences().has(each) or not logs.has_common_past(each))
+    }
+  }
 
   claim has_each_once(result.reordering, second.size)
   claim swaps_no_conflict(result.reordering, second)
@@ -83,6 +94,8 @@ pub fn compare(first: [Event], second: [Event]) -> Comparison {
     equivalent_is_match(paired, first, second)
   }
 
+  pairs = paired.pairs()
+  proof nothing_is_hidden(Logs { first, second, pairs }, paired, found)
   sort_divergences(edit found, first, first_dependencies, second, second_dependencies)
   split = find_causes(found, first_dependencies, second_dependencies, paired.in_first)
   spec dependencies = second_dependencies
@@ -92,12 +105,7 @@ pub fn compare(first: [Event], second: [Event]) -> Comparison {
     match_is_restored(order, dependencies, paired, first, second)
   }
 
-  Comparison {
-    pairs: paired.pairs(),
-    earliest: split.earliest,
-    downstream: split.downstream,
-    reordering: order,
-  }
+  Comparison { pairs, earliest: split.earliest, downstream: split.downstream, reordering: order }
 }
 
 // Lists each earliest divergence on a line, with those downstream of it indented below. The logs
@@ -136,29 +144,4 @@ spec fn Comparison.divergences(self) -> [Divergence] {
 
 spec fn joins_equal_events(pair: Pair, first: [Event], second: [Event]) -> Bool {
   pair.first < first.size and pair.second < second.size and first[pair.first] == second[pair.second]
-}
-
-spec fn is_difference(
-  divergence: Divergence,
-  pairs: [Pair],
-  first: [Event],
-  second: [Event],
-) -> Bool {
-  match divergence {
-    :missing(at) => at < first.size
-      and has_more(first, second, first[at])
-      and every pair in pairs { pair.first != at }
-    :extra(at) => at < second.size
-      and has_more(second, first, second[at])
-      and every pair in pairs { pair.second != at }
-    :reversed(before, after) => {
-      pairs.has(before)
-        and pairs.has(after)
-        and joins_equal_events(before, first, second)
-        and joins_equal_events(after, first, second)
-        and before.first < after.first
-        and after.second < before.second
-        and conflict(first[before.first], first[after.first])
-    }
-  }
 }

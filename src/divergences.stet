@@ -11,10 +11,8 @@ pub type Divergence =
 // Returns every unpaired event, and the reversed dependencies that `find_overtakes` picks.
 pub fn find_divergences(first: [Event], second: [Event], pairing: Pairing) -> List<Divergence> {
   proved require is_pairing(pairing, first, second)
-  claim every each in result { is_real(each, first, pairing) }
+  claim are_divergences(result, first, pairing)
   claim result.is_empty() == is_match(pairing, first)
-  claim every at, partner in pairing.in_second { partner is not none or result.has(:missing(at)) }
-  claim every at, partner in pairing.in_first { partner is not none or result.has(:extra(at)) }
   claim every each in result { result.count_of(each) == 1 }
 
   var found = Set<Divergence>()
@@ -30,6 +28,7 @@ pub fn find_divergences(first: [Event], second: [Event], pairing: Pairing) -> Li
     if partner is none { found.add(:extra(at)) }
   }
 
+  prove every at, partner in pairing.in_second { partner is not none or found.has(:missing(at)) }
   spec unpaired = found
   spec is_all_paired = found.is_empty()
   prove if is_all_paired {
@@ -42,7 +41,8 @@ pub fn find_divergences(first: [Event], second: [Event], pairing: Pairing) -> Li
 
   // One of two conflicting events is a write, which overtakes the other in one of the directions.
   forward = find_overtakes(first, pairing.in_second)
-  for (event, write) in forward {
+  for nth, (event, write) in forward {
+    invariant every done in forward[..nth] { found.has(:reversed(done.0, done.1)) }
     invariant every each in unpaired { found.has(each) }
 
     found.add(:reversed(event, write))
@@ -52,10 +52,25 @@ pub fn find_divergences(first: [Event], second: [Event], pairing: Pairing) -> Li
   for nth, (event, write) in backward {
     invariant every each in unpaired { found.has(each) }
     invariant every each in found { is_real(each, first, pairing) }
+    invariant every done in forward { found.has(:reversed(done.0, done.1)) }
+    invariant every done in backward[..nth] {
+      found.has(:reversed(done.1.flipped(), done.0.flipped()))
+    }
+
     invariant found.is_empty() == (is_all_paired and forward.is_empty() and nth == 0)
 
     prove is_reversal(write.flipped(), event.flipped(), first, pairing.in_second)
     found.add(:reversed(write.flipped(), event.flipped()))
+  }
+
+  prove every before: Pair {
+    every after: Pair {
+      if is_reversal(before, after, first, pairing.in_second) {
+        any each in found { stands_for(each, before, after, first) }
+      }
+    }
+  } by {
+    overtakes_stand_for(before, after, forward, backward, first, second, pairing)
   }
 
   prove every _ in found { not is_match(pairing, first) }
@@ -68,7 +83,7 @@ pub fn find_divergences(first: [Event], second: [Event], pairing: Pairing) -> Li
 fn find_overtakes(log: [Event], partners: [Size?]) -> List<(Pair, Pair)> {
   proved require partners.size == log.size
   claim every (event, write) in result { is_reversal(event, write, log, partners) }
-  claim if result.is_empty() { has_no_overtakes(log, partners, 0) }
+  claim has_first_overtakes(result, log, partners, 0)
 
   var overtakes = List<(Pair, Pair)>()
 
@@ -82,17 +97,15 @@ fn find_overtakes(log: [Event], partners: [Size?]) -> List<(Pair, Pair)> {
       }
     }
 
-    invariant if overtakes.is_empty() { has_no_overtakes(log, partners, at) }
+    invariant has_first_overtakes(overtakes, log, partners, at)
 
     partner = partners[at] else continue
     spec before = soonest
-    spec was_empty = overtakes.is_empty()
     pair = Pair { first: at, second: partner }
     for nth, resource in event.reads {
       invariant every (one, write) in overtakes { is_reversal(one, write, log, partners) }
-      invariant if overtakes.is_empty() {
-        was_empty and every done in event.reads[..nth] { not is_bounded(before, done, partner - 1) }
-      }
+      invariant has_first_overtakes(overtakes, log, partners, at + 1)
+      invariant every done in event.reads[..nth] { is_checked(overtakes, log, pair, done, before) }
 
       if soonest.get(resource) is some(write) and write.second < partner {
         overtakes.push((pair, write))
@@ -104,9 +117,9 @@ fn find_overtakes(log: [Event], partners: [Size?]) -> List<(Pair, Pair)> {
       invariant every key, write in before { is_bounded(soonest, key, write.second) }
       invariant every done in event.writes[..nth] { is_bounded(soonest, done, partner) }
 
-      invariant if overtakes.is_empty() {
-        every done in event.writes[..nth] { not is_bounded(before, done, partner - 1) }
-      }
+      invariant has_first_overtakes(overtakes, log, partners, at + 1)
+      invariant every done in event.reads { is_checked(overtakes, log, pair, done, before) }
+      invariant every done in event.writes[..nth] { is_checked(overtakes, log, pair, done, before) }
 
       if soonest.get(resource) is some(write) and write.second < partner {
         overtakes.push((pair, write))
@@ -119,11 +132,77 @@ fn find_overtakes(log: [Event], partners: [Size?]) -> List<(Pair, Pair)> {
   overtakes
 }
 
+// They're all real, and include every unpaired event and something that stands for each reversal.
+pub spec fn are_divergences(found: [Divergence], first: [Event], pairing: Pairing) -> Bool {
+  (every each in found { is_real(each, first, pairing) })
+    and (every at: Size {
+      if is_real(:missing(at), first, pairing) { found.has(:missing(at)) }
+    })
+    and (every at: Size {
+      if is_real(:extra(at), first, pairing) { found.has(:extra(at)) }
+    })
+    and every before: Pair {
+      every after: Pair {
+        if is_reversal(before, after, first, pairing.in_second) {
+          any each in found { stands_for(each, before, after, first) }
+        }
+      }
+    }
+}
+
 pub spec fn is_real(divergence: Divergence, first: [Event], pairing: Pairing) -> Bool {
   match divergence {
     :missing(at) => at < pairing.in_second.size and pairing.in_second[at] is none
     :extra(at) => at < pairing.in_first.size and pairing.in_first[at] is none
     :reversed(before, after) => is_reversal(before, after, first, pairing.in_second)
+  }
+}
+
+// Whether a divergence is the reversal of these events, or has one of them and, in place of the
+// other, an event that comes before that one and conflicts with it.
+pub spec fn stands_for(divergence: Divergence, before: Pair, after: Pair, first: [Event]) -> Bool {
+  divergence is :reversed(one, other)
+    and max(one.first, other.first) < first.size
+    and max(before.first, after.first) < first.size
+    and ((one == before and other == after)
+      or (one == before
+        and other.second < after.second
+        and conflict(first[other.first], first[after.first]))
+      or (other == after
+        and one.first < before.first
+        and conflict(first[one.first], first[before.first])))
+}
+
+// One of two conflicting events is a write, which overtakes the other in one of the directions.
+proof fn overtakes_stand_for(
+  before: Pair,
+  after: Pair,
+  forward: [(Pair, Pair)],
+  backward: [(Pair, Pair)],
+  first: [Event],
+  second: [Event],
+  pairing: Pairing,
+) {
+  require is_pairing(pairing, first, second)
+    and is_reversal(before, after, first, pairing.in_second)
+  require every (event, write) in forward { is_reversal(event, write, first, pairing.in_second) }
+  require every (event, write) in backward { is_reversal(event, write, second, pairing.in_first) }
+  require has_first_overtakes(forward, first, pairing.in_second, 0)
+  require has_first_overtakes(backward, second, pairing.in_first, 0)
+  claim (any (event, write) in forward {
+    stands_for(:reversed(event, write), before, after, first)
+  })
+    or any (event, write) in backward {
+      stands_for(:reversed(write.flipped(), event.flipped()), before, after, first)
+    }
+
+  a = first[before.first]
+  b = first[after.first]
+  if b.writes.first_where(resource => a.reads.has(resource) or a.writes.has(resource))
+      is some(resource) {
+    prove is_overtaken(forward, first, before.first, resource, after.second)
+  } else if a.writes.first_where(resource => b.reads.has(resource)) is some(resource) {
+    prove is_overtaken(backward, second, after.second, resource, before.first)
   }
 }
 
@@ -158,16 +237,54 @@ spec fn is_pair(pair: Pair, log: [Event], partners: [Size?]) -> Bool {
     and partner == pair.second
 }
 
-// No write overtakes an event at or after `start`.
-spec fn has_no_overtakes(log: [Event], partners: [Size?], start: Int) -> Bool {
+// For each write that overtakes an event at or after `start`, that write or a sooner one is listed.
+spec fn has_first_overtakes(
+  overtakes: [(Pair, Pair)],
+  log: [Event],
+  partners: [Size?],
+  start: Int,
+) -> Bool {
   0 <= start and partners.size == log.size and every at in start..log.size {
     every later in at + 1..log.size {
       if partners[at] is some(a) and partners[later] is some(b) and b < a {
         every resource in log[later].writes {
-          not log[at].reads.has(resource) and not log[at].writes.has(resource)
+          if log[at].reads.has(resource) or log[at].writes.has(resource) {
+            is_overtaken(overtakes, log, at, resource, b)
+          }
         }
       }
     }
+  }
+}
+
+// The event is listed with a write of the resource that the other log has no later than `limit`.
+spec fn is_overtaken(
+  overtakes: [(Pair, Pair)],
+  log: [Event],
+  at: Int,
+  resource: Text,
+  limit: Int,
+) -> Bool {
+  any (event, write) in overtakes {
+    event.first == at
+      and write.second <= limit
+      and write.first < log.size
+      and log[write.first].writes.has(resource)
+  }
+}
+
+// If the resource's soonest write overtakes the event, that's listed.
+spec fn is_checked(
+  overtakes: [(Pair, Pair)],
+  log: [Event],
+  event: Pair,
+  resource: Text,
+  soonest: Map<Str, Pair>,
+) -> Bool {
+  if soonest.get(resource) is some(write) and write.second < event.second {
+    is_overtaken(overtakes, log, event.first, resource, write.second)
+  } else {
+    true
   }
 }
 

@@ -1,0 +1,207 @@
+// What it means for a difference to be real, to be downstream of another and to have nothing
+// different before it. It's all in terms of the logs and their pairs, and not of how `compare`
+// works it out. Nothing here is compiled.
+
+import ./divergences { Divergence, are_divergences, is_real, stands_for }
+import ./events { Event, conflict }
+import ./pairing { Pair, Pairing, are_pairs, has_more, is_pairing, leaves_only_surplus }
+import ./reach { Steps }
+
+// An event's place is its position in the two logs laid end to end.
+pub spec data Logs { first: List<Event>, second: List<Event>, pairs: List<Pair> }
+
+pub spec fn Logs.place_count(self) -> Int { @first.size + @second.size }
+
+// Whether a divergence is real, be it reported or not.
+pub spec fn Logs.is_difference(self, divergence: Divergence) -> Bool {
+  match divergence {
+    :missing(at) => {
+      at < @first.size
+        and has_more(@first, @second, @first[at])
+        and every pair in @pairs { pair.first != at }
+    }
+    :extra(at) => {
+      at < @second.size
+        and has_more(@second, @first, @second[at])
+        and every pair in @pairs { pair.second != at }
+    }
+    :reversed(before, after) => {
+      @pairs.has(before)
+        and @pairs.has(after)
+        and before.first < after.first < @first.size
+        and after.second < before.second < @second.size
+        and conflict(@first[before.first], @first[after.first])
+    }
+  }
+}
+
+// Whether a chain of conflicts, in either log or both, leads to this divergence from `cause`.
+pub spec fn Logs.is_downstream(self, divergence: Divergence, cause: Divergence) -> Bool {
+  @leads_to(@place_of(cause), @place_of(divergence))
+}
+
+// Whether all that led up to a divergence went the same way in both logs. A reversal begins, in
+// each log, at whichever of its events that log has first.
+pub spec fn Logs.has_common_past(self, divergence: Divergence) -> Bool {
+  match divergence {
+    :missing(at) => @follows_no_difference(at)
+    :extra(at) => @follows_no_difference(@first.size + at)
+    :reversed(before, after) => {
+      @follows_no_difference(before.first) and @follows_no_difference(@first.size + after.second)
+    }
+  }
+}
+
+pub spec fn Logs.follows_no_difference(self, place: Int) -> Bool {
+  every earlier in 0..place {
+    if @precedes(earlier, place) { not @is_affected(earlier) }
+  }
+}
+
+pub spec fn Logs.is_affected(self, place: Int) -> Bool {
+  opaque
+  any each: Divergence { @is_difference(each) and @leads_to(@place_of(each), place) }
+}
+
+// The two events of a reversal lead to each other, so either can stand for it.
+pub spec fn Logs.place_of(self, divergence: Divergence) -> Int {
+  match divergence {
+    :missing(at) => at
+    :extra(at) => @first.size + at
+    :reversed(before, _) => before.first
+  }
+}
+
+// Whether a chain of any length, even 0, goes from one event to the other.
+pub spec fn Logs.leads_to(self, from: Int, to: Int) -> Bool {
+  opaque
+  any steps: Steps { @is_within(from, to, steps.count) }
+}
+
+pub spec fn Logs.is_within(self, from: Int, to: Int, count: Int) -> Bool {
+  decreases count
+
+  from == to
+    or (count > 0 and any last in 0..@place_count() {
+      @is_link(last, to) and @is_within(from, last, count - 1)
+    })
+}
+
+// A chain follows conflicts forward in either log, and crosses between the logs at paired events.
+pub spec fn Logs.is_link(self, from: Int, to: Int) -> Bool {
+  0 <= from < @place_count()
+    and 0 <= to < @place_count()
+    and (@precedes(from, to) or @are_paired(from, to) or @are_paired(to, from))
+}
+
+// The two events are in the same log, in this order, and they conflict.
+pub spec fn Logs.precedes(self, from: Int, to: Int) -> Bool {
+  if 0 <= from < to < @first.size {
+    conflict(@first[from], @first[to])
+  } else {
+    @first.size <= from < to < @place_count()
+      and conflict(@second[from - @first.size], @second[to - @first.size])
+  }
+}
+
+pub spec fn Logs.are_paired(self, in_first: Int, in_second: Int) -> Bool {
+  any pair in @pairs {
+    pair.first == in_first and @first.size + pair.second == in_second
+  }
+}
+
+// These divergences are real, and are enough to tell which events any difference affects.
+pub spec fn Logs.is_summed_up_by(self, divergences: [Divergence]) -> Bool {
+  (every each in divergences { @is_difference(each) }) and every difference: Divergence {
+    if @is_difference(difference) {
+      any each in divergences { @is_downstream(difference, each) }
+    }
+  }
+}
+
+// The pairs are those of a pairing that leaves out only surplus events.
+pub spec fn Logs.is_paired_by(self, pairing: Pairing) -> Bool {
+  is_pairing(pairing, @first, @second)
+    and are_pairs(@pairs, pairing.in_second)
+    and leaves_only_surplus(pairing.in_second, @first, @second)
+    and leaves_only_surplus(pairing.in_first, @second, @first)
+}
+
+// A difference that isn't found is downstream of one that is, and has something different before
+// it.
+pub proof fn nothing_is_hidden(logs: Logs, pairing: Pairing, found: [Divergence]) {
+  require logs.is_paired_by(pairing) and are_divergences(found, logs.first, pairing)
+  claim logs.is_summed_up_by(found)
+  claim every each: Divergence {
+    if logs.is_difference(each) and logs.has_common_past(each) { found.has(each) }
+  }
+
+  prove every each in found { logs.is_difference(each) }
+  prove every difference: Divergence {
+    if logs.is_difference(difference) {
+      (any each in found { logs.is_downstream(difference, each) })
+        and (found.has(difference) or not logs.has_common_past(difference))
+    }
+  } by {
+    logs.leads_to_itself(logs.place_of(difference))
+    prove is_real(difference, logs.first, pairing)
+    if difference is :reversed(before, after) {
+      prove every each in found {
+        if stands_for(each, before, after, logs.first) {
+          logs.is_downstream(difference, each)
+            and (each == difference or not logs.has_common_past(difference))
+        }
+      } by {
+        stand_in_is_upstream(logs, pairing, each, before, after)
+      }
+    }
+  }
+}
+
+proof fn stand_in_is_upstream(
+  logs: Logs,
+  pairing: Pairing,
+  stand_in: Divergence,
+  before: Pair,
+  after: Pair,
+) {
+  require logs.is_paired_by(pairing) and logs.is_difference(:reversed(before, after))
+  require logs.is_difference(stand_in) and stands_for(stand_in, before, after, logs.first)
+  claim logs.is_downstream(:reversed(before, after), stand_in)
+  claim stand_in == :reversed(before, after) or not logs.has_common_past(:reversed(before, after))
+
+  :reversed(one, other) = stand_in else return
+  logs.leads_to_itself(one.first)
+  if one != before {
+    logs.leads_on(one.first, one.first, before.first)
+    prove logs.is_affected(one.first) and logs.precedes(one.first, before.first)
+  } else if other != after {
+    rival = logs.first.size + other.second
+    logs.leads_on(one.first, one.first, other.first)
+    logs.leads_on(one.first, other.first, rival)
+    prove logs.is_affected(rival) and logs.precedes(rival, logs.first.size + after.second)
+  }
+}
+
+proof fn Logs.has_steps(self, from: Int, to: Int, steps: Steps) {
+  require @is_within(from, to, steps.count)
+  claim @leads_to(from, to)
+}
+
+pub proof fn Logs.leads_to_itself(self, place: Int) {
+  claim @leads_to(place, place)
+
+  @has_steps(place, place, Steps { count: 0 })
+}
+
+pub proof fn Logs.leads_on(self, from: Int, last: Int, to: Int) {
+  require @leads_to(from, last) and @is_link(last, to)
+  claim @leads_to(from, to)
+
+  prove every steps: Steps {
+    if @is_within(from, last, steps.count) { @leads_to(from, to) }
+  } by {
+    prove @is_within(from, last, max(steps.count, 0))
+    @has_steps(from, to, Steps { count: max(steps.count, 0) + 1 })
+  }
+}
