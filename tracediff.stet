@@ -97,7 +97,13 @@ pub fn compare(first: [Event], second: [Event]) -> Comparison {
   pairs = paired.pairs()
   proof nothing_is_hidden(Logs { first, second, pairs }, paired, found)
   sort_divergences(edit found, first, first_dependencies, second, second_dependencies)
-  split = find_causes(found, first_dependencies, second_dependencies, paired.in_first)
+  split = find_causes(
+    found,
+    first_dependencies,
+    second_dependencies,
+    paired.in_first,
+    proof_only(Logs { first, second, pairs }),
+  )
   spec dependencies = second_dependencies
   order = reorder(second_dependencies, paired.in_first)
   proof conflicts_follow(order, dependencies, second)

@@ -4,10 +4,17 @@
 // one log can explain one in the other, as when a missing write changes what a read sees, and an
 // extra event follows that read.
 
+part proofs/causes
+
 import graph { Graph }
+import ./agreement {
+  agrees, are_merged, conflicts_are_paths, graph_agrees, has_edges_for, is_conflict, is_graph_of,
+}
+import ./dependencies { are_dependencies }
 import ./divergences { Divergence }
+import ./influence { Logs }
 import ./knots { flag_knots }
-import ./reach { first_sources }
+import ./reach { first_sources, is_edge, leads_to }
 
 // `cause` is the index of the first of the earliest divergences that this one is downstream of.
 pub data Consequence { divergence: Divergence, cause: Size }
@@ -27,8 +34,9 @@ pub fn find_causes(
   first_dependencies: [List<Size>],
   second_dependencies: [List<Size>],
   in_first: [Size?],
+  logs: ProofOnly<Logs>,
 ) -> Causes {
-  proved require every partner in in_first { (partner else -1) < first_dependencies.size }
+  proved require are_about(logs, first_dependencies, second_dependencies, in_first)
   claim result.earliest.size + result.downstream.size == divergences.size
   claim every each in result.downstream { each.cause < result.earliest.size }
   claim every each in result.earliest { divergences.has(each) }
@@ -38,7 +46,7 @@ pub fn find_causes(
     divergences,
   )
 
-  merged = merge(first_dependencies, second_dependencies, in_first)
+  merged = merge(first_dependencies, second_dependencies, in_first, logs)
   is_earliest = merged.choose_earliest(divergences)
   var earliest = List<Divergence>(), later = List<Divergence>()
   for at, divergence in divergences {
@@ -65,8 +73,10 @@ fn merge(
   first_dependencies: [List<Size>],
   second_dependencies: [List<Size>],
   in_first: [Size?],
+  logs: ProofOnly<Logs>,
 ) -> Merged {
-  proved require every partner in in_first { (partner else -1) < first_dependencies.size }
+  proved require are_about(logs, first_dependencies, second_dependencies, in_first)
+  claim result.agrees_with(logs)
 
   first_size = first_dependencies.size
   first = Run { dependencies: first_dependencies, nodes: List.filled_by(first_size, at => at) }
@@ -78,14 +88,33 @@ fn merge(
   both = Graph.from_edges(first_size + in_first.size, first.edges() + second.edges())
     else panic("the logs have more than 2^30 events or dependencies")
 
+  proof runs_agree(both, first, second, logs)
   Merged { first, second, graph: both }
 }
 
 // An edge leads from an event to one that depends on it.
 fn Run.edges(self) -> List<(Int, Int)> {
+  proved require @nodes.size == @dependencies.size and every direct in @dependencies {
+    every earlier in direct { earlier < @nodes.size }
+  }
+
+  claim every edge in result { @has_edge(edge) }
+  claim @has_edges_in(result, @nodes.size)
+
   var edges = List<(Int, Int)>()
   for at, direct in @dependencies {
-    for earlier in direct { edges.push((@nodes[earlier], @nodes[at])) }
+    invariant every edge in edges { @has_edge(edge) }
+    invariant @has_edges_in(edges, at)
+
+    for nth, earlier in direct {
+      invariant every edge in edges { @has_edge(edge) }
+      invariant @has_edges_in(edges, at)
+      invariant every done in direct[..nth] {
+        any edge in edges { edge.0 == @nodes[done] and edge.1 == @nodes[at] }
+      }
+
+      edges.push((@nodes[earlier], @nodes[at]))
+    }
   }
 
   edges
@@ -128,4 +157,24 @@ fn has_common_past(divergence: Divergence, in_first: [Bool], in_second: [Bool]) 
 // has, for each node, the first divergence that does.
 fn Run.common_pasts(self, sources: [Size?]) -> List<Bool> {
   @dependencies.map(direct => direct.all(earlier => sources[@nodes[earlier]] is none))
+}
+
+// These are the logs' direct dependencies, and `in_first` has just their pairs.
+spec fn are_about(
+  logs: Logs,
+  first_dependencies: [List<Size>],
+  second_dependencies: [List<Size>],
+  in_first: [Size?],
+) -> Bool {
+  are_dependencies(first_dependencies, logs.first)
+    and are_dependencies(second_dependencies, logs.second)
+    and in_first.size == logs.second.size
+    and (every pair in logs.pairs {
+      pair.first < logs.first.size
+        and pair.second < in_first.size
+        and in_first[pair.second] == some(pair.first)
+    })
+    and every at in 0..in_first.size {
+      if in_first[at] is some(partner) { logs.are_paired(partner, logs.first.size + at) }
+    }
 }

@@ -79,7 +79,7 @@ pub spec fn leads_to(graph: Graph, from: Int, to: Int) -> Bool {
 // A proof's numbers have no limit, so this can be any number of steps.
 pub spec data Steps { count: Int }
 
-spec fn is_within(graph: Graph, from: Int, to: Int, count: Int) -> Bool {
+pub spec fn is_within(graph: Graph, from: Int, to: Int, count: Int) -> Bool {
   decreases count
 
   from == to

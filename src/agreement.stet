@@ -1,0 +1,174 @@
+// Why the graph of both logs' direct dependencies says what leads to what in the logs themselves.
+// Nothing here is compiled.
+
+import graph { Graph }
+import ./dependencies { are_dependencies }
+import ./events { Event, conflict }
+import ./influence { Logs }
+import ./reach {
+  Steps, are_nodes, is_edge, is_within, leads_on, leads_through, leads_to, leads_to_itself,
+}
+
+// One event leads to another in the logs exactly when its node leads to the other's in the graph.
+pub spec fn agrees(graph: Graph, nodes: [Int], logs: Logs) -> Bool {
+  nodes.size == logs.place_count() and are_nodes(graph, nodes) and every from in 0..nodes.size {
+    every to in 0..nodes.size {
+      logs.leads_to(from, to) == leads_to(graph, nodes[from], nodes[to])
+    }
+  }
+}
+
+// Each event's node is its own place or its partner's, and partners share one.
+pub spec fn are_merged(nodes: [Int], logs: Logs) -> Bool {
+  nodes.size == logs.place_count() and every place in 0..nodes.size {
+    0 <= nodes[place] < nodes.size
+      and (nodes[place] == place or logs.are_paired(nodes[place], place))
+      and every other in 0..nodes.size {
+        if logs.are_paired(other, place) { nodes[other] == nodes[place] }
+      }
+  }
+}
+
+// Each edge is a conflict, and a path joins each two events that conflict.
+pub spec fn is_graph_of(graph: Graph, nodes: [Int], logs: Logs) -> Bool {
+  graph.node_count == nodes.size
+    and are_merged(nodes, logs)
+    and (every from in 0..nodes.size {
+      every to in 0..nodes.size {
+        if is_edge(graph, from, to) { is_conflict(from, to, nodes, logs) }
+      }
+    })
+    and every from in 0..nodes.size {
+      every to in 0..nodes.size {
+        if logs.precedes(from, to) { leads_to(graph, nodes[from], nodes[to]) }
+      }
+    }
+}
+
+pub spec fn is_conflict(from: Int, to: Int, nodes: [Int], logs: Logs) -> Bool {
+  any earlier in 0..nodes.size {
+    any later in 0..nodes.size {
+      logs.precedes(earlier, later) and nodes[earlier] == from and nodes[later] == to
+    }
+  }
+}
+
+pub proof fn graph_agrees(graph: Graph, nodes: [Int], logs: Logs) {
+  require is_graph_of(graph, nodes, logs)
+  claim agrees(graph, nodes, logs)
+
+  prove every from in 0..nodes.size {
+    every to in 0..nodes.size {
+      logs.leads_to(from, to) == leads_to(graph, nodes[from], nodes[to])
+    }
+  } by {
+    prove every steps: Steps {
+      if logs.is_within(from, to, steps.count) { leads_to(graph, nodes[from], nodes[to]) }
+    } by {
+      chain_is_path(graph, nodes, logs, from, to, steps.count)
+    }
+
+    prove every steps: Steps {
+      if is_within(graph, nodes[from], nodes[to], steps.count) { logs.leads_to(from, to) }
+    } by {
+      path_is_chain(graph, nodes, logs, from, to, steps.count)
+    }
+  }
+}
+
+proof fn chain_is_path(graph: Graph, nodes: [Int], logs: Logs, from: Int, to: Int, count: Int) {
+  require is_graph_of(graph, nodes, logs) and 0 <= from < nodes.size and 0 <= to < nodes.size
+  require logs.is_within(from, to, count)
+  decreases count
+  claim leads_to(graph, nodes[from], nodes[to])
+
+  if from == to {
+    leads_to_itself(graph, nodes[from])
+    return
+  }
+
+  prove every last in 0..nodes.size {
+    if logs.is_link(last, to) and logs.is_within(from, last, count - 1) {
+      leads_to(graph, nodes[from], nodes[to])
+    }
+  } by {
+    chain_is_path(graph, nodes, logs, from, last, count - 1)
+    if logs.precedes(last, to) { leads_through(graph, nodes[from], nodes[last], nodes[to]) }
+  }
+}
+
+proof fn path_is_chain(graph: Graph, nodes: [Int], logs: Logs, from: Int, to: Int, count: Int) {
+  require is_graph_of(graph, nodes, logs) and 0 <= from < nodes.size and 0 <= to < nodes.size
+  require is_within(graph, nodes[from], nodes[to], count)
+  decreases count
+  claim logs.leads_to(from, to)
+
+  if nodes[from] == nodes[to] {
+    logs.leads_to_itself(from)
+    crosses_over(nodes, logs, from, from, to)
+    return
+  }
+
+  prove every earlier in 0..nodes.size {
+    every later in 0..nodes.size {
+      if logs.precedes(earlier, later)
+          and nodes[later] == nodes[to]
+          and is_within(graph, nodes[from], nodes[earlier], count - 1) {
+        logs.leads_to(from, to)
+      }
+    }
+  } by {
+    path_is_chain(graph, nodes, logs, from, earlier, count - 1)
+    logs.leads_on(from, earlier, later)
+    crosses_over(nodes, logs, from, later, to)
+  }
+}
+
+// What leads to an event leads to any that shares its node.
+proof fn crosses_over(nodes: [Int], logs: Logs, from: Int, one: Int, other: Int) {
+  require are_merged(nodes, logs) and 0 <= one < nodes.size and 0 <= other < nodes.size
+  require logs.leads_to(from, one) and nodes[one] == nodes[other]
+  claim logs.leads_to(from, other)
+
+  if nodes[one] != one { logs.leads_on(from, one, nodes[one]) }
+  if nodes[other] != other { logs.leads_on(from, nodes[other], other) }
+}
+
+// The graph has an edge for each of one log's direct dependencies. `nodes` is that log's alone.
+pub spec fn has_edges_for(graph: Graph, nodes: [Size], dependencies: [List<Size>]) -> Bool {
+  nodes.size == dependencies.size and every at in 0..nodes.size {
+    every earlier in dependencies[at] { earlier < at and is_edge(graph, nodes[earlier], nodes[at]) }
+  }
+}
+
+// If it has those, then it has a path for each conflict among the events before `end`.
+pub proof fn conflicts_are_paths(
+  graph: Graph,
+  nodes: [Size],
+  dependencies: [List<Size>],
+  log: [Event],
+  end: Int,
+) {
+  require are_dependencies(dependencies, log)
+    and has_edges_for(graph, nodes, dependencies)
+    and 0 <= end <= log.size
+  claim every later in 0..end {
+    every at in 0..later {
+      if conflict(log[at], log[later]) { leads_to(graph, nodes[at], nodes[later]) }
+    }
+  }
+
+  if end == 0 { return }
+  last = end - 1
+  conflicts_are_paths(graph, nodes, dependencies, log, last)
+  prove every at in 0..last {
+    every step in dependencies[last] {
+      if step == at or (at < step and conflict(log[at], log[step])) {
+        leads_to(graph, nodes[at], nodes[last])
+      }
+    }
+  } by {
+    leads_to_itself(graph, nodes[at])
+    leads_on(graph, nodes[at], nodes[step], nodes[last])
+  }
+}
