@@ -49,13 +49,14 @@ For all logs, whenever `compare` returns:
 - Two events conflict exactly when one writes a resource that the other uses, so two reads never do.
 - The pairs join equal events one to one, and the repeats of an event in order. As many events as possible are paired, and every other one is reported.
 - Every divergence is real, and is reported once. A missing or extra event is unpaired, and its log has it more often than the other does. A reversal is of two of the pairs, whose events conflict and come in opposite orders.
-- Logs that aren't equivalent have an earliest divergence, and each `cause` is a position in `earliest`.
+- Logs that aren't equivalent have an earliest divergence. Each `cause` is a position in `earliest`, and is the first there that its divergence is downstream of.
+- No root cause is hidden. Every difference with nothing different before it is in `earliest`, and every other one is downstream of one that's there. That includes the reversals that aren't listed.
+- Nothing else is in `earliest`, except one divergence for each knot that no other leads to. A knot is a group of divergences that are all downstream of each other.
 
 ## What's only tested
 These are checked on examples, and on generated logs against slow, plain models:
 - Which repeats are paired when one log has more of them, and which reversals are listed.
-- Which divergences are earliest, and what each other one is downstream of.
-- The order in which the divergences are listed.
+- The order in which the divergences are listed, and that it's a knot's first that stands for it.
 - Shuffling independent events changes nothing in the pairs and divergences but the positions.
 - How closely the reordering resembles the first log, if the logs aren't equivalent.
 

@@ -4,7 +4,7 @@
 pub module
 
 import printf
-import ./src/causes { find_causes }
+import ./src/causes { find_causes, names_first_cause }
 import ./src/dependencies { find_dependencies }
 import ./src/divergences { find_divergences }
 import ./src/events
@@ -66,16 +66,25 @@ pub fn compare(first: [Event], second: [Event]) -> Comparison {
   claim every each in result.divergences() { logs.is_difference(each) }
   claim every each in result.divergences() { result.divergences().count_of(each) == 1 }
 
-  // Logs that differ have an earliest divergence, and each `cause` is one of those.
+  // Logs that differ have an earliest divergence, and each other divergence names its cause.
   claim result.earliest.is_empty() == are_equivalent(first, second)
-  claim every each in result.downstream { each.cause < result.earliest.size }
+  claim every each in result.downstream { names_first_cause(each, result.earliest, logs) }
 
-  // No root cause is hidden, though not every reversal is listed.
+  // No root cause is hidden. This is about every real difference, though not every reversal is
+  // listed.
+  claim every each: Divergence {
+    if logs.is_difference(each) and logs.has_common_past(each) { result.earliest.has(each) }
+  }
+
   claim every each: Divergence {
     if logs.is_difference(each) {
-      (any cause in result.divergences() { logs.is_downstream(each, cause) })
-        and (result.divergences().has(each) or not logs.has_common_past(each))
+      any cause in result.earliest { logs.is_downstream(each, cause) }
     }
+  }
+
+  // Nor is a root cause buried among effects.
+  claim every each in result.earliest {
+    logs.has_common_past(each) or logs.is_alone_in_knot(each, result.earliest, result.divergences())
   }
 
   claim has_each_once(result.reordering, second.size)
@@ -95,15 +104,21 @@ pub fn compare(first: [Event], second: [Event]) -> Comparison {
   }
 
   pairs = paired.pairs()
-  proof nothing_is_hidden(Logs { first, second, pairs }, paired, found)
+  spec compared = Logs { first, second, pairs }
+  proof nothing_is_hidden(compared, paired, found)
   sort_divergences(edit found, first, first_dependencies, second, second_dependencies)
   split = find_causes(
     found,
     first_dependencies,
     second_dependencies,
     paired.in_first,
-    proof_only(Logs { first, second, pairs }),
+    proof_only(compared),
   )
+  proof compared.is_summed_up_by_causes(found, split.earliest)
+  prove every each in found {
+    (split.earliest + split.downstream.map(one => one.divergence)).has(each)
+  }
+
   spec dependencies = second_dependencies
   order = reorder(second_dependencies, paired.in_first)
   proof conflicts_follow(order, dependencies, second)

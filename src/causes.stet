@@ -12,9 +12,10 @@ import ./agreement {
 }
 import ./dependencies { are_dependencies }
 import ./divergences { Divergence }
+import ./events { Event, conflict }
 import ./influence { Logs }
 import ./knots { flag_knots }
-import ./reach { first_sources, is_edge, leads_to }
+import ./reach { are_first_sources, first_sources, is_edge, leads_to }
 
 // `cause` is the index of the first of the earliest divergences that this one is downstream of.
 pub data Consequence { divergence: Divergence, cause: Size }
@@ -25,8 +26,6 @@ pub data Causes { earliest: List<Divergence>, downstream: List<Consequence> }
 type Run { dependencies: [List<Size>], nodes: List<Size> }
 
 type Merged { first: Run, second: Run, graph: Graph }
-  claim every node in @first.nodes { node < @graph.node_count }
-  claim every node in @second.nodes { node < @graph.node_count }
 
 // Both lists keep the order of `divergences`.
 pub fn find_causes(
@@ -37,8 +36,21 @@ pub fn find_causes(
   logs: ProofOnly<Logs>,
 ) -> Causes {
   proved require are_about(logs, first_dependencies, second_dependencies, in_first)
+  proved require logs.is_summed_up_by(divergences)
   claim result.earliest.size + result.downstream.size == divergences.size
-  claim every each in result.downstream { each.cause < result.earliest.size }
+  claim every each in result.downstream { names_first_cause(each, result.earliest, logs) }
+  claim every each in divergences {
+    if logs.has_common_past(each) { result.earliest.has(each) }
+  }
+
+  claim every each in divergences {
+    any cause in result.earliest { logs.is_downstream(each, cause) }
+  }
+
+  claim every each in result.earliest {
+    logs.has_common_past(each) or logs.is_alone_in_knot(each, result.earliest, divergences)
+  }
+
   claim every each in result.earliest { divergences.has(each) }
   claim every each in result.downstream { divergences.has(each.divergence) }
   claim is_permutation(
@@ -47,22 +59,42 @@ pub fn find_causes(
   )
 
   merged = merge(first_dependencies, second_dependencies, in_first, logs)
-  is_earliest = merged.choose_earliest(divergences)
+  is_earliest = merged.choose_earliest(divergences, logs)
   var earliest = List<Divergence>(), later = List<Divergence>()
   for at, divergence in divergences {
     invariant earliest.size + later.size == at
     invariant is_permutation(earliest + later, divergences[..at])
     invariant every each in later { divergences.has(each) }
+    invariant every done in 0..at {
+      if is_earliest[done] { earliest.has(divergences[done]) }
+    }
+
+    invariant every each in earliest {
+      any done in 0..at { is_earliest[done] and divergences[done] == each }
+    }
 
     if is_earliest[at] { earliest.push(divergence) } else { later.push(divergence) }
   }
 
-  causes = first_sources(merged.graph, earliest.map(each => merged.node_of(each)))
+  prove every each in divergences {
+    any cause in earliest { logs.is_downstream(each, cause) }
+  }
+
+  nodes = earliest.map(each => merged.node_of(each))
+  prove every at, each in earliest { nodes[at] == merged.node_at(logs.place_of(each)) }
+  causes = first_sources(merged.graph, nodes)
   var downstream = List<Consequence>()
   for nth, divergence in later {
     invariant downstream.map(each => each.divergence) == later[..nth]
+    invariant every each in downstream { names_first_cause(each, earliest, logs) }
 
-    cause = causes[merged.node_of(divergence)] else panic("an earliest divergence leads to it")
+    node = merged.node_of(divergence)
+    prove every at, each in earliest {
+      logs.is_downstream(divergence, each) == leads_to(merged.graph, nodes[at], node)
+    }
+
+    prove causes[node] is not none
+    cause = causes[node] else panic("an earliest divergence leads to it")
     downstream.push(Consequence { divergence, cause })
   }
 
@@ -130,12 +162,24 @@ fn Merged.node_of(self, divergence: Divergence) -> Int {
 }
 
 // Returns a flag for each divergence.
-fn Merged.choose_earliest(self, divergences: [Divergence]) -> List<Bool> {
+fn Merged.choose_earliest(self, divergences: [Divergence], logs: ProofOnly<Logs>) -> List<Bool> {
+  proved require @agrees_with(logs) and logs.is_summed_up_by(divergences)
+  claim are_earliest(result, divergences, logs)
+
   nodes = divergences.map(each => @node_of(each))
+  prove every at, each in divergences { nodes[at] == @node_at(logs.place_of(each)) }
+  prove every at, each in divergences {
+    every other, cause in divergences {
+      logs.is_downstream(each, cause) == leads_to(@graph, nodes[other], nodes[at])
+    }
+  }
+
   sources = first_sources(@graph, nodes)
   in_first = @first.common_pasts(sources)
   in_second = @second.common_pasts(sources)
+  proof pasts_agree(self, divergences, nodes, sources, in_first, in_second, logs)
   var is_earliest = divergences.map(each => has_common_past(each, in_first, in_second))
+  prove every at, each in divergences { is_earliest[at] == logs.has_common_past(each) }
 
   // Reversals can form a knot, in which each is downstream of another and none has a common past.
   // If nothing outside a knot explains it, its first divergence stands for it.
@@ -156,7 +200,20 @@ fn has_common_past(divergence: Divergence, in_first: [Bool], in_second: [Bool]) 
 // Returns, for each event, whether no divergence affects anything that it depends on. `sources`
 // has, for each node, the first divergence that does.
 fn Run.common_pasts(self, sources: [Size?]) -> List<Bool> {
+  claim @has_common_pasts(result, sources)
+
   @dependencies.map(direct => direct.all(earlier => sources[@nodes[earlier]] is none))
+}
+
+// Its cause is the first of the earliest divergences that it's downstream of.
+pub spec fn names_first_cause(
+  consequence: Consequence,
+  earliest: [Divergence],
+  logs: Logs,
+) -> Bool {
+  consequence.cause < earliest.size and every at in 0..=consequence.cause {
+    logs.is_downstream(consequence.divergence, earliest[at]) == (at == consequence.cause)
+  }
 }
 
 // These are the logs' direct dependencies, and `in_first` has just their pairs.

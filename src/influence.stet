@@ -52,6 +52,20 @@ pub spec fn Logs.has_common_past(self, divergence: Divergence) -> Bool {
   }
 }
 
+// Whatever leads to this divergence is downstream of it too, and isn't among the earliest.
+pub spec fn Logs.is_alone_in_knot(
+  self,
+  divergence: Divergence,
+  earliest: [Divergence],
+  all: [Divergence],
+) -> Bool {
+  every other in all {
+    if other != divergence and @is_downstream(divergence, other) {
+      @is_downstream(other, divergence) and not earliest.has(other)
+    }
+  }
+}
+
 pub spec fn Logs.follows_no_difference(self, place: Int) -> Bool {
   every earlier in 0..place {
     if @precedes(earlier, place) { not @is_affected(earlier) }
@@ -183,6 +197,58 @@ proof fn stand_in_is_upstream(
   }
 }
 
+// To be downstream of any difference is to be downstream of one that sums them up.
+pub proof fn Logs.is_affected_by_one(self, divergences: [Divergence], place: Int) {
+  require @is_summed_up_by(divergences)
+  claim @is_affected(place) == any each in divergences { @leads_to(@place_of(each), place) }
+
+  prove every difference: Divergence {
+    every each in divergences {
+      if @is_downstream(difference, each) and @leads_to(@place_of(difference), place) {
+        @leads_to(@place_of(each), place)
+      }
+    }
+  } by {
+    @leads_through(@place_of(each), @place_of(difference), place)
+  }
+}
+
+pub proof fn Logs.is_summed_up_by_causes(self, divergences: [Divergence], causes: [Divergence]) {
+  require @is_summed_up_by(divergences)
+  require every each in divergences {
+    any cause in causes { @is_downstream(each, cause) }
+  }
+
+  claim every difference: Divergence {
+    if @is_difference(difference) {
+      any cause in causes { @is_downstream(difference, cause) }
+    }
+  }
+
+  prove every difference: Divergence {
+    every each in divergences {
+      every cause in causes {
+        if @is_downstream(difference, each) and @is_downstream(each, cause) {
+          @is_downstream(difference, cause)
+        }
+      }
+    }
+  } by {
+    @leads_through(@place_of(cause), @place_of(each), @place_of(difference))
+  }
+}
+
+pub proof fn Logs.affects_what_follows(self, earlier: Int, place: Int) {
+  require @is_affected(earlier) and @precedes(earlier, place)
+  claim @is_affected(place)
+
+  prove every each: Divergence {
+    if @leads_to(@place_of(each), earlier) { @leads_to(@place_of(each), place) }
+  } by {
+    @leads_on(@place_of(each), earlier, place)
+  }
+}
+
 proof fn Logs.has_steps(self, from: Int, to: Int, steps: Steps) {
   require @is_within(from, to, steps.count)
   claim @leads_to(from, to)
@@ -203,5 +269,30 @@ pub proof fn Logs.leads_on(self, from: Int, last: Int, to: Int) {
   } by {
     prove @is_within(from, last, max(steps.count, 0))
     @has_steps(from, to, Steps { count: max(steps.count, 0) + 1 })
+  }
+}
+
+pub proof fn Logs.leads_through(self, from: Int, middle: Int, to: Int) {
+  require @leads_to(from, middle) and @leads_to(middle, to)
+  claim @leads_to(from, to)
+
+  prove every steps: Steps {
+    if @is_within(middle, to, steps.count) { @leads_to(from, to) }
+  } by {
+    @leads_through_within(from, middle, to, steps.count)
+  }
+}
+
+proof fn Logs.leads_through_within(self, from: Int, middle: Int, to: Int, count: Int) {
+  require @leads_to(from, middle) and @is_within(middle, to, count)
+  decreases count
+  claim @leads_to(from, to)
+
+  if middle == to { return }
+  prove every last in 0..@place_count() {
+    if @is_link(last, to) and @is_within(middle, last, count - 1) { @leads_to(from, to) }
+  } by {
+    @leads_through_within(from, middle, last, count - 1)
+    @leads_on(from, last, to)
   }
 }
