@@ -115,9 +115,6 @@ pub fn compare(first: [Event], second: [Event]) -> Comparison {
     proof_only(compared),
   )
   proof compared.is_summed_up_by_causes(found, split.earliest)
-  prove every each in found {
-    (split.earliest + split.downstream.map(one => one.divergence)).has(each)
-  }
 
   spec dependencies = second_dependencies
   order = reorder(second_dependencies, paired.in_first)

@@ -30,7 +30,7 @@ pub spec fn are_merged(nodes: [Int], logs: Logs) -> Bool {
 }
 
 // Each edge is a conflict, and a path joins each two events that conflict.
-pub spec fn is_graph_of(graph: Graph, nodes: [Int], logs: Logs) -> Bool {
+spec fn is_graph_of(graph: Graph, nodes: [Int], logs: Logs) -> Bool {
   graph.node_count == nodes.size
     and are_merged(nodes, logs)
     and (every from in 0..nodes.size {
@@ -45,7 +45,7 @@ pub spec fn is_graph_of(graph: Graph, nodes: [Int], logs: Logs) -> Bool {
     }
 }
 
-pub spec fn is_conflict(from: Int, to: Int, nodes: [Int], logs: Logs) -> Bool {
+spec fn is_conflict(from: Int, to: Int, nodes: [Int], logs: Logs) -> Bool {
   any earlier in 0..nodes.size {
     any later in 0..nodes.size {
       logs.precedes(earlier, later) and nodes[earlier] == from and nodes[later] == to
@@ -82,10 +82,7 @@ proof fn chain_is_path(graph: Graph, nodes: [Int], logs: Logs, from: Int, to: In
   decreases count
   claim leads_to(graph, nodes[from], nodes[to])
 
-  if from == to {
-    leads_to_itself(graph, nodes[from])
-    return
-  }
+  if from == to { return }
 
   prove every last in 0..nodes.size {
     if logs.is_link(last, to) and logs.is_within(from, last, count - 1) {
@@ -104,7 +101,6 @@ proof fn path_is_chain(graph: Graph, nodes: [Int], logs: Logs, from: Int, to: In
   claim logs.leads_to(from, to)
 
   if nodes[from] == nodes[to] {
-    logs.leads_to_itself(from)
     crosses_over(nodes, logs, from, from, to)
     return
   }
@@ -120,7 +116,6 @@ proof fn path_is_chain(graph: Graph, nodes: [Int], logs: Logs, from: Int, to: In
   } by {
     path_is_chain(graph, nodes, logs, from, earlier, count - 1)
     logs.leads_on(from, earlier, later)
-    crosses_over(nodes, logs, from, later, to)
   }
 }
 
@@ -130,6 +125,7 @@ proof fn crosses_over(nodes: [Int], logs: Logs, from: Int, one: Int, other: Int)
   require logs.leads_to(from, one) and nodes[one] == nodes[other]
   claim logs.leads_to(from, other)
 
+  // The chain goes from one event to the node, and from there to the other.
   if nodes[one] != one { logs.leads_on(from, one, nodes[one]) }
   if nodes[other] != other { logs.leads_on(from, nodes[other], other) }
 }
@@ -168,7 +164,6 @@ pub proof fn conflicts_are_paths(
       }
     }
   } by {
-    leads_to_itself(graph, nodes[at])
     leads_on(graph, nodes[at], nodes[step], nodes[last])
   }
 }

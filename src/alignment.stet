@@ -53,9 +53,6 @@ pub fn choose_closest(longer: [Int], shorter: [Int]) -> List<Size> {
     invariant leave_out_different(levels, at)
 
     while passed < shorter.size and shorter[passed] <= stamp {
-      invariant min(surplus, at - passed) <= levels.size <= surplus and 0 <= passed <= shorter.size
-      invariant leave_out_different(levels, at)
-
       if edit levels.get(at - passed - 1) is some(level) { level.balance += 2 * shorter[passed] }
       passed += 1
     }
@@ -92,7 +89,6 @@ fn prefer_first(stamps: [Int], is_chosen: [Bool]) -> List<Size> {
   var chosen = List<Size>(), next = 0
   for at, stamp in stamps {
     invariant are_indexes(chosen, next) and 0 <= next <= stamps.size
-    invariant chosen.size == is_chosen[..at].count_of(true)
 
     if not is_chosen[at] { continue }
     while stamps[next] != stamp { next += 1 }

@@ -7,9 +7,7 @@
 part proofs/causes
 
 import graph { Graph }
-import ./agreement {
-  agrees, are_merged, conflicts_are_paths, graph_agrees, has_edges_for, is_conflict, is_graph_of,
-}
+import ./agreement { agrees, are_merged, conflicts_are_paths, graph_agrees, has_edges_for }
 import ./dependencies { are_dependencies }
 import ./divergences { Divergence }
 import ./events { Event, conflict }
@@ -86,14 +84,9 @@ pub fn find_causes(
   var downstream = List<Consequence>()
   for nth, divergence in later {
     invariant downstream.map(each => each.divergence) == later[..nth]
-    invariant every each in downstream { names_first_cause(each, earliest, logs) }
 
     node = merged.node_of(divergence)
-    prove every at, each in earliest {
-      logs.is_downstream(divergence, each) == leads_to(merged.graph, nodes[at], node)
-    }
-
-    prove causes[node] is not none
+    prove causes[node] is not none  // So no logs can reach the panic.
     cause = causes[node] else panic("an earliest divergence leads to it")
     downstream.push(Consequence { divergence, cause })
   }
@@ -135,18 +128,7 @@ fn Run.edges(self) -> List<(Int, Int)> {
 
   var edges = List<(Int, Int)>()
   for at, direct in @dependencies {
-    invariant every edge in edges { @has_edge(edge) }
-    invariant @has_edges_in(edges, at)
-
-    for nth, earlier in direct {
-      invariant every edge in edges { @has_edge(edge) }
-      invariant @has_edges_in(edges, at)
-      invariant every done in direct[..nth] {
-        any edge in edges { edge.0 == @nodes[done] and edge.1 == @nodes[at] }
-      }
-
-      edges.push((@nodes[earlier], @nodes[at]))
-    }
+    for earlier in direct { edges.push((@nodes[earlier], @nodes[at])) }
   }
 
   edges
@@ -167,7 +149,6 @@ fn Merged.choose_earliest(self, divergences: [Divergence], logs: ProofOnly<Logs>
   claim are_earliest(result, divergences, logs)
 
   nodes = divergences.map(each => @node_of(each))
-  prove every at, each in divergences { nodes[at] == @node_at(logs.place_of(each)) }
   prove every at, each in divergences {
     every other, cause in divergences {
       logs.is_downstream(each, cause) == leads_to(@graph, nodes[other], nodes[at])
@@ -179,7 +160,6 @@ fn Merged.choose_earliest(self, divergences: [Divergence], logs: ProofOnly<Logs>
   in_second = @second.common_pasts(sources)
   proof pasts_agree(self, divergences, nodes, sources, in_first, in_second, logs)
   var is_earliest = divergences.map(each => has_common_past(each, in_first, in_second))
-  prove every at, each in divergences { is_earliest[at] == logs.has_common_past(each) }
 
   // Reversals can form a knot, in which each is downstream of another and none has a common past.
   // If nothing outside a knot explains it, its first divergence stands for it.

@@ -31,13 +31,6 @@ pub fn find_divergences(first: [Event], second: [Event], pairing: Pairing) -> Li
   prove every at, partner in pairing.in_second { partner is not none or found.has(:missing(at)) }
   spec unpaired = found
   spec is_all_paired = found.is_empty()
-  prove if is_all_paired {
-    every partner in pairing.in_second { partner is not none }
-  }
-
-  prove if is_all_paired {
-    every partner in pairing.in_first { partner is not none }
-  }
 
   // One of two conflicting events is a write, which overtakes the other in one of the directions.
   forward = find_overtakes(first, pairing.in_second)
@@ -104,7 +97,6 @@ fn find_overtakes(log: [Event], partners: [Size?]) -> List<(Pair, Pair)> {
     pair = Pair { first: at, second: partner }
     for nth, resource in event.reads {
       invariant every (one, write) in overtakes { is_reversal(one, write, log, partners) }
-      invariant has_first_overtakes(overtakes, log, partners, at + 1)
       invariant every done in event.reads[..nth] { is_checked(overtakes, log, pair, done, before) }
 
       if soonest.get(resource) is some(write) and write.second < partner {
@@ -200,6 +192,7 @@ proof fn overtakes_stand_for(
   b = first[after.first]
   if b.writes.first_where(resource => a.reads.has(resource) or a.writes.has(resource))
       is some(resource) {
+    // The later event writes, so it overtakes in the first log.
     prove is_overtaken(forward, first, before.first, resource, after.second)
   } else if a.writes.first_where(resource => b.reads.has(resource)) is some(resource) {
     prove is_overtaken(backward, second, after.second, resource, before.first)

@@ -150,7 +150,6 @@ pub proof fn nothing_is_hidden(logs: Logs, pairing: Pairing, found: [Divergence]
     if logs.is_difference(each) and logs.has_common_past(each) { found.has(each) }
   }
 
-  prove every each in found { logs.is_difference(each) }
   prove every difference: Divergence {
     if logs.is_difference(difference) {
       (any each in found { logs.is_downstream(difference, each) })
@@ -158,7 +157,6 @@ pub proof fn nothing_is_hidden(logs: Logs, pairing: Pairing, found: [Divergence]
     }
   } by {
     logs.leads_to_itself(logs.place_of(difference))
-    prove is_real(difference, logs.first, pairing)
     if difference is :reversed(before, after) {
       prove every each in found {
         if stands_for(each, before, after, logs.first) {
@@ -187,13 +185,12 @@ proof fn stand_in_is_upstream(
   :reversed(one, other) = stand_in else return
   logs.leads_to_itself(one.first)
   if one != before {
+    // The stand-in's own event comes before this reversal's start in the first log.
     logs.leads_on(one.first, one.first, before.first)
-    prove logs.is_affected(one.first) and logs.precedes(one.first, before.first)
   } else if other != after {
+    // Its other event comes before this reversal's start in the second log.
     rival = logs.first.size + other.second
-    logs.leads_on(one.first, one.first, other.first)
     logs.leads_on(one.first, other.first, rival)
-    prove logs.is_affected(rival) and logs.precedes(rival, logs.first.size + after.second)
   }
 }
 
@@ -254,11 +251,7 @@ proof fn Logs.has_steps(self, from: Int, to: Int, steps: Steps) {
   claim @leads_to(from, to)
 }
 
-pub proof fn Logs.leads_to_itself(self, place: Int) {
-  claim @leads_to(place, place)
-
-  @has_steps(place, place, Steps { count: 0 })
-}
+pub proof fn Logs.leads_to_itself(self, place: Int) { claim @leads_to(place, place) }
 
 pub proof fn Logs.leads_on(self, from: Int, last: Int, to: Int) {
   require @leads_to(from, last) and @is_link(last, to)

@@ -44,6 +44,8 @@ pub fn flag_knots(graph: Graph, nodes: [Int], sources: [Size?], edit is_flagged:
   }
 
   prove search.is_done()
+
+  // These lemmas say why two searches are enough.
   prove every at in 0..nodes.size { is_covered(at, graph, nodes, is_flagged) } by {
     covers(search, at)
   }
@@ -62,11 +64,6 @@ fn list_candidates(nodes: [Int], sources: [Size?], is_flagged: [Bool]) -> List<S
 
   var candidates = List<Size>()
   for at in 0..nodes.size {
-    invariant every each in candidates { each < nodes.size and is_flagged[each] }
-    invariant every each in 0..at {
-      if is_flagged[each] { candidates.has(each) }
-    }
-
     if is_flagged[at] { candidates.push(at) }
   }
 
@@ -80,8 +77,6 @@ fn list_candidates(nodes: [Int], sources: [Size?], is_flagged: [Bool]) -> List<S
         candidates.has(each)
       }
     }
-
-    invariant are_in_turn(candidates, is_flagged)
 
     if not is_flagged[at] and sources[node] == some(at) { candidates.push(at) }
   }
@@ -207,7 +202,8 @@ proof fn flags_only_knots(search: Search, at: Int) {
   claim stands_for_knot(at, search.graph, search.nodes, search.is_flagged)
 
   Search { graph, nodes, sources, was_flagged, candidates, winners, is_flagged } = search
-  prove is_leader(at, nodes, sources)
+
+  // The candidates ahead of a winner don't lead to it, and nor do those behind, as it's a leader.
   prove every turn, rival in candidates {
     if leads_to(graph, nodes[rival], nodes[at]) { rival == at }
   } by {

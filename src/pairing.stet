@@ -17,8 +17,6 @@ pub fn Pairing.pairs(self) -> List<Pair> {
 
   var pairs = List<Pair>()
   for first, partner in @in_second {
-    invariant are_pairs(pairs, @in_second[..first])
-
     if partner is some(second) { pairs.push(Pair { first, second }) }
   }
 
@@ -44,9 +42,6 @@ pub fn pair_events(first: [Event], second: [Event]) -> Pairing {
   }
 
   drop_surplus(edit occurrences, first, second)
-  prove if is_balanced {
-    has_every_occurrence(occurrences, first, first.size, second, second.size)
-  }
 
   var pairing = Pairing {
     in_second: List.filled(first.size, none),
@@ -78,10 +73,6 @@ pub fn pair_events(first: [Event], second: [Event]) -> Pairing {
           or (pairing.in_second[at] is some(partner)
             and repeat_number(second, partner) == repeat_number(first, at))
       }
-    }
-
-    invariant if is_balanced {
-      every at in 0..second.size { _rest.has(second[at]) or pairing.in_first[at] is not none }
     }
 
     pairing.link(found)

@@ -12,6 +12,7 @@ pub fn first_sources(graph: Graph, sources: [Int]) -> List<Size?> {
   var found = List<Size?>.filled(graph.node_count, none)
   var is_marked = List.filled(graph.node_count, false)
   for nth, source in sources {
+    // What's marked is all that the sources so far lead to.
     invariant is_closed(graph, is_marked) and are_first_sources(found, graph, sources, nth)
     invariant every node in 0..graph.node_count { is_marked[node] == (found[node] is not none) }
 
@@ -28,7 +29,6 @@ pub fn first_sources(graph: Graph, sources: [Int]) -> List<Size?> {
     spec before = found
     reached = mark_from(graph, source, edit is_marked)
     for done, node in reached {
-      invariant found.size == graph.node_count
       invariant every each in 0..found.size {
         found[each]
           == if any at in 0..done { Int(reached[at]) == each } { some(nth) } else { before[each] }
@@ -60,7 +60,6 @@ fn mark_from(graph: Graph, source: Int, edit is_marked: [Bool]) -> List<u32> {
   // allow(slow-guard): It checks a list of one node.
   reached = graph.mark_reached(edit is_marked, [source], (_, _) => true)
   proof search_is_reached(graph, source, reached, reached.size)
-  prove is_closed(graph, is_marked)
   prove every node in 0..graph.node_count {
     if leads_to(graph, source, node) { is_marked[node] }
   } by {
@@ -120,11 +119,7 @@ proof fn has_steps(graph: Graph, from: Int, to: Int, steps: Steps) {
   claim leads_to(graph, from, to)
 }
 
-pub proof fn leads_to_itself(graph: Graph, node: Int) {
-  claim leads_to(graph, node, node)
-
-  has_steps(graph, node, node, Steps { count: 0 })
-}
+pub proof fn leads_to_itself(graph: Graph, node: Int) { claim leads_to(graph, node, node) }
 
 pub proof fn leads_on(graph: Graph, from: Int, last: Int, to: Int) {
   require leads_to(graph, from, last) and is_edge(graph, last, to)
@@ -202,7 +197,6 @@ proof fn search_is_reached(graph: Graph, source: Int, nodes: [u32], end: Int) {
 
   if end == 0 { return }
   search_is_reached(graph, source, nodes, end - 1)
-  leads_to_itself(graph, source)
   prove every nth in 0..end - 1 {
     if graph.has_edge(nodes[nth], nodes[end - 1]) { leads_to(graph, source, nodes[end - 1]) }
   } by {

@@ -248,7 +248,6 @@ pub proof fn match_is_restored(
   claim every nth, at in order { at < second.size and second[at] == first[nth] }
 
   restored_up_to(order.size, order, dependencies, pairing, first, second)
-  if order.size < first.size { prove order.has(pairing.in_second[order.size] else 0) }
 }
 
 proof fn restored_up_to(
@@ -271,18 +270,12 @@ proof fn restored_up_to(
 
   // No event is placed twice, so this one isn't among the first log's earlier ones.
   taken = pairing.in_first[order[last]] else 0
-  if taken < last {
-    prove order[taken] == order[last]
-    count_of_repeated(order, taken, last)
-  }
+  if taken < last { prove order[taken] == order[last] }
 
   next = pairing.in_second[last] else 0
   prove every needed in dependencies[next] { order[..last].has(needed) } by {
     there = pairing.in_first[needed] else 0
     prove conflict(first[last], first[there])
-    prove there < last
     prove order[there] == needed
   }
-
-  prove is_ready(next, order[..last], dependencies)
 }

@@ -50,25 +50,6 @@ proof fn runs_agree(graph: Graph, first: Run, second: Run, logs: Logs) {
 
   conflicts_are_paths(graph, first.nodes, first.dependencies, logs.first, logs.first.size)
   conflicts_are_paths(graph, second.nodes, second.dependencies, logs.second, logs.second.size)
-  prove every at, direct in first.dependencies {
-    every earlier in direct {
-      is_conflict(first.nodes[earlier], first.nodes[at], nodes, logs)
-    }
-  } by {
-    prove logs.precedes(earlier, at)
-    prove nodes[earlier] == first.nodes[earlier] and nodes[at] == first.nodes[at]
-  }
-
-  offset = logs.first.size
-  prove every at, direct in second.dependencies {
-    every earlier in direct {
-      is_conflict(second.nodes[earlier], second.nodes[at], nodes, logs)
-    }
-  } by {
-    prove logs.precedes(offset + earlier, offset + at)
-    prove nodes[offset + earlier] == second.nodes[earlier]
-      and nodes[offset + at] == second.nodes[at]
-  }
 
   graph_agrees(graph, nodes, logs)
 }
@@ -127,24 +108,9 @@ proof fn pasts_agree(
     logs.is_affected(place) == (sources[merged.node_at(place)] is not none)
   } by {
     logs.is_affected_by_one(divergences, place)
-    prove every at, each in divergences {
-      logs.leads_to(logs.place_of(each), place)
-        == leads_to(merged.graph, nodes[at], merged.node_at(place))
-    }
   }
 
   offset = logs.first.size
-  prove every at, node in merged.first.nodes {
-    logs.is_affected(at) == (sources[node] is not none)
-  } by {
-    prove merged.node_at(at) == node
-  }
-
-  prove every at, node in merged.second.nodes {
-    logs.is_affected(offset + at) == (sources[node] is not none)
-  } by {
-    prove merged.node_at(offset + at) == node
-  }
 
   prove every at in 0..logs.first.size { in_first[at] == logs.follows_no_difference(at) } by {
     direct_past_is_enough(logs, 0, logs.first, merged.first.dependencies, at)
@@ -170,13 +136,11 @@ proof fn direct_past_is_enough(
   claim logs.follows_no_difference(offset + at)
     == every step in dependencies[at] { not logs.is_affected(offset + step) }
 
-  prove every step in dependencies[at] { logs.precedes(offset + step, offset + at) }
   prove every earlier in 0..offset + at {
     if logs.precedes(earlier, offset + at) and logs.is_affected(earlier) {
       any step in dependencies[at] { logs.is_affected(offset + step) }
     }
   } by {
-    prove offset <= earlier and conflict(log[earlier - offset], log[at])
     prove every step in dependencies[at] {
       if earlier - offset < step and conflict(log[earlier - offset], log[step]) {
         logs.is_affected(offset + step)
