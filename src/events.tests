@@ -20,6 +20,16 @@ test "the order and repeats of an event's resources don't matter" {
   expect Event("e", reads: ["a"]) != Event("e", writes: ["a"])
 }
 
+test "an event that reads what it writes isn't one that only writes it" {
+  expect Event("e", ["a"], ["a"]) != Event("e", writes: ["a"])
+}
+
+test "labels and resources are compared byte for byte" {
+  (one, other) = each(("a", "A"), ("a", "a "), ("\u{e9}", "e\u{301}"))
+  expect Event(one) != Event(other)
+  expect not Event("e", writes: [one]).conflicts_with(Event("e", writes: [other]))
+}
+
 type Resource = w | x | y | z
 
 fn names(resources: [Resource]) -> List<Text> { resources.map(resource => "{resource.name}") }

@@ -1,5 +1,5 @@
-import ../tracediff { Event, compare }
-import ./samples { log }
+import ../tracediff { Event, compare, describe }
+import ./samples { Edit, Sample, edited, log, sample_log }
 
 fn report(first: [Event], second: [Event]) -> Text { compare(first, second).report(first, second) }
 
@@ -18,4 +18,41 @@ test "a report puts each divergence under its cause" {
 
 test "a label can't add a line to a report" {
   expect report([Event("a\nb")], []) == "missing: \"a\u{fffd}b\" (first[0])"
+}
+
+test "nor can a resource" {
+  a = Event("a", writes: ["x\n\u{1b}"])
+  b = Event("b", reads: ["x\n\u{1b}"])
+  expect report([a, b], [b, a])
+    == "reversed on x\u{fffd}\u{fffd}: \"a\" (first[0], second[1]) and \"b\" (first[1], second[0])"
+}
+
+test "a report against an empty log keeps each cause's consequences apart" {
+  expect report([], log("a:X b:Y c:y d:x")) == """
+    extra: "a" (second[0])
+      then extra: "d" (second[3])
+    extra: "b" (second[1])
+      then extra: "c" (second[2])
+    """
+}
+
+test "any report has a line for each divergence, under its cause" (
+  samples: List<Sample>,
+  edits: List<Edit>,
+) {
+  first = sample_log(samples)
+  second = edited(first, edits)
+  comparison = compare(first, second)
+  var expected = List<Text>()
+  for at, cause in comparison.earliest {
+    expected.push(describe(cause, first, second))
+    for each in comparison.downstream {
+      if each.cause == at {
+        expected.push("  then {describe(each.divergence, first, second)}")
+      }
+    }
+  }
+
+  if expected.is_empty() { expected.push("the logs are equivalent") }
+  expect comparison.report(first, second) == expected.join("\n")
 }
