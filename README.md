@@ -51,13 +51,21 @@ For all logs, whenever `compare` returns:
 - Every divergence is real, and is reported once. A missing or extra event is unpaired, and its log has it more often than the other does. A reversal is of two of the pairs, whose events conflict and come in opposite orders.
 - Logs that aren't equivalent have an earliest divergence. Each `cause` is a position in `earliest`, and is the first there that its divergence is downstream of.
 - No root cause is hidden. Every difference with nothing different before it is in `earliest`, and every other one is downstream of one that's there. That includes the reversals that aren't listed.
-- Nothing else is in `earliest`, except one divergence for each knot that no other leads to. A knot is a group of divergences that are all downstream of each other.
+- Anything else in `earliest` is the only one there from a *knot*, which is a group of divergences that are all downstream of each other, and no divergence outside that knot leads to it.
+
+The claims are on `compare` in tracediff.stet and on `conflicts_with` in src/events.stet, and src/swaps.stet and src/influence.stet define their terms. They assume the claims of Stet's own std and graph packages.
+
+The proofs take the differences to be those that `pairs` gives. When one log has more repeats of an event, other pairs would give other differences, and that the best ones were chosen is only tested.
 
 ## What's only tested
 These are checked on examples, and on generated logs against slow, plain models:
-- Which repeats are paired when one log has more of them, and which reversals are listed.
+- Which repeats are paired when one log has more of them, including on a tie.
+- Exactly which reversals are listed.
 - The order in which the divergences are listed, and that it's a knot's first that stands for it.
-- Shuffling independent events changes nothing in the pairs and divergences but the positions.
 - How closely the reordering resembles the first log, if the logs aren't equivalent.
 
-The report's text, and speed on long logs (test/large.stet), are tested on examples alone. Nothing proves that a call can't panic. `compare` does if the logs have more than 2^30 events or dependencies between them, and `report` and `describe` may if they're given other logs than the ones that were compared.
+These are checked on examples and generated logs too:
+- Shuffling independent events changes nothing in the pairs and divergences but the positions.
+- A report has a line for each divergence, under its cause.
+
+The wording of those lines, and speed on long logs (test/large.stet), are tested on examples alone. Nothing proves that a call always returns. `compare` panics if the logs have more than 2^30 events or dependencies between them, and `report` and `describe` may if they're given other logs than the ones that were compared.
