@@ -1,0 +1,42 @@
+// A run that went wrong often stops early, which leaves none of a loop's events equally often in
+// both logs. These tests make a known change to such a run, and expect that change to be found.
+
+import ../tracediff { Divergence, Event, Pair, compare }
+import ./model { are_dependent }
+import ./samples { Sample, log, sample_log }
+
+type Body = List<Sample> where 1 <= it.size <= 6
+type PassCount = Int where 0 <= it <= 3
+
+fn passes(body: [Event], count: Size) -> List<Event> {
+  List.filled_by(body.size * count, at => body[at % body.size])
+}
+
+fn reversals(first: [Event], second: [Event]) -> List<Divergence> {
+  comparison = compare(first, second)
+  all = comparison.earliest + comparison.downstream.map(each => each.divergence)
+  all.filter(each => each is :reversed(_, _))
+}
+
+test "a lost update is blamed for the crash that follows it" {
+  good = passes(log("get:nA put:NA get:nB put:NB"), 4)
+  bad = good[..4] + log("get:nA get:nB put:NA put:NB")
+  expect compare(good, bad).earliest
+    == [:reversed(Pair { first: 5, second: 6 }, Pair { first: 6, second: 5 })]
+}
+
+// The full run has at least one more pass. Without it, the same logs can differ by just one event.
+test "a race in a loop is the only reversal, wherever the run stops" (body: Body, more: PassCount) {
+  good = passes(sample_log(body), 3 + more)
+  short = good[..good.size - body.size]
+  for at in 1..short.size {
+    if good[at - 1] == good[at] or not are_dependent(good[at - 1], good[at]) { continue }
+    var bad = copy short
+    bad.swap(at - 1, at)
+    delayed = Pair { first: at - 1, second: at }
+    for end in at + 1..=bad.size {
+      expect reversals(good, bad[..end]) == [:reversed(delayed, delayed.flipped())]
+      expect reversals(bad[..end], good) == [:reversed(delayed, delayed.flipped())]
+    }
+  }
+}
