@@ -40,3 +40,10 @@ test "a race in a loop is the only reversal, wherever the run stops" (body: Body
     }
   }
 }
+
+test "a skipped lock is blamed, though the run stops early" {
+  good = passes(log("lock:T work:T unlock:T"), 5)
+  bad = good[..3] + good[4..12]
+  expect compare(good, bad).earliest == [:missing(3)]
+  expect reversals(good, bad).is_empty()
+}
