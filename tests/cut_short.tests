@@ -2,7 +2,7 @@
 // both logs. These tests make a known change to such a run, and expect that change to be found.
 
 import ../tracediff { Divergence, Event, Pair, compare }
-import ./model { are_dependent }
+import ./model { are_dependent, shuffled }
 import ./samples { Sample, log, sample_log }
 
 type Body = List<Sample> where 1 <= it.size <= 6
@@ -46,4 +46,28 @@ test "a skipped lock is blamed, though the run stops early" {
   bad = good[..3] + good[4..12]
   expect compare(good, bad).earliest == [:missing(3)]
   expect reversals(good, bad).is_empty()
+}
+
+// With fewer than two passes after it, a skipped event can't be told from one that was delayed.
+test "skipping any event of any loop reverses nothing, wherever the run stops" (
+  body: Body,
+  more: PassCount,
+  swaps: List<u8>,
+) {
+  good = passes(sample_log(body), 4 + more)
+  for at in 0..2 * body.size {
+    for end in at + 2 * body.size + 1..=good.size {
+      bad = shuffled(good[..at] + good[at + 1..end], swaps)
+      expect reversals(good, bad).is_empty()
+      expect reversals(bad, good).is_empty()
+    }
+  }
+}
+
+test "a race is the only reversal in a run that also skips an event and stops early" {
+  good = passes(log("get:nA put:NA get:nB put:NB"), 15)
+  var bad = copy good[..50]
+  bad.swap(25, 26)
+  _ = bad.remove(each(4, 5, 6, 7, 36, 37, 38, 39))
+  expect reversals(good, bad) is [:reversed(Pair { first: 25, .. }, Pair { first: 26, .. })]
 }
