@@ -15,6 +15,7 @@
 ## Other rules
 - An event's reads and writes are sets, so their order and repeats don't matter. An event that lists a resource in both isn't equal to one that only writes it. Labels and resources are compared byte for byte.
 - Repeats of an event are paired in order. If one log has more of them, the ones left out are those that leave the rest best lined up with the conflicting events that both logs have equally often. That is, each repeat counts the earlier reads and writes by such events that conflict with its own, and the pairs' counts differ as little as they can in total. On a tie, the last are left out.
+- The repeats are then lined up once more, counting all the other events that were just paired, since a loop that stops early has none that both logs have equally often. A pair whose counts differ is a misfit. An event's new pairs are taken only if the misfits that they replace are at least twice their cost, which is their own misfits plus the further repeats that they skip. So a skipped event is found if the loop goes on for two more passes, and a lone race isn't explained away.
 - For each paired event and each of its resources, a reversal is listed with the first write that overtook it, in each direction. So of any two events that are reversed, at least one is in a listed reversal.
 - Divergences can form a knot, in which each is downstream of the others. If none of them has a past that both logs share, and nothing outside leads to the knot, its first divergence is listed as earliest.
 - Divergences are listed by the event at which they begin: by the length of the longest chain of dependencies before it, and then by its label, reads and writes. Only equal events go by position, with the first log's ahead. A reversal begins in each log at whichever of its events that log has first, and is listed by the sooner of those two and then by the other.

@@ -9,7 +9,7 @@ import ./events { Event }
 data Tally { reads: Int = 0, writes: Int = 0 }
 
 // An event's stamp counts the earlier uses of its resources that conflict with it. Only landmarks
-// are counted, which are the events that both logs have equally often.
+// are counted, which are events that have a counterpart in the other log.
 pub fn find_stamps(log: [Event], is_landmark: [Bool]) -> List<Int> {
   var stamps = List<Int>(), tallies = Map<Str, Tally>()
   for at, event in log {
@@ -31,19 +31,31 @@ pub fn find_stamps(log: [Event], is_landmark: [Bool]) -> List<Int> {
   stamps
 }
 
+// Takes out of an event's stamps what its own repeats added. If they counted, the repeats would
+// always look best lined up the way that they're already paired.
+pub fn discount_repeats(edit stamps: [Int], event: Event, positions: [Size], is_landmark: [Bool]) {
+  if positions.size < 2 { return }
+  per_repeat = find_stamps([event, event], [true, true])[1]
+  var added = 0
+  for at in positions {
+    stamps[at] -= added
+    if is_landmark[at] { added += per_repeat }
+  }
+}
+
 // The best stamp to leave out on a level so far, and its cost. Leaving out the next one would cost
 // `balance` less that stamp. Costs omit a constant, so they only compare within a level.
 data Level { left_out: Size, cost: Int, balance: Int }
 
 // Returns the index of one of the longer list's stamps for each of the shorter's. Pairing those in
 // order gives the least total distance, and on a tie the last stamps are left out, so that a start
-// which the lists have in common is always paired. Both lists have to be sorted.
+// which the lists have in common is always paired.
 //
 // This is Karp and Li's linear method. In a merge of the lists, a stamp's level is how far ahead
 // the longer list is. On each level from 1 to the surplus the two lists alternate, and the longer
 // has one stamp over, which can be chosen without regard to other levels.
 pub fn choose_closest(longer: [Int], shorter: [Int]) -> List<Size> {
-  require longer.size >= shorter.size
+  require longer.size >= shorter.size and longer.is_sorted() and shorter.is_sorted()
   claim result.size == shorter.size and are_indexes(result, longer.size)
 
   surplus = longer.size - shorter.size

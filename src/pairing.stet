@@ -1,6 +1,6 @@
 // Decides which event in one log corresponds to which in the other.
 
-import ./alignment { choose_closest, find_stamps }
+import ./alignment { choose_closest, discount_repeats, find_stamps }
 import ./events { Event }
 
 // Where one event is in each of the two logs.
@@ -25,6 +25,9 @@ pub fn Pairing.pairs(self) -> List<Pair> {
 
 // The positions of one event in each log, in increasing order.
 data Occurrences { first: List<Size> = [], second: List<Size> = [] }
+
+// The stamp of each position in each log.
+data Stamps { first: List<Int>, second: List<Int> }
 
 // Pairs as many equal events as it can. Equal events never need to pass each other, since swapping
 // them changes nothing, so they're paired in order.
@@ -133,16 +136,15 @@ fn drop_surplus(edit occurrences: Map<Event, Occurrences>, first: [Event], secon
     identical(occurrences, old occurrences)
   }
 
-  var first_landmarks = List.filled(first.size, false)
-  var second_landmarks = List.filled(second.size, false)
-  for _, found in occurrences {
-    if found.first.size != found.second.size { continue }
-    for at in found.first { first_landmarks[at] = true }
-    for at in found.second { second_landmarks[at] = true }
-  }
+  if occurrences.all((_, found) => found.is_even()) { return }
 
-  first_stamps = find_stamps(first, first_landmarks)
-  second_stamps = find_stamps(second, second_landmarks)
+  // The surest landmarks are the events that both logs have equally often. But a loop that stops
+  // early has none, so the pairs that they give are the landmarks for a second look.
+  rough = stamp_logs(occurrences, first, second, found => {
+    if found.is_even() { found } else { Occurrences {} }
+  })
+
+  fine = stamp_logs(occurrences, first, second, found => found.lined_up(rough))
   for _, edit found in occurrences {
     invariant are_occurrences(occurrences, first, second)
     invariant every event, each in occurrences {
@@ -154,19 +156,83 @@ fn drop_surplus(edit occurrences: Map<Event, Occurrences>, first: [Event], secon
       }
     }
 
-    if found.first.size > found.second.size {
-      found.first = closest(found.first, first_stamps, found.second.map(at => second_stamps[at]))
-    } else if found.second.size > found.first.size {
-      found.second = closest(found.second, second_stamps, found.first.map(at => first_stamps[at]))
-    }
+    if found.is_even() { continue }
+    guess = found.lined_up(rough)
+    rival = found.lined_up(fine)
+    found = if found.prefers(rival, guess, fine) { rival } else { guess }
   }
 }
 
+// Stamps each event by the landmarks among the other events' occurrences.
+fn stamp_logs(
+  occurrences: Map<Event, Occurrences>,
+  first: [Event],
+  second: [Event],
+  landmarks_of: fn(Occurrences) -> Occurrences,
+) -> Stamps {
+  var in_first = List.filled(first.size, false), in_second = List.filled(second.size, false)
+  for _, found in occurrences {
+    landmarks = landmarks_of(found)
+    for at in landmarks.first { in_first[at] = true }
+    for at in landmarks.second { in_second[at] = true }
+  }
+
+  var stamps = Stamps {
+    first: find_stamps(first, in_first),
+    second: find_stamps(second, in_second),
+  }
+
+  for event, found in occurrences {
+    discount_repeats(edit stamps.first, event, found.first, in_first)
+    discount_repeats(edit stamps.second, event, found.second, in_second)
+  }
+
+  stamps
+}
+
+fn Occurrences.is_even(self) -> Bool { @first.size == @second.size }
+
+// Returns the positions to pair, which leave out the surplus of the log that has more.
+fn Occurrences.lined_up(self, stamps: Stamps) -> Occurrences {
+  claim result.first.size == result.second.size
+  claim is_chosen_from(result.first, @first) and is_chosen_from(result.second, @second)
+  claim @first.size > @second.size or result.first == @first
+  claim @second.size > @first.size or result.second == @second
+
+  var kept = self
+  if @first.size > @second.size {
+    kept.first = closest(@first, stamps.first, @second.map(at => stamps.second[at]))
+  } else if @second.size > @first.size {
+    kept.second = closest(@second, stamps.second, @first.map(at => stamps.first[at]))
+  }
+
+  kept
+}
+
+// Skipping repeats can explain away a real race. So the rival has to replace twice as many misfits
+// as it costs, in misfits of its own and in further repeats that it skips.
+fn Occurrences.prefers(self, rival: Occurrences, guess: Occurrences, stamps: Stamps) -> Bool {
+  var replaced = 0, cost = 0
+  for nth in 0..guess.first.size {
+    if rival.pair(nth) == guess.pair(nth) { continue }
+    if stamps.is_misfit(guess.pair(nth)) { replaced += 1 }
+    if stamps.is_misfit(rival.pair(nth)) { cost += 1 }
+  }
+
+  if replaced == 0 { return false }
+  last = guess.first.size - 1
+  cost += @first.count(at => guess.first[last] < at <= rival.first[last])
+  cost += @second.count(at => guess.second[last] < at <= rival.second[last])
+  replaced >= 2 * cost
+}
+
+fn Occurrences.pair(self, nth: Size) -> Pair { Pair { first: @first[nth], second: @second[nth] } }
+
+fn Stamps.is_misfit(self, pair: Pair) -> Bool { @first[pair.first] != @second[pair.second] }
+
 // Returns one of the positions for each target, which is a stamp in the other log.
 fn closest(positions: [Size], stamps: [Int], targets: [Int]) -> List<Size> {
-  proved require is_increasing(positions)
-  claim result.size == targets.size
-  claim is_increasing(result) and every at in result { positions.has(at) }
+  claim result.size == targets.size and is_chosen_from(result, positions)
 
   choose_closest(positions.map(at => stamps[at]), targets).map(nth => positions[nth])
 }
@@ -245,6 +311,10 @@ spec fn are_positions(positions: [Size], event: Event, log: [Event], end: Int) -
   end <= log.size
     and is_increasing(positions)
     and every at in positions { at < end and log[at] == event }
+}
+
+spec fn is_chosen_from(kept: [Size], positions: [Size]) -> Bool {
+  (every at in kept { positions.has(at) }) and if is_increasing(positions) { is_increasing(kept) }
 }
 
 spec fn is_increasing(positions: [Size]) -> Bool {

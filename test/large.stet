@@ -81,6 +81,10 @@ fn main() {
     found.earliest == [:missing(10)] and found.downstream.is_empty()
   })
 
+  check("the same, cut short", turns, turns[..10] + turns[11..size - 10], found => {
+    found.earliest == [:missing(10)] and found.downstream.size == 10
+  })
+
   // Each four events are a knot, and each knot is downstream of the one before.
   check("a chain of knots", knots(size, [0, 1, 2, 3]), knots(size, [2, 3, 0, 1]), found => {
     found.earliest.size == 1 and found.downstream.size == size / 4 * 2 - 1

@@ -23,12 +23,13 @@ fn uses(event: Event) -> List<(Text, Bool)> {
   event.reads.map(name => (name, false)) + event.writes.map(name => (name, true))
 }
 
-// Counts the uses that come before this event's and conflict with them, by events that both logs
-// have equally often.
-fn progress(events: [Event], at: Size, other: [Event]) -> Int {
+// Counts the uses that come before this event's and conflict with them, by landmarks other than its
+// own repeats.
+fn progress(events: [Event], at: Size, landmarks: [Size]) -> Int {
   var count = 0
-  for earlier in events[..at] {
-    if events.count(one => one == earlier) != other.count(one => one == earlier) { continue }
+  for landmark in landmarks {
+    earlier = events[landmark]
+    if landmark >= at or earlier == events[at] { continue }
     for (name, is_write) in uses(earlier) {
       count += uses(events[at]).count(use => use.0 == name and (use.1 or is_write))
     }
@@ -49,30 +50,62 @@ fn positions_of(event: Event, events: [Event]) -> List<Size> {
   List<Size>.filled_by(events.size, at => at).filter(at => events[at] == event)
 }
 
-// Tries every way to pair each event's repeats in order, and keeps the first of the best.
-fn expected_pairs(first: [Event], second: [Event]) -> List<Pair> {
-  first_progress = List.filled_by(first.size, at => progress(first, at, second))
-  second_progress = List.filled_by(second.size, at => progress(second, at, first))
-  var expected = List<Pair>()
-  for event in Set.of(first) {
-    here = positions_of(event, first)
-    there = positions_of(event, second)
-    count = min(here.size, there.size)
-    var best = List<Pair>(), least = Int.max_value()
-    for left in choices(here, count) {
-      for right in choices(there, count) {
-        way = List.filled_by(count, nth => Pair { first: left[nth], second: right[nth] })
-        distance =
-          way.sum(pair => (first_progress[pair.first] - second_progress[pair.second]).abs())
-        if distance < least {
-          best = way
-          least = distance
-        }
+data Progress { first: List<Int>, second: List<Int> }
+
+fn Progress.new(first: [Event], second: [Event], landmarks: [Pair]) -> Progress {
+  in_first = landmarks.map(pair => pair.first)
+  in_second = landmarks.map(pair => pair.second)
+  Progress {
+    first: List.filled_by(first.size, at => progress(first, at, in_first)),
+    second: List.filled_by(second.size, at => progress(second, at, in_second)),
+  }
+}
+
+fn Progress.distance(self, pair: Pair) -> Int { (@first[pair.first] - @second[pair.second]).abs() }
+
+// One event's positions in the two logs.
+data Repeats { here: List<Size>, there: List<Size> }
+
+// Tries every way to pair the repeats in order, and keeps the first of the best.
+fn Repeats.best_way(self, counts: Progress) -> List<Pair> {
+  count = min(@here.size, @there.size)
+  var best = List<Pair>(), least = Int.max_value()
+  for left in choices(@here, count) {
+    for right in choices(@there, count) {
+      way = List.filled_by(count, nth => Pair { first: left[nth], second: right[nth] })
+      distance = way.sum(pair => counts.distance(pair))
+      if distance < least {
+        best = way
+        least = distance
       }
     }
-
-    expected += best
   }
+
+  best
+}
+
+fn Repeats.skipped_by(self, way: [Pair]) -> Int {
+  @here.count(at => way.all(pair => pair.first != at) and way.any(pair => pair.first > at))
+    + @there.count(at => way.all(pair => pair.second != at) and way.any(pair => pair.second > at))
+}
+
+fn expected_pairs(first: [Event], second: [Event]) -> List<Pair> {
+  all = Set.of(first).map(event => {
+    Repeats { here: positions_of(event, first), there: positions_of(event, second) }
+  })
+
+  unaided = Progress(first, second, [])
+  even = all.filter(repeats => repeats.here.size == repeats.there.size)
+  rough = Progress(first, second, even.flat_map(repeats => repeats.best_way(unaided)))
+  fine = Progress(first, second, all.flat_map(repeats => repeats.best_way(rough)))
+  expected = all.flat_map(repeats => {
+    guess = repeats.best_way(rough)
+    rival = repeats.best_way(fine)
+    replaced = guess.count(pair => not rival.has(pair) and fine.distance(pair) > 0)
+    added = rival.count(pair => not guess.has(pair) and fine.distance(pair) > 0)
+    skipped = max(repeats.skipped_by(rival) - repeats.skipped_by(guess), 0)
+    if replaced >= 2 * (added + skipped) { rival } else { guess }
+  })
 
   expected.sorted_by(pair => pair.first)
 }
@@ -106,4 +139,14 @@ test "repeats that are scattered among the same events are paired as the model s
   first = edited(common, first_picks.map(at => Edit.insert(at, :read_both)))
   second = edited(common, second_picks.map(at => Edit.insert(at, :read_both)))
   expect compare(first, second).pairs == expected_pairs(first, second)
+}
+
+test "the repeats of an edited loop that stops early are paired as the model says" (
+  body: [Sample; 3],
+  edits: Edits,
+) {
+  first = sample_log(List.filled_by(18, at => body[at % 3]))
+  second = edited(first[..15], edits)
+  expect compare(first, second).pairs == expected_pairs(first, second)
+  expect compare(second, first).pairs == expected_pairs(second, first)
 }
