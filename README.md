@@ -43,7 +43,7 @@ A divergence is *downstream* of another if a chain of conflicts, in either log o
 Time grows about in proportion to the logs. Two logs of a million events each took up to 5 seconds, when they raced throughout.
 
 ## What's proved
-For all logs, whenever `compare` returns:
+For all logs, `compare` never runs forever, and whenever it returns:
 - Two logs are called equivalent exactly when swapping adjacent independent events can turn one into the other.
 - The reordering has every event of the second log once, and never swaps two that conflict. If the logs are equivalent, it gives the first log exactly.
 - Two events conflict exactly when one writes a resource that the other uses, so two reads never do.
@@ -68,4 +68,4 @@ These are checked on examples and generated logs too:
 - Shuffling independent events changes nothing in the pairs and divergences but the positions.
 - A report has a line for each divergence, under its cause.
 
-The wording of those lines, and speed on long logs (test/large.stet), are tested on examples alone. Nothing proves that a call always returns. `compare` panics if the logs have more than 2^30 events or dependencies between them, and `report` and `describe` may if they're given other logs than the ones that were compared.
+The wording of those lines, and speed on long logs (test/large.stet), are tested on examples alone. Nothing proves that a call never panics. `compare` panics if the logs have more than 2^30 events or dependencies between them, and `report` and `describe` may if they're given other logs than the ones that were compared.

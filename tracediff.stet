@@ -42,6 +42,7 @@ pub fn Comparison.is_equivalent(self) -> Bool { @earliest.is_empty() and @downst
 pub fn compare(first: [Event], second: [Event]) -> Comparison {
   spec logs = Logs { first, second, pairs: result.pairs }
 
+  claim terminates
   claim result.is_equivalent() == are_equivalent(first, second)
 
   // The pairs join equal events one to one, and the repeats of an event in order.
