@@ -1,8 +1,14 @@
 # Notes
 
 ## Open questions
-- **When are two events the same?** SPEC.md doesn't say. Here they need the same label, the same reads and the same writes. So an event whose resources changed is reported as one missing event and one extra one.
+- **When are two events the same?** SPEC.md doesn't say. Here they need the same label, the same reads and the same writes. So an event whose resources changed is reported as one missing event and one extra one, with the same label.
 - **Are a thread's events ordered?** SPEC.md names only resources, so only if they conflict. A user keeps a thread in order by having each of its events write a resource that stands for the thread.
+- **Should repeats be paired to give the shortest explanation?** SPEC.md doesn't say which repeats correspond. Here as many as possible are paired, and each event's are lined up by themselves, which is fast and keeps races in view. But in a thread that runs `lock work unlock` 1,000 times, either of these changes gives about 2,000 reversals, with one of them as the root cause:
+  - The second run skips a `work` and its `unlock`, and stops a pass early.
+  - It skips an early `lock`, and has one more at its end.
+
+  A search like an ordinary diff's would report just those events. It can take quadratic time, may show a race as a missing event and an extra one, and would give up rule 4's "more often than the other".
+- **How closely must the reordering resemble the first log?** Here an event that's held up lets all the independent ones pass it. So if `w a1 b1 a2 b2 r` becomes `r w a1 b1 a2 b2`, where `r` and the `a`s conflict with `w`, the reordering is `b1 b2 r w a1 a2`, whose diff is longer than the second log's own. Pulling `r` forward instead does as badly when an event is delayed, and the shortest diff would need a slower search.
 
 ## Rules that must always hold
 1. Two logs are called equivalent exactly when swapping adjacent independent events can turn one into the other.

@@ -40,7 +40,9 @@ Events correspond only if their labels, reads and writes are equal. So keep time
 
 A divergence is *downstream* of another if a chain of conflicts, in either log or both, leads to it from that one. It may be an effect of its cause, but needn't be. One is *earliest* if all that led up to it went the same way in both logs. Not every reversed pair is listed, since n events can have about n²/2. NOTES.md says which are, and has the other details.
 
-Time grows about in proportion to the logs. Two logs of a million events each took up to 5 seconds, when they raced throughout.
+Which repeats of an event correspond is a guess, and a wrong one shows a skipped event as a long run of reversals, or a race as a skipped event. If your events have an id that's the same in each run, such as a job's number, put it in the label.
+
+`compare`'s time grows about in proportion to the logs. Two logs of a million events each took up to 5 seconds, when they raced throughout. `report` compares the resources of each reversal's events, so it's slower if many events each have hundreds. It took 4.5 seconds for 400,000 reversals of events with 630 resources each.
 
 ## What's proved
 For all logs, `compare` never runs forever, and whenever it returns:
@@ -55,17 +57,18 @@ For all logs, `compare` never runs forever, and whenever it returns:
 
 The claims are on `compare` in tracediff.stet and on `conflicts_with` in src/events.stet, and src/swaps.stet and src/influence.stet define their terms. They assume the claims of Stet's own std and graph packages.
 
-The proofs take the differences to be those that `pairs` gives. When one log has more repeats of an event, other pairs would give other differences, and that the best ones were chosen is only tested.
+The proofs take the differences to be those that `pairs` gives. When an event repeats, other pairs would give other differences, perhaps far fewer. So *real* doesn't mean that it's what happened in your program. NOTES.md has the cases that are known to mislead.
 
 ## What's only tested
 These are checked on examples, and on generated logs against slow, plain models:
 - Which repeats are paired when one log has more of them, including on a tie.
 - Exactly which reversals are listed.
 - The order in which the divergences are listed, and that it's a knot's first that stands for it.
-- How closely the reordering resembles the first log, if the logs aren't equivalent.
+- Which event the reordering takes next, if the logs aren't equivalent. The result needn't be closer to the first log than the second was.
 
 These are checked on examples and generated logs too:
 - Shuffling independent events changes nothing in the pairs and divergences but the positions.
+- In a loop that stops a pass or more early, one swap of conflicting neighbors is the only reversal. One skipped event gives none, if two more passes follow it.
 - A report has a line for each divergence, under its cause.
 
 The wording of those lines, and speed on long logs (test/large.stet), are tested on examples alone. Nothing proves that a call never panics. `compare` panics if the logs have more than 2^30 events or dependencies between them, and `report` and `describe` may if they're given other logs than the ones that were compared.
