@@ -1,13 +1,6 @@
 # Notes
 
 ## Open questions
-- **When are two events the same?** SPEC.md doesn't say. Here they need the same label, the same reads and the same writes. So an event whose resources changed is reported as one missing event and one extra one, with the same label.
-- **Are a thread's events ordered?** SPEC.md names only resources, so only if they conflict. A user keeps a thread in order by having each of its events write a resource that stands for the thread.
-- **Should repeats be paired to give the shortest explanation?** SPEC.md doesn't say which repeats correspond. Here as many as possible are paired, and each event's are lined up by themselves, which is fast and keeps races in view. But in a thread that runs `lock work unlock` 1,000 times, either of these changes gives about 2,000 reversals, with one of them as the root cause:
-  - The second run skips a `work` and its `unlock`, and stops a pass early.
-  - It skips an early `lock`, and has one more at its end.
-
-  A search like an ordinary diff's would report just those events. It can take quadratic time, may show a race as a missing event and an extra one, and would give up rule 4's "more often than the other".
 - **How closely must the reordering resemble the first log?** Here an event that's held up lets all the independent ones pass it. So if `w a1 b1 a2 b2 r` becomes `r w a1 b1 a2 b2`, where `r` and the `a`s conflict with `w`, the reordering is `b1 b2 r w a1 a2`, whose diff is longer than the second log's own. Pulling `r` forward instead does as badly when an event is delayed, and the shortest diff would need a slower search.
 
 ## Rules that must always hold
@@ -19,8 +12,10 @@
 6. The order of independent events never changes the pairs or the divergences, apart from their positions.
 
 ## Other rules
+- Events correspond only if their labels, reads and writes are equal. So an event whose resources changed is reported as one missing event and one extra one, with the same label.
+- A thread's events are kept in order only through a resource, such as one that they all write.
 - An event's reads and writes are sets, so their order and repeats don't matter. An event that lists a resource in both isn't equal to one that only writes it. Labels and resources are compared byte for byte.
-- Repeats of an event are paired in order. If one log has more of them, the ones left out are those that leave the rest best lined up with the conflicting events that both logs have equally often. That is, each repeat counts the earlier reads and writes by such events that conflict with its own, and the pairs' counts differ as little as they can in total. On a tie, the last are left out.
+- Repeats of an event are paired in order, and as many as possible are. The logs can't settle which ones correspond, so there's no search for the shortest explanation. If one log has more of them, the ones left out are those that leave the rest best lined up with the conflicting events that both logs have equally often. That is, each repeat counts the earlier reads and writes by such events that conflict with its own, and the pairs' counts differ as little as they can in total. On a tie, the last are left out.
 - The repeats are then lined up once more, counting all the other events that were just paired, since a loop that stops early has none that both logs have equally often. A pair whose counts differ is a misfit. An event's new pairs are taken only if the misfits that they replace are at least twice their cost, which is their own misfits plus the further repeats that they skip. So a skipped event is found if the loop goes on for two more passes, and a lone race isn't explained away.
 - For each paired event and each of its resources, a reversal is listed with the first write that overtook it, in each direction. So of any two events that are reversed, at least one is in a listed reversal.
 - Divergences can form a knot, in which each is downstream of the others. If none of them has a past that both logs share, and nothing outside leads to the knot, its first divergence is listed as earliest.

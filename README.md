@@ -40,7 +40,11 @@ Events correspond only if their labels, reads and writes are equal. So keep time
 
 A divergence is *downstream* of another if a chain of conflicts, in either log or both, leads to it from that one. It may be an effect of its cause, but needn't be. One is *earliest* if all that led up to it went the same way in both logs. Not every reversed pair is listed, since n events can have about n²/2. NOTES.md says which are, and has the other details.
 
-Which repeats of an event correspond is a guess, and a wrong one shows a skipped event as a long run of reversals, or a race as a skipped event. If your events have an id that's the same in each run, such as a job's number, put it in the label.
+The logs can't settle which repeats of an event correspond, so that's a guess, and it needn't give the shortest explanation. A wrong one shows a skipped event as a long run of reversals, or a race as a skipped event. In a thread that runs `lock work unlock` 1,000 times, two changes are known to give about 2,000 reversals, with one of them as the root cause:
+- The second run skips a `work` and its `unlock`, and stops a pass early.
+- It skips an early `lock`, and has one more at its end.
+
+To avoid that, put an id in the label that's the same in each run, such as the number of the job or the pass.
 
 `compare`'s time grows about in proportion to the logs. Two logs of a million events each took up to 5 seconds, when they raced throughout. `report` compares the resources of each reversal's events, so it's slower if many events each have hundreds. It took 4.5 seconds for 400,000 reversals of events with 630 resources each.
 
@@ -57,7 +61,7 @@ For all logs, `compare` never runs forever, and whenever it returns:
 
 The claims are on `compare` in tracediff.stet and on `conflicts_with` in src/events.stet, and src/swaps.stet and src/influence.stet define their terms. They assume the claims of Stet's own std and graph packages.
 
-The proofs take the differences to be those that `pairs` gives. When an event repeats, other pairs would give other differences, perhaps far fewer. So *real* doesn't mean that it's what happened in your program. NOTES.md has the cases that are known to mislead.
+The proofs take the differences to be those that `pairs` gives. When an event repeats, other pairs would give other differences, perhaps far fewer. So *real* doesn't mean that it's what happened in your program. The cases that are known to mislead are above.
 
 ## What's only tested
 These are checked on examples, and on generated logs against slow, plain models:
