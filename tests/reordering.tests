@@ -20,6 +20,34 @@ test "an extra event follows what it depends on" {
   expect reordered(log("a:X b:Y c:X"), log("b:Y a:X new:X c:X")) == log("a:X new:X b:Y c:X")
 }
 
+// Two threads take turns, and only the first of them reads x.
+fn turns(count: Size) -> List<Event> {
+  List.filled_by(count, nth => nth + 1).flat_map(nth => log("a{nth}:xA b{nth}:B"))
+}
+
+test "an event that ran early is the only one out of place" {
+  middle = turns(each(2, 500))
+  second = log("r:x w:X") + middle
+  expect compare(log("w:X") + middle + log("r:x"), second).reordering
+    == List<Size>.filled_by(second.size, at => at)
+}
+
+test "the noise around an event that ran early is still removed" {
+  first = log("w:X a1:xA b1:B a2:xA b2:B r:x")
+  expect compare(first, log("b1:B r:x w:X b2:B a1:xA a2:xA")).reordering == [1, 2, 4, 0, 5, 3]
+}
+
+test "an event that ran late is the only one out of place" {
+  first = log("r:x w:X a1:xA b1:B a2:xA b2:B")
+  expect compare(first, log("b1:B b2:B w:X a1:xA a2:xA r:x")).reordering == [2, 5, 3, 0, 4, 1]
+}
+
+test "a log with one early event and one late one isn't made worse" {
+  first = log("w:X a1:xA b1:B a2:xA b2:B r:x s:y d1:D c1:yC d2:D c2:yC v:Y")
+  second = log("r:x w:X a1:xA b1:B a2:xA b2:B d1:D c1:yC d2:D c2:yC v:Y s:y")
+  expect compare(first, second).reordering == [0, 1, 2, 3, 4, 5, 6, 7, 8, 9, 10, 11]
+}
+
 test "an equivalent log is reordered into the first" (samples: List<Sample>, swaps: List<u8>) {
   first = sample_log(samples)
   expect reordered(first, shuffled(first, swaps)) == first
