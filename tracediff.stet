@@ -14,6 +14,7 @@ import ./src/ranking { sort_divergences }
 import ./src/reordering {
   conflicts_follow, has_each_once, match_is_restored, reorder, swaps_no_conflict,
 }
+import ./src/resemblance { out_of_place, places_in_first }
 import ./src/swaps { are_equivalent, equivalent_is_match, match_is_equivalent }
 
 pub type Event = events.Event
@@ -41,6 +42,7 @@ pub fn Comparison.is_equivalent(self) -> Bool { @earliest.is_empty() and @downst
 
 pub fn compare(first: [Event], second: [Event]) -> Comparison {
   spec logs = Logs { first, second, pairs: result.pairs }
+  spec places = places_in_first(result.pairs, second.size)
 
   claim terminates
   claim result.is_equivalent() == are_equivalent(first, second)
@@ -91,6 +93,7 @@ pub fn compare(first: [Event], second: [Event]) -> Comparison {
   claim has_each_once(result.reordering, second.size)
   claim swaps_no_conflict(result.reordering, second)
   claim if are_equivalent(first, second) { result.reordering.map(at => second[at]) == first }
+  claim out_of_place(result.reordering.map(at => places[at])) <= out_of_place(places)
 
   paired = pair_events(first, second)
   first_dependencies = find_dependencies(first)

@@ -1,9 +1,34 @@
-import ../tracediff { Event, compare }
-import ./model { are_dependent, could_be_next, pasts, shuffled }
-import ./samples { Edit, Sample, edited, log, sample_log }
+import ../tracediff { Event, Pair, compare }
+import ./model { are_dependent, could_be_next, pasts, reachable_by_swaps, shuffled }
+import ./samples { Edit, Sample, all_logs, edited, log, sample_log }
 
 fn reordered(first: [Event], second: [Event]) -> List<Event> {
   compare(first, second).reordering.map(at => second[at])
+}
+
+// Counts the paired events that the longest run in the first log's order leaves out.
+fn out_of_place(order: [Size], pairs: [Pair]) -> Int {
+  places = order.filter_map(at => pairs.first_where(pair => pair.second == at)?.first)
+  var longest_to = List<Int>()
+  for nth, place in places {
+    var longest = 1
+    for earlier in 0..nth {
+      if places[earlier] < place { longest = max(longest, longest_to[earlier] + 1) }
+    }
+
+    longest_to.push(longest)
+  }
+
+  places.size - (longest_to.max() else 0)
+}
+
+fn left_out_of_place(first: [Event], second: [Event]) -> Int {
+  comparison = compare(first, second)
+  out_of_place(comparison.reordering, comparison.pairs)
+}
+
+fn inserted(event: Event, at: Size, events: [Event]) -> List<Event> {
+  events[..at] + [event] + events[at..]
 }
 
 test "a reversed dependency stays reversed, and the rest follows the first log" {
@@ -65,6 +90,44 @@ test "a reordering keeps every event, and swaps no dependent pair" (
     for earlier in 0..later {
       expect order[earlier] < order[later]
         or not are_dependent(second[order[earlier]], second[order[later]])
+    }
+  }
+}
+
+test "a reordering never has more events out of place than the second log" (
+  samples: List<Sample>,
+  edits: List<Edit>,
+) {
+  first = sample_log(samples)
+  second = edited(first, edits)
+  comparison = compare(first, second)
+  expect out_of_place(comparison.reordering, comparison.pairs)
+    <= out_of_place(List<Size>.filled_by(second.size, at => at), comparison.pairs)
+}
+
+test "moving one event that has no repeats leaves at most one out of place" (
+  samples: List<Sample>,
+  moved: Sample,
+  from: u8,
+  to: u8,
+  swaps: List<u8>,
+) {
+  others = sample_log(samples)
+  event = log("moved_{moved.spelling}")[0]
+  first = inserted(event, Int(from) % (others.size + 1), others)
+  second = inserted(event, Int(to) % (others.size + 1), others)
+  expect left_out_of_place(first, shuffled(second, swaps)) <= 1
+}
+
+test "so does every such move in a short log, however the result is shuffled" {
+  event = log(each("m:x", "m:X", "m:Xy", "m:XY"))[0]
+  for others in all_logs(log("a:X b:x c:xY d:y"), 4) {
+    for to in 0..=others.size {
+      for second in reachable_by_swaps(inserted(event, to, others)) {
+        for from in 0..=others.size {
+          expect left_out_of_place(inserted(event, from, others), second) <= 1
+        }
+      }
     }
   }
 }
