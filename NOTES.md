@@ -1,7 +1,7 @@
 # Notes
 
 ## Open questions
-- **How closely must the reordering resemble the first log?** Here an event that's held up lets all the independent ones pass it. So if `w a1 b1 a2 b2 r` becomes `r w a1 b1 a2 b2`, where `r` and the `a`s conflict with `w`, the reordering is `b1 b2 r w a1 a2`, whose diff is longer than the second log's own. Pulling `r` forward instead does as badly when an event is delayed, and the shortest diff would need a slower search.
+None.
 
 ## Rules that must always hold
 1. Two logs are called equivalent exactly when swapping adjacent independent events can turn one into the other.
@@ -10,6 +10,7 @@
 4. Every difference that I'm shown is real: one log has the event more often than the other, or two paired events conflict and ran in opposite orders.
 5. No root cause is hidden from me. A difference with nothing different before it is among the earliest, and every other one is downstream of one that is.
 6. The order of independent events never changes the pairs or the divergences, apart from their positions.
+7. The reordered log never has more events out of place than the second log had.
 
 ## Other rules
 - Events correspond only if their labels, reads and writes are equal. So an event whose resources changed is reported as one missing event and one extra one, with the same label.
@@ -21,5 +22,8 @@
 - Divergences can form a knot, in which each is downstream of the others. If none of them has a past that both logs share, and nothing outside leads to the knot, its first divergence is listed as earliest.
 - Divergences are listed by the event at which they begin: by the length of the longest chain of dependencies before it, and then by its label, reads and writes. Only equal events go by position, with the first log's ahead. A reversal begins in each log at whichever of its events that log has first, and is listed by the sooner of those two and then by the other.
 - A divergence that's downstream of several earliest ones names the first as its cause.
-- The reordering always takes, of the events that could come next, the one that the first log has soonest. An extra event goes as early as its dependencies allow. That needn't give the shortest possible diff.
+- The reordering is whichever of three orders has the fewest events out of place, and on a tie the first of them. One is chosen for the whole log.
+  - *Forward* always takes, of the events that could come next, the one that the first log has soonest. An extra event goes as early as its dependencies allow.
+  - *Backward* fills the order from its end, and always takes the one that the first log has latest. An extra event goes as late as it can.
+  - The second log's own order.
 - A report shows a control character in a label or a resource as U+FFFD, so each divergence takes one line.

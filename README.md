@@ -40,18 +40,21 @@ Events correspond only if their labels, reads and writes are equal. So keep time
 
 A divergence is *downstream* of another if a chain of conflicts, in either log or both, leads to it from that one. It may be an effect of its cause, but needn't be. One is *earliest* if all that led up to it went the same way in both logs. Not every reversed pair is listed, since n events can have about n²/2. NOTES.md says which are, and has the other details.
 
+The number of events *out of place* in an order is the fewest paired events that must be struck from it to leave the other paired ones in the first log's order. The reordering never has more than the second log itself. It has at most one if moving one event of the first log, which has no repeats, gives a log that's equivalent to the second. Beyond that it needn't have the fewest possible. If some events ran early and others late, it may just be the second log's own order.
+
 The logs can't settle which repeats of an event correspond, so that's a guess, and it needn't give the shortest explanation. A wrong one shows a skipped event as a long run of reversals, or a race as a skipped event. In a thread that runs `lock work unlock` 1,000 times, two changes are known to give about 2,000 reversals, with one of them as the root cause:
 - The second run skips a `work` and its `unlock`, and stops a pass early.
 - It skips an early `lock`, and has one more at its end.
 
 To avoid that, put an id in the label that's the same in each run, such as the number of the job or the pass.
 
-`compare`'s time grows about in proportion to the logs. Two logs of a million events each took up to 5 seconds, when they raced throughout. `report` compares the resources of each reversal's events, so it's slower if many events each have hundreds. It took 4.5 seconds for 400,000 reversals of events with 630 resources each.
+`compare`'s time grows about in proportion to the logs. Two logs of a million events each took up to 7 seconds, when they raced throughout. `report` compares the resources of each reversal's events, so it's slower if many events each have hundreds. It took 4.5 seconds for 400,000 reversals of events with 630 resources each.
 
 ## What's proved
 For all logs, `compare` never runs forever, and whenever it returns:
 - Two logs are called equivalent exactly when swapping adjacent independent events can turn one into the other.
 - The reordering has every event of the second log once, and never swaps two that conflict. If the logs are equivalent, it gives the first log exactly.
+- The reordering never has more events out of place than the second log.
 - Two events conflict exactly when one writes a resource that the other uses, so two reads never do.
 - The pairs join equal events one to one, and the repeats of an event in order. As many events as possible are paired, and every other one is reported.
 - Every divergence is real, and is reported once. A missing or extra event is unpaired, and its log has it more often than the other does. A reversal is of two of the pairs, whose events conflict and come in opposite orders.
@@ -59,7 +62,7 @@ For all logs, `compare` never runs forever, and whenever it returns:
 - No root cause is hidden. Every difference with nothing different before it is in `earliest`, and every other one is downstream of one that's there. That includes the reversals that aren't listed.
 - Anything else in `earliest` is the only one there from a *knot*, which is a group of divergences that are all downstream of each other, and no divergence outside that knot leads to it.
 
-The claims are on `compare` in tracediff.stet and on `conflicts_with` in src/events.stet, and src/swaps.stet and src/influence.stet define their terms. They assume the claims of Stet's own std and graph packages.
+The claims are on `compare` in tracediff.stet and on `conflicts_with` in src/events.stet, and src/swaps.stet, src/influence.stet and src/resemblance.stet define their terms. They assume the claims of Stet's own std and graph packages.
 
 The proofs take the differences to be those that `pairs` gives. When an event repeats, other pairs would give other differences, perhaps far fewer. So *real* doesn't mean that it's what happened in your program. The cases that are known to mislead are above.
 
@@ -68,7 +71,7 @@ These are checked on examples, and on generated logs against slow, plain models:
 - Which repeats are paired when one log has more of them, including on a tie.
 - Exactly which reversals are listed.
 - The order in which the divergences are listed, and that it's a knot's first that stands for it.
-- Which event the reordering takes next, if the logs aren't equivalent. The result needn't be closer to the first log than the second was.
+- Exactly which reordering is given, if the logs aren't equivalent, and that moving one event leaves at most one out of place.
 
 These are checked on examples and generated logs too:
 - Shuffling independent events changes nothing in the pairs and divergences but the positions.

@@ -5,16 +5,15 @@ pub module
 
 import printf
 import ./src/causes { find_causes, names_first_cause }
+import ./src/closest { find_reordering }
 import ./src/dependencies { find_dependencies }
 import ./src/divergences { find_divergences }
 import ./src/events
 import ./src/influence { Logs, nothing_is_hidden }
 import ./src/pairing { pair_events }
 import ./src/ranking { sort_divergences }
-import ./src/reordering {
-  conflicts_follow, has_each_once, match_is_restored, reorder, swaps_no_conflict,
-}
-import ./src/resemblance { out_of_place, places_in_first }
+import ./src/reordering { has_each_once, swaps_no_conflict }
+import ./src/resemblance { out_of_place, pairs_give_places, places_in_first }
 import ./src/swaps { are_equivalent, equivalent_is_match, match_is_equivalent }
 
 pub type Event = events.Event
@@ -33,7 +32,8 @@ pub data Comparison {
   downstream: List<Consequence>,
 
   // The second log's positions, in an order that resembles the first log and swaps no dependent
-  // pair. `reordering.map(at => second[at])` is the reordered log.
+  // pair. `reordering.map(at => second[at])` is the reordered log. It never has more events out of
+  // place than the second log, but needn't have the fewest possible.
   reordering: List<Size>,
 }
 
@@ -111,6 +111,14 @@ pub fn compare(first: [Event], second: [Event]) -> Comparison {
   spec compared = Logs { first, second, pairs }
   proof nothing_is_hidden(compared, paired, found)
   sort_divergences(edit found, first, first_dependencies, second, second_dependencies)
+  prove every at in 0..first.size {
+    (any pair in pairs { pair.first == at }) or found.has(:missing(at))
+  }
+
+  prove every at in 0..second.size {
+    (any pair in pairs { pair.second == at }) or found.has(:extra(at))
+  }
+
   split = find_causes(
     found,
     first_dependencies,
@@ -120,12 +128,8 @@ pub fn compare(first: [Event], second: [Event]) -> Comparison {
   )
   proof compared.is_summed_up_by_causes(found, split.earliest)
 
-  spec dependencies = second_dependencies
-  order = reorder(second_dependencies, paired.in_first)
-  proof conflicts_follow(order, dependencies, second)
-  prove if found.is_empty() { order.map(at => second[at]) == first } by {
-    match_is_restored(order, dependencies, paired, first, second)
-  }
+  order = find_reordering(second_dependencies, paired, proof_only(compared))
+  proof pairs_give_places(pairs, paired, first, second)
 
   Comparison { pairs, earliest: split.earliest, downstream: split.downstream, reordering: order }
 }

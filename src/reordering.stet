@@ -149,7 +149,7 @@ pub spec fn has_each_once(order: [Size], size: Int) -> Bool {
 }
 
 // Each event in the order comes after all of its direct dependencies.
-spec fn follows(order: [Size], dependencies: [List<Size>]) -> Bool {
+pub spec fn follows(order: [Size], dependencies: [List<Size>]) -> Bool {
   every nth, at in order {
     at < dependencies.size and every needed in dependencies[at] {
       any sooner in 0..nth { order[sooner] == needed }
@@ -246,6 +246,7 @@ pub proof fn match_is_restored(
   require takes_soonest(order, dependencies, pairing.in_first)
   claim order.size == first.size
   claim every nth, at in order { at < second.size and second[at] == first[nth] }
+  claim every nth, at in order { (pairing.in_first[at] else -1) == nth }
 
   restored_up_to(order.size, order, dependencies, pairing, first, second)
 }

@@ -1,7 +1,43 @@
 // Measures how far an order of the second log's events is from the first log's. An order is given
 // by its events' places in the first log, where an extra event has none.
 
-import ./pairing { Pair }
+import ./events { Event }
+import ./pairing { Pair, Pairing, are_pairs, is_pairing }
+
+// The events that stay in place are a longest increasing subsequence, which patience sorting finds.
+pub fn count_out_of_place(places: [Size?]) -> Int {
+  claim result == out_of_place(places)
+
+  // `ends[n]` is the lowest place at which n + 1 events in the first log's order can end.
+  var ends = List<Size>(), struck = 0
+  for at, each in places {
+    invariant every later in 0..ends.size {
+      every nth in 0..later { ends[nth] < ends[later] }
+    }
+
+    invariant struck == fewest_struck(places[..at], none)
+    invariant every next: Size {
+      every length in 0..=ends.size {
+        if (length == 0 or ends[length - 1] < next)
+            and (length == ends.size or next <= ends[length]) {
+          fewest_struck(places[..at], next) == struck + ends.size - length
+        }
+      }
+    }
+
+    prove places[..at + 1][..at] == places[..at]
+    place = each else continue
+    length = ends.partition_point(end => end < place)
+    if length == ends.size {
+      ends.push(place)
+    } else {
+      ends[length] = place
+      struck += 1
+    }
+  }
+
+  struck
+}
 
 // The fewest paired events that must be struck to leave the other paired ones in the first log's
 // order.
@@ -11,6 +47,7 @@ pub spec fn out_of_place(places: [Size?]) -> Int { fewest_struck(places, none) }
 // any.
 spec fn fewest_struck(places: [Size?], next: Size?) -> Int {
   decreases places.size
+  claim result >= 0
 
   if places.is_empty() { return 0 }
   rest = places[..places.size - 1]
@@ -27,4 +64,22 @@ pub spec fn places_in_first(pairs: [Pair], second_size: Int) -> [Size?] {
 
 spec fn place_in_first(pairs: [Pair], at: Int) -> Size? {
   pairs[try pairs.find_where(pair => pair.second == at)].first
+}
+
+pub proof fn pairs_give_places(pairs: [Pair], pairing: Pairing, first: [Event], second: [Event]) {
+  require is_pairing(pairing, first, second) and are_pairs(pairs, pairing.in_second)
+  claim places_in_first(pairs, second.size) == pairing.in_first
+
+  prove every at in 0..second.size { place_in_first(pairs, at) == pairing.in_first[at] }
+}
+
+pub proof fn none_is_struck(places: [Size?], next: Size?) {
+  require every nth, place in places { (place else -1) == nth }
+  require if next is some(kept) { kept >= places.size }
+  decreases places.size
+  claim fewest_struck(places, next) == 0
+
+  if places.is_empty() { return }
+  none_is_struck(places[..places.size - 1], next)
+  none_is_struck(places[..places.size - 1], places[places.size - 1])
 }

@@ -96,6 +96,17 @@ fn main() {
     found.pairs[1..].all(pair => pair.second == pair.first - 1)
   })
 
+  // The poll runs early, and the other thread's steps could pass all those that wait for the flag.
+  steps = List.filled_by(size, nth => {
+    Event("step {nth}", if nth % 2 == 0 { ["flag"] } else { [] }, ["thread {nth % 2}"])
+  })
+
+  early = polls[..1] + set
+  by_thread = early + steps.sorted_by(step => step.reads.size)
+  check("one early event", set + steps + polls[..1], by_thread, found => {
+    found.reordering.map(at => by_thread[at]) == early + steps
+  })
+
   cells = List.filled_by(size, nth => Event("fill {nth}", writes: ["cell {nth}"]))
   uses = List.filled_by(size, nth => Event("use {nth}", reads: ["cell {nth}"]))
   barrier: List<Event> = [Event("barrier", writes: List.filled_by(size, nth => "cell {nth}"))]

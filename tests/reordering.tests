@@ -27,6 +27,38 @@ fn left_out_of_place(first: [Event], second: [Event]) -> Int {
   out_of_place(comparison.reordering, comparison.pairs)
 }
 
+fn own_order(second: [Event]) -> List<Size> { List<Size>.filled_by(second.size, at => at) }
+
+// Always takes an extra event if it can, or else the first log's soonest.
+fn forward_order(second: [Event], pairs: [Pair]) -> List<Size> {
+  var order = List<Size>(), left = List.filled_by(second.size, at => at)
+  while not left.is_empty() {
+    ready = could_be_next(second, left)
+    extra = ready.first_where(at => not pairs.any(pair => pair.second == at))
+    next = extra else pairs.filter(pair => ready.has(pair.second))[0].second
+    order.push(next)
+    left.retain(at => at != next)
+  }
+
+  order
+}
+
+// Works from the end, and always takes an extra event if it can, or else the first log's latest.
+fn backward_order(second: [Event], pairs: [Pair]) -> List<Size> {
+  var order = List<Size>(), left = own_order(second).reversed()
+  while not left.is_empty() {
+    ready = left.filter(
+      at => not left.any(later => later > at and are_dependent(second[at], second[later]))
+    )
+    extra = ready.first_where(at => not pairs.any(pair => pair.second == at))
+    next = extra else pairs.reversed().filter(pair => ready.has(pair.second))[0].second
+    order.insert(0, next)
+    left.retain(at => at != next)
+  }
+
+  order
+}
+
 fn inserted(event: Event, at: Size, events: [Event]) -> List<Event> {
   events[..at] + [event] + events[at..]
 }
@@ -53,8 +85,7 @@ fn turns(count: Size) -> List<Event> {
 test "an event that ran early is the only one out of place" {
   middle = turns(each(2, 500))
   second = log("r:x w:X") + middle
-  expect compare(log("w:X") + middle + log("r:x"), second).reordering
-    == List<Size>.filled_by(second.size, at => at)
+  expect compare(log("w:X") + middle + log("r:x"), second).reordering == own_order(second)
 }
 
 test "the noise around an event that ran early is still removed" {
@@ -73,6 +104,11 @@ test "a log with one early event and one late one isn't made worse" {
   expect compare(first, second).reordering == [0, 1, 2, 3, 4, 5, 6, 7, 8, 9, 10, 11]
 }
 
+test "independent events that both ran early take the first log's order" {
+  middle = log("w:X") + turns(3)
+  expect reordered(middle + log("r:x s:x"), log("s:x r:x") + middle) == log("r:x s:x") + middle
+}
+
 test "an equivalent log is reordered into the first" (samples: List<Sample>, swaps: List<u8>) {
   first = sample_log(samples)
   expect reordered(first, shuffled(first, swaps)) == first
@@ -85,7 +121,7 @@ test "a reordering keeps every event, and swaps no dependent pair" (
   first = sample_log(samples)
   second = edited(first, edits)
   order = compare(first, second).reordering
-  expect order.sorted() == List<Size>.filled_by(second.size, at => at)
+  expect order.sorted() == own_order(second)
   for later in 0..order.size {
     for earlier in 0..later {
       expect order[earlier] < order[later]
@@ -102,7 +138,7 @@ test "a reordering never has more events out of place than the second log" (
   second = edited(first, edits)
   comparison = compare(first, second)
   expect out_of_place(comparison.reordering, comparison.pairs)
-    <= out_of_place(List<Size>.filled_by(second.size, at => at), comparison.pairs)
+    <= out_of_place(own_order(second), comparison.pairs)
 }
 
 test "moving one event that has no repeats leaves at most one out of place" (
@@ -132,7 +168,7 @@ test "so does every such move in a short log, however the result is shuffled" {
   }
 }
 
-test "a reordering only departs from the first log where a dependency forces it to" (
+test "a reordering only departs from the first log where it has to, or to get closer overall" (
   samples: List<Sample>,
   edits: List<Edit>,
   swaps: List<u8>,
@@ -141,35 +177,34 @@ test "a reordering only departs from the first log where a dependency forces it 
   second = shuffled(edited(first, edits), swaps)
   comparison = compare(first, second)
   order = comparison.reordering
+  forward = forward_order(second, comparison.pairs)
+  if order != forward {
+    expect out_of_place(order, comparison.pairs) < out_of_place(forward, comparison.pairs)
+  }
+
   past = pasts(second)
   for nth, pair in comparison.pairs {
     for passer in comparison.pairs[nth + 1..] {
-      passed_at = order.find(passer.second) else panic("every event is kept")
-      if order[passed_at..].has(pair.second) {
-        expect order[passed_at..].any(at => past[pair.second].has(at))
+      passed_at = forward.find(passer.second) else panic("every event is kept")
+      if forward[passed_at..].has(pair.second) {
+        expect forward[passed_at..].any(at => past[pair.second].has(at))
       }
     }
   }
 }
 
-test "a reordering always takes an extra event if it can, or else the first log's soonest" (
+test "a reordering is the first of the forward, backward and unchanged orders that's closest" (
   samples: List<Sample>,
   edits: List<Edit>,
   swaps: List<u8>,
 ) {
   first = sample_log(samples)
-  second = shuffled(edited(first, edits), swaps)
+  second = shuffled(edited(first, edits), each(swaps, []))
   comparison = compare(first, second)
-  var left = List.filled_by(second.size, at => at)
-  for at in comparison.reordering {
-    ready = could_be_next(second, left)
-    extras = ready.filter(each => not comparison.pairs.any(pair => pair.second == each))
-    if extras.first() is some(extra) {
-      expect at == extra
-    } else {
-      expect comparison.pairs.first_where(pair => ready.has(pair.second))?.second == at
-    }
-
-    left.retain(each => each != at)
-  }
+  orders = [
+    forward_order(second, comparison.pairs),
+    backward_order(second, comparison.pairs),
+    own_order(second),
+  ]
+  expect orders.min_by(order => out_of_place(order, comparison.pairs)) == comparison.reordering
 }

@@ -1,0 +1,112 @@
+// Chooses the reordering that's most like the first log, from three that each suit other logs.
+
+part proofs/closest
+
+import ./dependencies { are_dependencies }
+import ./divergences { is_match }
+import ./influence { Logs }
+import ./pairing { Pairing, is_pairing }
+import ./reordering {
+  conflicts_follow, follows, has_each_once, match_is_restored, reorder, swaps_no_conflict,
+}
+import ./resemblance { count_out_of_place, none_is_struck, out_of_place }
+
+// Returns the second log's positions in their new order. The dependencies are that log's.
+pub fn find_reordering(
+  dependencies: [List<Size>],
+  pairing: Pairing,
+  logs: ProofOnly<Logs>,
+) -> List<Size> {
+  proved require are_dependencies(dependencies, logs.second)
+  proved require is_pairing(pairing, logs.first, logs.second)
+  claim terminates
+  claim has_each_once(result, logs.second.size) and swaps_no_conflict(result, logs.second)
+  claim out_of_place(result.map(at => pairing.in_first[at])) <= out_of_place(pairing.in_first)
+  claim if is_match(pairing, logs.first) { result.map(at => logs.second[at]) == logs.first }
+
+  forward = reorder(dependencies, pairing.in_first)
+  spec tried = forward
+  order = closest_order(forward, dependencies, pairing)
+  proof conflicts_follow(order, dependencies, logs.second)
+  prove if is_match(pairing, logs.first) { order.map(at => logs.second[at]) == logs.first } by {
+    match_is_restored(tried, dependencies, pairing, logs.first, logs.second)
+    none_is_struck(tried.map(at => pairing.in_first[at]), none)
+    prove order == tried
+  }
+
+  order
+}
+
+// `forward` is the order that `reorder` gives. That suits an event that ran late, but one that ran
+// early holds up all that depend on it. Reordering backward does the opposite. If a log has both
+// kinds, its own order may be closer than either.
+fn closest_order(
+  take forward: List<Size>,
+  dependencies: [List<Size>],
+  pairing: Pairing,
+) -> List<Size> {
+  spec places = pairing.in_first
+
+  proved require places.size == dependencies.size and look_back(dependencies)
+  proved require has_each_once(forward, places.size) and follows(forward, dependencies)
+  claim terminates
+  claim has_each_once(result, places.size) and follows(result, dependencies)
+  claim out_of_place(result.map(at => places[at])) <= out_of_place(places)
+  claim result == old forward
+    or out_of_place(result.map(at => places[at]))
+      < out_of_place((old forward).map(at => places[at]))
+
+  in_first = pairing.in_first
+  forward_count = count_out_of_place(forward.map(at => in_first[at]))
+  own_count = count_out_of_place(in_first)
+
+  // If any order has none out of place, so does `forward`. So it can't be beaten when it has one.
+  if forward_count <= min(1, own_count) { return forward }
+
+  backward = reorder_backward(dependencies, pairing)
+  backward_count = count_out_of_place(backward.map(at => in_first[at]))
+  if forward_count <= min(backward_count, own_count) { return forward }
+  if backward_count <= own_count { return backward }
+  own = List<Size>.filled_by(in_first.size, at => at)
+  prove own.map(at => places[at]) == places
+  own
+}
+
+// Fills the order from its end, by reordering the mirror image of the logs.
+fn reorder_backward(dependencies: [List<Size>], pairing: Pairing) -> List<Size> {
+  proved require pairing.in_first.size == dependencies.size and look_back(dependencies)
+  claim terminates
+  claim has_each_once(result, dependencies.size) and follows(result, dependencies)
+
+  first_last = pairing.in_second.size - 1
+  places: List<Size?> = pairing.in_first.reversed().map(place => Size(first_last - try place))
+  turned = mirrored(dependencies)
+  spec turned_before = turned
+  image = reorder(turned, places)
+  order = image.reversed().map(at => Size(dependencies.size - 1 - at))
+  proof mirror_has_each_once(order, image, dependencies.size)
+  proof mirror_follows(order, image, dependencies, turned_before)
+  order
+}
+
+// Returns the dependencies of the same log run backward.
+fn mirrored(dependencies: [List<Size>]) -> List<List<Size>> {
+  proved require look_back(dependencies)
+  claim result.size == dependencies.size and look_back(result)
+  claim are_turned(result, dependencies, dependencies.size)
+
+  last = dependencies.size - 1
+  var turned = List.filled(dependencies.size, List<Size>())
+  for at, direct in dependencies {
+    invariant look_back(turned) and are_turned(turned, dependencies, at)
+
+    for nth, needed in direct {
+      invariant look_back(turned) and are_turned(turned, dependencies, at)
+      invariant every done in direct[..nth] { turned[last - done].has(last - at) }
+
+      turned[last - needed].push(last - at)
+    }
+  }
+
+  turned
+}
