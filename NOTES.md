@@ -22,8 +22,8 @@ None.
 - Divergences can form a knot, in which each is downstream of the others. If none of them has a past that both logs share, and nothing outside leads to the knot, its first divergence is listed as earliest.
 - Divergences are listed by the event at which they begin: by the length of the longest chain of dependencies before it, and then by its label, reads and writes. Only equal events go by position, with the first log's ahead. A reversal begins in each log at whichever of its events that log has first, and is listed by the sooner of those two and then by the other.
 - A divergence that's downstream of several earliest ones names the first as its cause.
-- The reordering is whichever of three orders has the fewest events out of place, and on a tie the first of them. One is chosen for the whole log.
-  - *Forward* always takes, of the events that could come next, the one that the first log has soonest. An extra event goes as early as its dependencies allow.
-  - *Backward* fills the order from its end, and always takes the one that the first log has latest. An extra event goes as late as it can.
+- In the reordering, an extra event goes as early as its dependencies allow. The paired ones take whichever of three orders has the fewest out of place, and on a tie the first of them. One is chosen for the whole log.
+  - *Forward* always takes, of the events that could come next, the one that the first log has soonest.
+  - *Backward* fills the order from its end, and always takes the one that the first log has latest.
   - The second log's own order.
 - A report shows a control character in a label or a resource as U+FFFD, so each divergence takes one line.

@@ -7,9 +7,10 @@ import ./divergences { is_match }
 import ./influence { Logs }
 import ./pairing { Pairing, is_pairing }
 import ./reordering {
-  conflicts_follow, follows, has_each_once, match_is_restored, reorder, swaps_no_conflict,
+  conflicts_follow, follows, has_each_once, has_no_repeats, is_distinct, is_ready,
+  match_is_restored, reorder, swaps_no_conflict, takes_soonest, is_ready,
 }
-import ./resemblance { count_out_of_place, none_is_struck, out_of_place }
+import ./resemblance { count_out_of_place, fewest_struck, none_is_struck, out_of_place }
 
 // Returns the second log's positions in their new order. The dependencies are that log's.
 pub fn find_reordering(
@@ -66,10 +67,39 @@ fn closest_order(
   backward = reorder_backward(dependencies, pairing)
   backward_count = count_out_of_place(backward.map(at => in_first[at]))
   if forward_count <= min(backward_count, own_count) { return forward }
-  if backward_count <= own_count { return backward }
+  if backward_count <= own_count { return with_extras_early(backward, dependencies, in_first) }
   own = List<Size>.filled_by(in_first.size, at => at)
   prove own.map(at => places[at]) == places
-  own
+  with_extras_early(own, dependencies, in_first)
+}
+
+// Keeps the paired events in the guide's order, and puts each extra one as early as it can go.
+fn with_extras_early(guide: [Size], dependencies: [List<Size>], in_first: [Size?]) -> List<Size> {
+  proved require in_first.size == dependencies.size and look_back(dependencies)
+  proved require has_each_once(guide, in_first.size) and follows(guide, dependencies)
+  claim terminates
+  claim has_each_once(result, in_first.size) and follows(result, dependencies)
+  claim out_of_place(result.map(at => in_first[at])) == out_of_place(guide.map(at => in_first[at]))
+
+  in_guide = places_in_guide(guide, in_first)
+  order = reorder(dependencies, in_guide)
+  proof guide_is_followed(order, guide, dependencies, in_guide, in_first)
+  order
+}
+
+fn places_in_guide(guide: [Size], in_first: [Size?]) -> List<Size?> {
+  proved require has_each_once(guide, in_first.size)
+  claim are_places_in(result, guide, in_first)
+
+  proof has_no_repeats(guide, in_first.size)
+  var places = List<Size?>.filled(in_first.size, none)
+  for nth, at in guide {
+    invariant are_places_in(places, guide[..nth], in_first)
+
+    places[at] = if in_first[at] is none { none } else { nth }
+  }
+
+  places
 }
 
 // Fills the order from its end, by reordering the mirror image of the logs.

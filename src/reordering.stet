@@ -148,6 +148,23 @@ pub spec fn has_each_once(order: [Size], size: Int) -> Bool {
   every at: Size { order.count_of(at) == Int(at < size) }
 }
 
+pub spec fn is_distinct(order: [Size], size: Int) -> Bool {
+  every later, at in order {
+    at < size and every nth in 0..later { order[nth] != at }
+  }
+}
+
+pub proof fn has_no_repeats(order: [Size], size: Int) {
+  require has_each_once(order, size)
+  claim is_distinct(order, size)
+
+  prove every later in 0..order.size {
+    every nth in 0..later { order[nth] != order[later] }
+  } by {
+    if order[nth] == order[later] { count_of_repeated(order, nth, later) }
+  }
+}
+
 // Each event in the order comes after all of its direct dependencies.
 pub spec fn follows(order: [Size], dependencies: [List<Size>]) -> Bool {
   every nth, at in order {
@@ -170,7 +187,7 @@ pub spec fn takes_soonest(order: [Size], dependencies: [List<Size>], in_first: [
 }
 
 // Whether an event is still to be placed, and all its direct dependencies have been.
-spec fn is_ready(at: Int, placed: [Size], dependencies: [List<Size>]) -> Bool {
+pub spec fn is_ready(at: Int, placed: [Size], dependencies: [List<Size>]) -> Bool {
   0 <= at < dependencies.size
     and (every each in placed { each != at })
     and every needed in dependencies[at] { placed.has(needed) }
@@ -209,12 +226,7 @@ pub proof fn conflicts_follow(order: [Size], dependencies: [List<Size>], log: [E
   require follows(order, dependencies)
   claim swaps_no_conflict(order, log)
 
-  prove every later in 0..order.size {
-    every nth in 0..later { order[nth] != order[later] }
-  } by {
-    if order[nth] == order[later] { count_of_repeated(order, nth, later) }
-  }
-
+  has_no_repeats(order, log.size)
   conflicts_come_sooner(order, dependencies, log, order.size)
 }
 

@@ -45,7 +45,7 @@ pub spec fn out_of_place(places: [Size?]) -> Int { fewest_struck(places, none) }
 
 // Tries both striking and keeping the last place. `next` is the one that's kept after these, if
 // any.
-spec fn fewest_struck(places: [Size?], next: Size?) -> Int {
+pub spec fn fewest_struck(places: [Size?], next: Size?) -> Int {
   decreases places.size
   claim result >= 0
 

@@ -29,7 +29,7 @@ fn left_out_of_place(first: [Event], second: [Event]) -> Int {
 
 fn own_order(second: [Event]) -> List<Size> { List<Size>.filled_by(second.size, at => at) }
 
-// Always takes an extra event if it can, or else the first log's soonest.
+// Always takes an extra event if it can, or else the one that `pairs` has soonest.
 fn forward_order(second: [Event], pairs: [Pair]) -> List<Size> {
   var order = List<Size>(), left = List.filled_by(second.size, at => at)
   while not left.is_empty() {
@@ -75,6 +75,12 @@ test "events that a reversal holds up still take the first log's order" {
 
 test "an extra event follows what it depends on" {
   expect reordered(log("a:X b:Y c:X"), log("b:Y a:X new:X c:X")) == log("a:X new:X b:Y c:X")
+}
+
+test "an extra event goes as early as it can, even if a paired one ran early" {
+  first = log("gone w:X a1:xA b1:B a2:xA b2:B r:x")
+  expect reordered(first, log("b1:B r:x w:X b2:B a1:xA new:x a2:xA idle"))
+    == log("idle r:x w:X new:x a1:xA b1:B a2:xA b2:B")
 }
 
 // Two threads take turns, and only the first of them reads x.
@@ -206,5 +212,10 @@ test "a reordering is the first of the forward, backward and unchanged orders th
     backward_order(second, comparison.pairs),
     own_order(second),
   ]
-  expect orders.min_by(order => out_of_place(order, comparison.pairs)) == comparison.reordering
+  closest =
+    orders.min_by(order => out_of_place(order, comparison.pairs)) else panic("there are three")
+
+  // That decides the order of the paired events, and the extra ones go as early as they can.
+  in_order = closest.flat_map(at => comparison.pairs.filter(pair => pair.second == at))
+  expect comparison.reordering == forward_order(second, in_order)
 }

@@ -71,3 +71,120 @@ proof fn mirror_follows(
     }
   }
 }
+
+// Each paired event's place is its position in the guide, and an extra one has none.
+spec fn are_places_in(places: [Size?], guide: [Size], in_first: [Size?]) -> Bool {
+  places.size == in_first.size and every nth, at in guide {
+    at < places.size and (places[at] else -1) == if in_first[at] is none { -1 } else { nth }
+  }
+}
+
+// Each paired event in the order comes after all that the guide has before it.
+spec fn keeps_to(order: [Size], guide: [Size], in_first: [Size?]) -> Bool {
+  every nth, at in order {
+    at < in_first.size and every place in 0..guide.size {
+      if guide[place] == at and in_first[at] is not none {
+        every earlier in 0..place {
+          any sooner in 0..nth { order[sooner] == guide[earlier] }
+        }
+      }
+    }
+  }
+}
+
+// The guide keeps every dependency, so nothing holds up the paired event that it has next.
+proof fn guide_is_followed(
+  order: [Size],
+  guide: [Size],
+  dependencies: [List<Size>],
+  in_guide: [Size?],
+  in_first: [Size?],
+) {
+  require has_each_once(order, in_first.size) and has_each_once(guide, in_first.size)
+  require are_places_in(in_guide, guide, in_first) and follows(guide, dependencies)
+  require takes_soonest(order, dependencies, in_guide)
+  claim out_of_place(order.map(at => in_first[at])) == out_of_place(guide.map(at => in_first[at]))
+
+  prove every nth, at in order {
+    every place in 0..guide.size {
+      if guide[place] == at and in_first[at] is not none {
+        every earlier in 0..place {
+          any sooner in 0..nth { order[sooner] == guide[earlier] }
+        }
+      }
+    }
+  } by {
+    none_is_passed(nth, place, order, guide, dependencies, in_guide, in_first)
+  }
+
+  has_no_repeats(order, in_first.size)
+  has_no_repeats(guide, in_first.size)
+  prove every at in order { guide.has(at) }
+  prove every at in guide { order.has(at) }
+  as_many_are_struck(order, order.size, guide, guide.size, in_first, none)
+}
+
+proof fn none_is_passed(
+  nth: Int,
+  end: Int,
+  order: [Size],
+  guide: [Size],
+  dependencies: [List<Size>],
+  in_guide: [Size?],
+  in_first: [Size?],
+) {
+  require are_places_in(in_guide, guide, in_first) and follows(guide, dependencies)
+  require takes_soonest(order, dependencies, in_guide)
+  require 0 <= nth < order.size and 0 <= end <= guide.size and end <= (in_guide[order[nth]] else -1)
+  decreases end
+  claim every earlier in 0..end {
+    any sooner in 0..nth { order[sooner] == guide[earlier] }
+  }
+
+  if end == 0 { return }
+  none_is_passed(nth, end - 1, order, guide, dependencies, in_guide, in_first)
+  prove not is_ready(guide[end - 1], order[..nth], dependencies)
+  prove every needed in dependencies[guide[end - 1]] { order[..nth].has(needed) }
+}
+
+// Every paired event before `end` in one order is before `other_end` in the other.
+spec fn is_covered(
+  order: [Size],
+  end: Int,
+  other: [Size],
+  other_end: Int,
+  in_first: [Size?],
+) -> Bool {
+  0 <= end <= order.size and other_end <= other.size and every nth in 0..end {
+    order[nth] < in_first.size
+      and (in_first[order[nth]] is none or any there in 0..other_end { other[there] == order[nth] })
+  }
+}
+
+// Once the extra events at their ends are skipped, both orders end with the same event.
+proof fn as_many_are_struck(
+  order: [Size],
+  end: Int,
+  guide: [Size],
+  guide_end: Int,
+  in_first: [Size?],
+  next: Size?,
+) {
+  require is_distinct(order, in_first.size) and is_distinct(guide, in_first.size)
+  require keeps_to(order, guide, in_first)
+  require is_covered(order, end, guide, guide_end, in_first)
+    and is_covered(guide, guide_end, order, end, in_first)
+  decreases end + guide_end
+  claim fewest_struck(order.map(at => in_first[at])[..end], next)
+    == fewest_struck(guide.map(at => in_first[at])[..guide_end], next)
+
+  if end > 0 and in_first[order[end - 1]] is none {
+    as_many_are_struck(order, end - 1, guide, guide_end, in_first, next)
+  } else if guide_end > 0 and in_first[guide[guide_end - 1]] is none {
+    as_many_are_struck(order, end, guide, guide_end - 1, in_first, next)
+  } else if end > 0 {
+    prove guide_end > 0 and order[end - 1] == guide[guide_end - 1]
+    as_many_are_struck(order, end - 1, guide, guide_end - 1, in_first, next)
+    as_many_are_struck(order, end - 1, guide, guide_end - 1, in_first, in_first[order[end - 1]])
+  }
+}
