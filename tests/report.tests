@@ -16,6 +16,25 @@ test "a report puts each divergence under its cause" {
     """
 }
 
+test "a report shows how two events with the same label differ" {
+  expect report(log("open:A"), log("open:B")) == """
+    missing: "open" (first[0]); writes a
+    extra: "open" (second[0]); writes b
+    """
+}
+
+test "an event's reads come before its writes, and each are in byte order" {
+  expect report([Event("copy", reads: ["src", "cfg"], writes: ["t1", "dst"])], [])
+    == `missing: "copy" (first[0]); reads cfg, src; writes dst, t1`
+}
+
+test "reads and writes are only mentioned if there are any" {
+  expect report([], log("note peek:x")) == """
+    extra: "note" (second[0])
+    extra: "peek" (second[1]); reads x
+    """
+}
+
 test "a label can't add a line to a report" {
   expect report([Event("a\nb")], []) == "missing: \"a\u{fffd}b\" (first[0])"
 }
