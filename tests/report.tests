@@ -75,3 +75,26 @@ test "any report has a line for each divergence, under its cause" (
   if expected.is_empty() { expected.push("the logs are equivalent") }
   expect comparison.report(first, second) == expected.join("\n")
 }
+
+// Reads the event back from a line, whose label and resources have no punctuation.
+fn event_in(line: Str) -> Event {
+  [_, label, rest] = line.split('"').list() else panic("the label is in quotes")
+  (start, writes) = rest.cut_text("; writes ")
+  (_, reads) = start.cut_text("; reads ")
+  Event(label, resources_in(reads), resources_in(writes))
+}
+
+fn resources_in(list: Str?) -> List<Text> {
+  names = list else return []
+  names.split_text(", ").map(name => "{name}")
+}
+
+test "the line for any missing or extra event says just which event it is" (
+  label: u8,
+  reads: List<u8>,
+  writes: List<u8>,
+) {
+  event = Event("{label}", reads.map(name => "{name}"), writes.map(name => "{name}"))
+  expect event_in(describe(:missing(0), [event], log("other:Xy"))) == event
+  expect event_in(describe(:extra(0), log("other:Xy"), [event])) == event
+}
