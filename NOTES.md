@@ -26,4 +26,5 @@ None.
   - *Forward* always takes, of the events that could come next, the one that the first log has soonest.
   - *Backward* fills the order from its end, and always takes the one that the first log has latest.
   - The second log's own order.
-- A report shows a control character in a label or a resource as U+FFFD, so each divergence takes one line.
+- A line for a missing or extra event ends with `; reads ` and what it reads, if anything, and then `; writes ` and what it writes, if anything. Resources are in byte order, joined by `, `.
+- A report shows a control character in a label or a resource as U+FFFD, so each divergence takes one line. It's for people to read, so quotes aren't escaped.

@@ -22,8 +22,8 @@ fn main() {
 ```
 ```text
 reversed on file: "ann saves" (first[1], second[2]) and "bob loads" (first[2], second[0])
-  then extra: "bob crashes" (second[1])
-  then missing: "bob prints" (first[3])
+  then extra: "bob crashes" (second[1]); writes bob
+  then missing: "bob prints" (first[3]); writes bob
 ```
 Events correspond only if their labels, reads and writes are equal. So keep times and addresses out of them, and put in any value whose change you want to see. demo/main.stet is a longer example, which `stet run demo/main.stet` builds and runs.
 
@@ -36,7 +36,7 @@ Events correspond only if their labels, reads and writes are equal. So keep time
 | `earliest` | The divergences to look at first. Each is `:missing(at)` from the second log, `:extra(at)` in it, or `:reversed(before, after)`. |
 | `downstream` | The other divergences, each with the index in `earliest` of its `cause`. |
 | `reordering` | The second log's positions, in an order that resembles the first. `reordering.map(at => second[at])` is that log, which suits an ordinary diff. |
-| `report(first, second)` | The divergences as text. `describe(divergence, first, second)` gives one line of it. |
+| `report(first, second)` | The divergences as text, with what each missing or extra event reads and writes. `describe(divergence, first, second)` gives one line of it. |
 
 A divergence is *downstream* of another if a chain of conflicts, in either log or both, leads to it from that one. It may be an effect of its cause, but needn't be. One is *earliest* if all that led up to it went the same way in both logs. Not every reversed pair is listed, since n events can have about n²/2. NOTES.md says which are, and has the other details.
 
@@ -76,6 +76,6 @@ These are checked on examples, and on generated logs against slow, plain models:
 These are checked on examples and generated logs too:
 - Shuffling independent events changes nothing in the pairs and divergences but the positions.
 - In a loop that stops a pass or more early, one swap of conflicting neighbors is the only reversal. One skipped event gives none, if two more passes follow it.
-- A report has a line for each divergence, under its cause.
+- A report has a line for each divergence, under its cause. That of a missing or extra event gives its label, reads and writes.
 
 The wording of those lines, and speed on long logs (test/large.stet), are tested on examples alone. Nothing proves that a call never panics. `compare` panics if the logs have more than 2^30 events or dependencies between them, and `report` and `describe` may if they're given other logs than the ones that were compared.

@@ -151,13 +151,20 @@ pub fn Comparison.report(self, first: [Event], second: [Event]) -> Text {
 // logs have to be the ones that were compared.
 pub fn describe(divergence: Divergence, first: [Event], second: [Event]) -> Text {
   printf.replace_control_chars(match divergence {
-    :missing(at) => "missing: \"{first[at].label}\" (first[{at}])"
-    :extra(at) => "extra: \"{second[at].label}\" (second[{at}])"
+    :missing(at) => "missing: \"{first[at].label}\" (first[{at}]){list_resources(first[at])}"
+    :extra(at) => "extra: \"{second[at].label}\" (second[{at}]){list_resources(second[at])}"
     :reversed(before, after) => {
       resources = first[before.first].contested_resources(first[after.first]).join(", ")
       "reversed on {resources}: {mention(before, first)} and {mention(after, first)}"
     }
   })
+}
+
+fn list_resources(event: Event) -> Text {
+  var text = ""
+  if not event.reads.is_empty() { text.add("; reads {event.reads.join(", ")}") }
+  if not event.writes.is_empty() { text.add("; writes {event.writes.join(", ")}") }
+  text
 }
 
 fn mention(pair: Pair, first: [Event]) -> Text {

@@ -9,10 +9,10 @@ test "a report says so if the logs are equivalent" {
 
 test "a report puts each divergence under its cause" {
   expect report(log("set:XYz get:xyzT ok:T a:W b:W"), log("b:W get:xyzT crash:T set:XYz")) == """
-    missing: "a" (first[3])
+    missing: "a" (first[3]); writes w
     reversed on x, y: "set" (first[0], second[3]) and "get" (first[1], second[1])
-      then extra: "crash" (second[2])
-      then missing: "ok" (first[2])
+      then extra: "crash" (second[2]); writes t
+      then missing: "ok" (first[2]); writes t
     """
 }
 
@@ -46,12 +46,19 @@ test "nor can a resource" {
     == "reversed on x\u{fffd}\u{fffd}: \"a\" (first[0], second[1]) and \"b\" (first[1], second[0])"
 }
 
+test "odd resources are all listed on one line, and quotes in a label are left alone" {
+  event = Event(`say "hi"`, reads: ["é", "a", "Z", "\n", "a"], writes: ["a", "\u{1b}"])
+  expect describe(:extra(0), [], [event])
+    == "extra: \"say \"hi\"\" (second[0]); reads \u{fffd}, Z, a, é; writes \u{fffd}, a"
+  expect report([Event("a", writes: [""])], []) == `missing: "a" (first[0]); writes `
+}
+
 test "a report against an empty log keeps each cause's consequences apart" {
   expect report([], log("a:X b:Y c:y d:x")) == """
-    extra: "a" (second[0])
-      then extra: "d" (second[3])
-    extra: "b" (second[1])
-      then extra: "c" (second[2])
+    extra: "a" (second[0]); writes x
+      then extra: "d" (second[3]); reads x
+    extra: "b" (second[1]); writes y
+      then extra: "c" (second[2]); reads y
     """
 }
 
