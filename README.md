@@ -40,7 +40,7 @@ Events correspond only if their labels, reads and writes are equal. So keep time
 
 A divergence is *downstream* of another if a chain of conflicts, in either log or both, leads to it from that one. It may be an effect of its cause, but needn't be. One is *earliest* if all that led up to it went the same way in both logs. Not every reversed pair is listed, since n events can have about n²/2. NOTES.md says which are, and has the other details.
 
-The number of events *out of place* in an order is the fewest paired events that must be struck from it to leave the other paired ones in the first log's order. The reordering never has more than the second log itself. It has at most one if moving one event of the first log, which has no repeats, gives a log that's equivalent to the second. Beyond that it needn't have the fewest possible. If some events ran early and others late, it may just be the second log's own order.
+The number of events *out of place* in an order is the fewest paired events that must be struck from it to leave the other paired ones in the first log's order. The reordering never has more than the second log itself. It has at most one if moving one event of the first log, which has no repeats, gives a log that's equivalent to the second. Beyond that it needn't have the fewest possible. If some events ran early and others late, the paired ones may just keep the second log's order.
 
 The logs can't settle which repeats of an event correspond, so that's a guess, and it needn't give the shortest explanation. A wrong one shows a skipped event as a long run of reversals, or a race as a skipped event. In a thread that runs `lock work unlock` 1,000 times, two changes are known to give about 2,000 reversals, with one of them as the root cause:
 - The second run skips a `work` and its `unlock`, and stops a pass early.
