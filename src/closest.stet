@@ -8,7 +8,7 @@ import ./influence { Logs }
 import ./pairing { Pairing, is_pairing }
 import ./reordering {
   conflicts_follow, follows, has_each_once, has_no_repeats, is_distinct, is_ready,
-  match_is_restored, reorder, swaps_no_conflict, takes_soonest, is_ready,
+  match_is_restored, reorder, swaps_no_conflict, takes_soonest,
 }
 import ./resemblance { count_out_of_place, fewest_struck, none_is_struck, out_of_place }
 
@@ -32,6 +32,8 @@ pub fn find_reordering(
   prove if is_match(pairing, logs.first) { order.map(at => logs.second[at]) == logs.first } by {
     match_is_restored(tried, dependencies, pairing, logs.first, logs.second)
     none_is_struck(tried.map(at => pairing.in_first[at]), none)
+
+    // The forward order has none out of place, so no other is closer.
     prove order == tried
   }
 
@@ -91,11 +93,8 @@ fn places_in_guide(guide: [Size], in_first: [Size?]) -> List<Size?> {
   proved require has_each_once(guide, in_first.size)
   claim are_places_in(result, guide, in_first)
 
-  proof has_no_repeats(guide, in_first.size)
   var places = List<Size?>.filled(in_first.size, none)
   for nth, at in guide {
-    invariant are_places_in(places, guide[..nth], in_first)
-
     places[at] = if in_first[at] is none { none } else { nth }
   }
 
@@ -128,14 +127,7 @@ fn mirrored(dependencies: [List<Size>]) -> List<List<Size>> {
   last = dependencies.size - 1
   var turned = List.filled(dependencies.size, List<Size>())
   for at, direct in dependencies {
-    invariant look_back(turned) and are_turned(turned, dependencies, at)
-
-    for nth, needed in direct {
-      invariant look_back(turned) and are_turned(turned, dependencies, at)
-      invariant every done in direct[..nth] { turned[last - done].has(last - at) }
-
-      turned[last - needed].push(last - at)
-    }
+    for needed in direct { turned[last - needed].push(last - at) }
   }
 
   turned

@@ -157,12 +157,6 @@ pub spec fn is_distinct(order: [Size], size: Int) -> Bool {
 pub proof fn has_no_repeats(order: [Size], size: Int) {
   require has_each_once(order, size)
   claim is_distinct(order, size)
-
-  prove every later in 0..order.size {
-    every nth in 0..later { order[nth] != order[later] }
-  } by {
-    if order[nth] == order[later] { count_of_repeated(order, nth, later) }
-  }
 }
 
 // Each event in the order comes after all of its direct dependencies.

@@ -69,8 +69,6 @@ spec fn place_in_first(pairs: [Pair], at: Int) -> Size? {
 pub proof fn pairs_give_places(pairs: [Pair], pairing: Pairing, first: [Event], second: [Event]) {
   require is_pairing(pairing, first, second) and are_pairs(pairs, pairing.in_second)
   claim places_in_first(pairs, second.size) == pairing.in_first
-
-  prove every at in 0..second.size { place_in_first(pairs, at) == pairing.in_first[at] }
 }
 
 pub proof fn none_is_struck(places: [Size?], next: Size?) {

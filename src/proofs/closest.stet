@@ -59,15 +59,11 @@ proof fn mirror_follows(
       any sooner in 0..nth { order[sooner] == needed }
     }
   } by {
-    prove order.has(needed)
     found = order.find(needed) else 0
-    prove image[last - found] == dependencies.size - 1 - needed
-    prove any before in 0..last - found { image[before] == dependencies.size - 1 - at }
     prove every before in 0..last - found {
       if image[before] == dependencies.size - 1 - at { found < nth }
     } by {
       prove order[last - before] == at
-      if nth < last - before { count_of_repeated(order, nth, last - before) }
     }
   }
 }
@@ -118,9 +114,6 @@ proof fn guide_is_followed(
   }
 
   has_no_repeats(order, in_first.size)
-  has_no_repeats(guide, in_first.size)
-  prove every at in order { guide.has(at) }
-  prove every at in guide { order.has(at) }
   as_many_are_struck(order, order.size, guide, guide.size, in_first, none)
 }
 
@@ -143,8 +136,9 @@ proof fn none_is_passed(
 
   if end == 0 { return }
   none_is_passed(nth, end - 1, order, guide, dependencies, in_guide, in_first)
+
+  // Its dependencies are placed, so if it weren't, it would have been taken instead.
   prove not is_ready(guide[end - 1], order[..nth], dependencies)
-  prove every needed in dependencies[guide[end - 1]] { order[..nth].has(needed) }
 }
 
 // Every paired event before `end` in one order is before `other_end` in the other.
@@ -183,7 +177,6 @@ proof fn as_many_are_struck(
   } else if guide_end > 0 and in_first[guide[guide_end - 1]] is none {
     as_many_are_struck(order, end, guide, guide_end - 1, in_first, next)
   } else if end > 0 {
-    prove guide_end > 0 and order[end - 1] == guide[guide_end - 1]
     as_many_are_struck(order, end - 1, guide, guide_end - 1, in_first, next)
     as_many_are_struck(order, end - 1, guide, guide_end - 1, in_first, in_first[order[end - 1]])
   }
