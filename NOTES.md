@@ -11,20 +11,27 @@ None.
 5. No root cause is hidden from me. A difference with nothing different before it is among the earliest, and every other one is downstream of one that is.
 6. The order of independent events never changes the pairs or the divergences, apart from their positions.
 7. The reordered log never has more events out of place than the second log had.
+8. Two updates of the same resource never count as a conflict, and an update always conflicts with another event's read or write of it.
+
+Each of these holds for logs with updates too.
 
 ## Other rules
-- Events correspond only if their labels, reads and writes are equal. So an event whose resources changed is reported as one missing event and one extra one, with the same label.
+- Events correspond only if their labels, reads, writes and updates are equal. So an event whose resources changed is reported as one missing event and one extra one, with the same label.
 - A thread's events are kept in order only through a resource, such as one that they all write.
-- An event's reads and writes are sets, so their order and repeats don't matter. An event that lists a resource in both isn't equal to one that only writes it. Labels and resources are compared byte for byte.
-- Repeats of an event are paired in order, and as many as possible are. The logs can't settle which ones correspond, so there's no search for the shortest explanation. If one log has more of them, the ones left out are those that leave the rest best lined up with the conflicting events that both logs have equally often. That is, each repeat counts the earlier reads and writes by such events that conflict with its own, and the pairs' counts differ as little as they can in total. On a tie, the last are left out.
+- An event's reads, writes and updates are sets, so their order and repeats don't matter. An event that lists a resource in several conflicts wherever any of those uses would, and isn't equal to one that only writes it. Labels and resources are compared byte for byte.
+- Repeats of an event are paired in order, and as many as possible are. The logs can't settle which ones correspond, so there's no search for the shortest explanation. If one log has more of them, the ones left out are those that leave the rest best lined up with the conflicting events that both logs have equally often. That is, each repeat counts the earlier reads, writes and updates by such events that conflict with its own, and the pairs' counts differ as little as they can in total. On a tie, the last are left out.
 - The repeats are then lined up once more, counting all the other events that were just paired, since a loop that stops early has none that both logs have equally often. A pair whose counts differ is a misfit. An event's new pairs are taken only if the misfits that they replace are at least twice their cost, which is their own misfits plus the further repeats that they skip. So a skipped event is found if the loop goes on for two more passes, and a lone race isn't explained away.
-- For each paired event and each of its resources, a reversal is listed with the first write that overtook it, in each direction. So of any two events that are reversed, at least one is in a listed reversal.
+- These reversals are listed, and no others. So of any two events that are reversed, at least one is in a listed reversal.
+  - Each that has nothing different before it.
+  - For each paired event and each resource that it reads, writes or updates, the one with the first write that overtook it, in each direction.
+  - For each paired event and each resource that it reads, the one with the first update that overtook it, in each direction. Updates have no order among themselves, so the first is the one with the shortest chain of dependencies before it, in the log where it's ahead of the read. Ties go by label, reads, writes and updates, and only equal events go by position.
 - Divergences can form a knot, in which each is downstream of the others. If none of them has a past that both logs share, and nothing outside leads to the knot, its first divergence is listed as earliest.
-- Divergences are listed by the event at which they begin: by the length of the longest chain of dependencies before it, and then by its label, reads and writes. Only equal events go by position, with the first log's ahead. A reversal begins in each log at whichever of its events that log has first, and is listed by the sooner of those two and then by the other.
+- Divergences are listed by the event at which they begin: by the length of the longest chain of dependencies before it, and then by its label, reads, writes and updates. Only equal events go by position, with the first log's ahead. A reversal begins in each log at whichever of its events that log has first, and is listed by the sooner of those two and then by the other.
 - A divergence that's downstream of several earliest ones names the first as its cause.
 - In the reordering, an extra event goes as early as its dependencies allow. The paired ones take whichever of three orders has the fewest out of place, and on a tie the first of them. One is chosen for the whole log.
   - *Forward* always takes, of the events that could come next, the one that the first log has soonest.
   - *Backward* fills the order from its end, and always takes the one that the first log has latest.
   - The second log's own order.
-- A line for a missing or extra event ends with `; reads ` and what it reads, if anything, and then `; writes ` and what it writes, if anything. Resources are in byte order, joined by `, `.
+- A line for a missing or extra event ends with `; reads ` and what it reads, if anything, and then likewise with `; writes ` and `; updates `. Resources are in byte order, joined by `, `.
+- A line for a reversal names just the resources on which its events conflict, so not one that both only read or both only update.
 - A report shows a control character in a label or a resource as U+FFFD, so each divergence takes one line. It's for people to read, so quotes aren't escaped.
