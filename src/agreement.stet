@@ -2,7 +2,7 @@
 // Nothing here is compiled.
 
 import graph { Graph }
-import ./dependencies { are_dependencies }
+import ./dependencies { Dependencies, are_dependencies }
 import ./events { Event, conflict }
 import ./influence { Logs }
 import ./reach {
@@ -131,9 +131,11 @@ proof fn crosses_over(nodes: [Int], logs: Logs, from: Int, one: Int, other: Int)
 }
 
 // The graph has an edge for each of one log's direct dependencies. `nodes` is that log's alone.
-pub spec fn has_edges_for(graph: Graph, nodes: [Size], dependencies: [List<Size>]) -> Bool {
-  nodes.size == dependencies.size and every at in 0..nodes.size {
-    every earlier in dependencies[at] { earlier < at and is_edge(graph, nodes[earlier], nodes[at]) }
+pub spec fn has_edges_for(graph: Graph, nodes: [Size], dependencies: Dependencies) -> Bool {
+  nodes.size == dependencies.direct.size and every at in 0..nodes.size {
+    every earlier in dependencies.direct[at] {
+      earlier < at and is_edge(graph, nodes[earlier], nodes[at])
+    }
   }
 }
 
@@ -141,7 +143,7 @@ pub spec fn has_edges_for(graph: Graph, nodes: [Size], dependencies: [List<Size>
 pub proof fn conflicts_are_paths(
   graph: Graph,
   nodes: [Size],
-  dependencies: [List<Size>],
+  dependencies: Dependencies,
   log: [Event],
   end: Int,
 ) {
@@ -158,7 +160,7 @@ pub proof fn conflicts_are_paths(
   last = end - 1
   conflicts_are_paths(graph, nodes, dependencies, log, last)
   prove every at in 0..last {
-    every step in dependencies[last] {
+    every step in dependencies.direct[last] {
       if step == at or (at < step and conflict(log[at], log[step])) {
         leads_to(graph, nodes[at], nodes[last])
       }

@@ -8,7 +8,7 @@ part proofs/causes
 
 import graph { Graph }
 import ./agreement { agrees, are_merged, conflicts_are_paths, graph_agrees, has_edges_for }
-import ./dependencies { are_dependencies }
+import ./dependencies { Dependencies, are_dependencies }
 import ./divergences { Divergence }
 import ./events { Event, conflict }
 import ./influence { Logs }
@@ -20,16 +20,16 @@ pub data Consequence { divergence: Divergence, cause: Size }
 
 pub data Causes { earliest: List<Divergence>, downstream: List<Consequence> }
 
-// One log's direct dependencies, and the node for each of its events.
-type Run { dependencies: [List<Size>], nodes: List<Size> }
+// One log's direct dependencies, and the graph's node for each of its events and groups.
+type Run { dependencies: read Dependencies, nodes: List<Size> }
 
 type Merged { first: Run, second: Run, graph: Graph }
 
 // Both lists keep the order of `divergences`.
 pub fn find_causes(
   divergences: [Divergence],
-  first_dependencies: [List<Size>],
-  second_dependencies: [List<Size>],
+  first_dependencies: Dependencies,
+  second_dependencies: Dependencies,
   in_first: [Size?],
   logs: ProofOnly<Logs>,
 ) -> Causes {
@@ -95,31 +95,39 @@ pub fn find_causes(
 }
 
 fn merge(
-  first_dependencies: [List<Size>],
-  second_dependencies: [List<Size>],
+  first_dependencies: Dependencies,
+  second_dependencies: Dependencies,
   in_first: [Size?],
   logs: ProofOnly<Logs>,
 ) -> Merged {
   proved require are_about(logs, first_dependencies, second_dependencies, in_first)
   claim result.agrees_with(logs)
 
+  // The graph has both logs' events, then the first log's groups, and then the second's.
   first_size = first_dependencies.size
-  first = Run { dependencies: first_dependencies, nodes: List.filled_by(first_size, at => at) }
-  second = Run {
-    dependencies: second_dependencies,
-    nodes: List.filled_by(in_first.size, at => in_first[at] else first_size + at),
+  first_count = first_dependencies.direct.size
+  first = Run {
+    dependencies: first_dependencies,
+    nodes: List.filled_by(first_count, at => if at < first_size { at } else { in_first.size + at }),
   }
 
-  both = Graph.from_edges(first_size + in_first.size, first.edges() + second.edges())
+  second = Run {
+    dependencies: second_dependencies,
+    nodes: List.filled_by(second_dependencies.direct.size, at => {
+      if at < in_first.size { in_first[at] else first_size + at } else { first_count + at }
+    }),
+  }
+
+  both = Graph.from_edges(first_count + second.nodes.size, first.edges() + second.edges())
     else panic("the logs have more than 2^30 events or dependencies")
 
   proof runs_agree(both, first, second, logs)
   Merged { first, second, graph: both }
 }
 
-// An edge leads from an event to one that depends on it.
+// An edge leads from a node to one that depends on it.
 fn Run.edges(self) -> List<(Int, Int)> {
-  proved require @nodes.size == @dependencies.size and every direct in @dependencies {
+  proved require @nodes.size == @dependencies.direct.size and every direct in @dependencies.direct {
     every earlier in direct { earlier < @nodes.size }
   }
 
@@ -127,7 +135,7 @@ fn Run.edges(self) -> List<(Int, Int)> {
   claim @has_edges_in(result, @nodes.size)
 
   var edges = List<(Int, Int)>()
-  for at, direct in @dependencies {
+  for at, direct in @dependencies.direct {
     for earlier in direct { edges.push((@nodes[earlier], @nodes[at])) }
   }
 
@@ -182,7 +190,9 @@ fn has_common_past(divergence: Divergence, in_first: [Bool], in_second: [Bool]) 
 fn Run.common_pasts(self, sources: [Size?]) -> List<Bool> {
   claim @has_common_pasts(result, sources)
 
-  @dependencies.map(direct => direct.all(earlier => sources[@nodes[earlier]] is none))
+  @dependencies.direct[..@dependencies.size].map(
+    direct => direct.all(earlier => sources[@nodes[earlier]] is none)
+  )
 }
 
 // Its cause is the first of the earliest divergences that it's downstream of.
@@ -199,8 +209,8 @@ pub spec fn names_first_cause(
 // These are the logs' direct dependencies, and `in_first` has just their pairs.
 spec fn are_about(
   logs: Logs,
-  first_dependencies: [List<Size>],
-  second_dependencies: [List<Size>],
+  first_dependencies: Dependencies,
+  second_dependencies: Dependencies,
   in_first: [Size?],
 ) -> Bool {
   are_dependencies(first_dependencies, logs.first)

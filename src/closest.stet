@@ -2,7 +2,7 @@
 
 part proofs/closest
 
-import ./dependencies { are_dependencies }
+import ./dependencies { Dependencies, are_dependencies }
 import ./divergences { is_match }
 import ./influence { Logs }
 import ./pairing { Pairing, is_pairing }
@@ -14,7 +14,7 @@ import ./resemblance { count_out_of_place, fewest_struck, none_is_struck, out_of
 
 // Returns the second log's positions in their new order. The dependencies are that log's.
 pub fn find_reordering(
-  dependencies: [List<Size>],
+  dependencies: Dependencies,
   pairing: Pairing,
   logs: ProofOnly<Logs>,
 ) -> List<Size> {
@@ -45,12 +45,12 @@ pub fn find_reordering(
 // kinds, its own order may be closer than either.
 fn closest_order(
   take forward: List<Size>,
-  dependencies: [List<Size>],
+  dependencies: Dependencies,
   pairing: Pairing,
 ) -> List<Size> {
   spec places = pairing.in_first
 
-  proved require places.size == dependencies.size and look_back(dependencies)
+  proved require places.size == dependencies.size and dependencies.look_back()
   proved require has_each_once(forward, places.size) and follows(forward, dependencies)
   claim terminates
   claim has_each_once(result, places.size) and follows(result, dependencies)
@@ -76,8 +76,8 @@ fn closest_order(
 }
 
 // Keeps the paired events in the guide's order, and puts each extra one as early as it can go.
-fn with_extras_early(guide: [Size], dependencies: [List<Size>], in_first: [Size?]) -> List<Size> {
-  proved require in_first.size == dependencies.size and look_back(dependencies)
+fn with_extras_early(guide: [Size], dependencies: Dependencies, in_first: [Size?]) -> List<Size> {
+  proved require in_first.size == dependencies.size and dependencies.look_back()
   proved require has_each_once(guide, in_first.size) and follows(guide, dependencies)
   claim terminates
   claim has_each_once(result, in_first.size) and follows(result, dependencies)
@@ -102,33 +102,36 @@ fn places_in_guide(guide: [Size], in_first: [Size?]) -> List<Size?> {
 }
 
 // Fills the order from its end, by reordering the mirror image of the logs.
-fn reorder_backward(dependencies: [List<Size>], pairing: Pairing) -> List<Size> {
-  proved require pairing.in_first.size == dependencies.size and look_back(dependencies)
+fn reorder_backward(dependencies: Dependencies, pairing: Pairing) -> List<Size> {
+  proved require pairing.in_first.size == dependencies.size and dependencies.look_back()
   claim terminates
   claim has_each_once(result, dependencies.size) and follows(result, dependencies)
 
   first_last = pairing.in_second.size - 1
   places: List<Size?> = pairing.in_first.reversed().map(place => Size(first_last - try place))
   turned = mirrored(dependencies)
-  spec turned_before = turned
   image = reorder(turned, places)
   order = image.reversed().map(at => Size(dependencies.size - 1 - at))
   proof mirror_has_each_once(order, image, dependencies.size)
-  proof mirror_follows(order, image, dependencies, turned_before)
+  proof mirror_follows(order, image, dependencies, turned)
   order
 }
 
 // Returns the dependencies of the same log run backward.
-fn mirrored(dependencies: [List<Size>]) -> List<List<Size>> {
-  proved require look_back(dependencies)
-  claim result.size == dependencies.size and look_back(result)
-  claim are_turned(result, dependencies, dependencies.size)
+fn mirrored(dependencies: Dependencies) -> Dependencies {
+  proved require dependencies.look_back()
+  claim result.look_back() and are_turned(result, dependencies)
 
-  last = dependencies.size - 1
-  var turned = List.filled(dependencies.size, List<Size>())
-  for at, direct in dependencies {
-    for needed in direct { turned[last - needed].push(last - at) }
+  size = dependencies.size
+  var turned = List.filled(dependencies.direct.size, List<Size>())
+  for node, direct in dependencies.direct {
+    for needed in direct { turned[opposite(needed, size)].push(opposite(node, size)) }
   }
 
-  turned
+  Dependencies { size, direct: turned }
+}
+
+// A node's number in the mirror image of a log of this size. A group keeps its own.
+fn opposite(node: Size, size: Size) -> Size {
+  if node < size { size - 1 - node } else { node }
 }

@@ -1,144 +1,160 @@
 // Builds the order that matters in one log.
+//
+// A resource's uses fall into turns. A turn is one write or a run of reads, and each of its events
+// depends on all those of the turn before. To keep that from taking a link for each pair, a turn of
+// several events gets a node of its own, called a group.
 
-import ./events { Event, conflict }
+import ./events { Access, Event, access_to, clash, conflict }
 
-// The uses of a resource that the next one may have to follow.
-data Uses { last_write: Size? = none, reads_since: List<Size> = [] }
+// The first `size` nodes are the log's events, and the rest are groups. `direct` has, for an event,
+// the events and groups that it directly depends on, some perhaps twice. For a group, it has the
+// events that are in it.
+pub data Dependencies { size: Size, direct: List<List<Size>> }
 
-// Returns, for each event, the earlier ones that it directly depends on, some perhaps twice. A
-// chain of these leads to every other earlier event that it conflicts with. The total size is at
-// most twice the number of reads and writes in the log.
-pub fn find_dependencies(log: [Event]) -> List<List<Size>> {
+// A resource's latest turn, and the node for the one before it.
+data Turn { access: Access, events: List<Size>, previous: Size? = none }
+
+// A chain of direct dependencies leads to an event from every earlier one that it conflicts with.
+// The total size is at most twice the number of uses in the log.
+pub fn find_dependencies(log: [Event]) -> Dependencies {
   claim are_dependencies(result, log)
 
-  var dependencies = List<List<Size>>(), uses = Map<Str, Uses>()
-  for at in 0..log.size {
-    // `uses` sums up the events so far.
-    invariant are_real(uses, log, at) and are_complete(uses, log, at)
+  var direct = List<List<Size>>(), groups = List<List<Size>>(), turns = Map<Str, Turn>()
+  for at, event in log {
+    var found = List<Size>()
+    for resource in event.writes {
+      record_use(log, at, resource, edit turns, edit groups, edit found)
+    }
 
-    dependencies.push(direct_dependencies(log, at, uses))
-    record_uses(log, at, edit uses)
+    for resource in event.reads {
+      record_use(log, at, resource, edit turns, edit groups, edit found)
+    }
+
+    direct.push(found)
   }
 
-  dependencies
+  direct.append(groups)
+  Dependencies { size: log.size, direct }
 }
 
-fn direct_dependencies(log: [Event], at: Size, uses: Map<Str, Uses>) -> List<Size> {
-  proved require at < log.size and are_real(uses, log, at) and are_complete(uses, log, at)
-  claim are_direct(result, log, at)
+fn record_use(
+  log: [Event],
+  at: Size,
+  resource: Str,
+  edit turns: Map<Str, Turn>,
+  edit groups: List<List<Size>>,
+  edit found: List<Size>,
+) {
+  from resource
 
-  event = log[at]
-  var found = List<Size>()
-  for nth, resource in event.reads {
-    invariant every done in event.reads[..nth] {
-      if uses.get(done) is some(earlier) and earlier.last_write is some(write) { found.has(write) }
-    }
+  access = access_to(log[at], resource)
+  edit turn = turns.get_or_insert_by(resource, () => Turn { access, events: [at] })
 
-    if uses.get(resource)?.last_write is some(write) { found.push(write) }
-  }
-
-  for nth, resource in event.writes {
-    invariant every each in found { each < at and conflict(log[each], event) }
-    invariant every done in event.reads {
-      if uses.get(done) is some(earlier) and earlier.last_write is some(write) { found.has(write) }
-    }
-
-    invariant every done in event.writes[..nth] {
-      if uses.get(done) is some(earlier) and earlier.last_write is some(write) { found.has(write) }
-    }
-
-    invariant every done in event.writes[..nth] {
-      if uses.get(done) is some(earlier) {
-        every each in earlier.reads_since { found.has(each) }
-      }
-    }
-
-    earlier = uses.get(resource) else continue
-    if earlier.last_write is some(write) { found.push(write) }
-    found.extend(earlier.reads_since)
-  }
-
-  found
+  // An event takes one turn at a resource, however many of its sets list it.
+  if turn.events.last() == at { return }
+  turn.add(at, access, log.size, edit groups)
+  if turn.previous is some(node) { found.push(node) }
 }
 
-fn record_uses(log: [Event], at: Size, edit uses: Map<Str, Uses>) {
-  from log
+// Adds an event to this turn, or else begins the next with it.
+fn Turn.add(edit self, at: Size, access: Access, log_size: Size, edit groups: List<List<Size>>) {
+  if clash(@access, access) {
+    if @events.size == 1 {
+      @previous = @events[0]
+    } else {
+      @previous = log_size + groups.size
+      groups.push(@events)
+    }
 
-  proved require at < log.size and are_real(uses, log, at) and are_complete(uses, log, at)
-  claim are_real(uses, log, at + 1) and are_complete(uses, log, at + 1)
-
-  event = log[at]
-  for nth, resource in event.reads {
-    invariant are_real(uses, log, at + 1)
-    invariant are_complete(uses, log, at)
-    invariant every done in event.reads[..nth] { knows_read(uses, done, at) }
-
-    uses.get_or_insert(resource, Uses {}).reads_since.push(at)
+    @access = access
+    @events.clear()
   }
 
-  for nth, resource in event.writes {
-    invariant are_real(uses, log, at + 1)
-    invariant are_complete(uses, log, at)
-    invariant every done in event.reads { knows_read(uses, done, at) }
-    invariant every done in event.writes[..nth] { knows_write(uses, done, at) }
-
-    uses[resource] = Uses { last_write: at }
-  }
+  @events.push(at)
 }
 
 // Returns, for each event, the length of the longest chain of dependencies before it. Unlike its
 // position, that doesn't change when independent events are swapped.
-pub fn find_depths(dependencies: [List<Size>]) -> List<Size> {
+pub fn find_depths(dependencies: Dependencies) -> List<Size> {
+  // A group is as deep as its deepest event, which is worked out when it's first needed.
   var depths = List<Size>()
-  for direct in dependencies {
+  var group_depths = List<Size?>.filled(dependencies.direct.size - dependencies.size, none)
+  for at in 0..dependencies.size {
     var depth = 0
-    for earlier in direct { depth = max(depth, depths[earlier] + 1) }
+    for node in dependencies.direct[at] {
+      if node < dependencies.size {
+        depth = max(depth, depths[node] + 1)
+      } else {
+        group = node - dependencies.size
+        deepest = group_depths[group] else deepest_of(dependencies.direct[node], depths)
+        group_depths[group] = deepest
+        depth = max(depth, deepest + 1)
+      }
+    }
+
     depths.push(depth)
   }
 
   depths
 }
 
-pub spec fn are_dependencies(dependencies: [List<Size>], log: [Event]) -> Bool {
-  dependencies.size == log.size
-    and every at in 0..log.size { are_direct(dependencies[at], log, at) }
+fn deepest_of(events: [Size], depths: [Size]) -> Size {
+  var deepest: Size = 0
+  for at in events { deepest = max(deepest, depths[at]) }
+  deepest
 }
 
-// Each of `direct` is an earlier event that conflicts with the one at `at`, and any other such
-// event conflicts with one of them and comes before it.
-spec fn are_direct(direct: [Size], log: [Event], at: Int) -> Bool {
-  0 <= at < log.size
-    and (every each in direct { each < at and conflict(log[each], log[at]) })
-    and every earlier in 0..at {
-      if conflict(log[earlier], log[at]) {
-        any step in direct {
-          step == earlier or (earlier < step and conflict(log[earlier], log[step]))
+// Whether one event directly depends on another, alone or in a group.
+pub spec fn Dependencies.needs(self, at: Int, earlier: Int) -> Bool {
+  0 <= at < @size <= @direct.size and any node in @direct[at] { @includes(node, earlier) }
+}
+
+// Whether a node is this event, or a group that has it.
+pub spec fn Dependencies.includes(self, node: Int, at: Int) -> Bool {
+  if node < @size {
+    node == at
+  } else {
+    node < @direct.size and any member in @direct[node] { member == at }
+  }
+}
+
+// A group only has events, and an event only needs earlier ones.
+pub spec fn Dependencies.look_back(self) -> Bool {
+  @size <= @direct.size
+    and (every node in 0..@direct.size {
+      every each in @direct[node] { each < @direct.size and (node < @size or each < @size) }
+    })
+    and every at in 0..@size {
+      every node in @direct[at] {
+        if node < @size {
+          node < at
+        } else {
+          every member in @direct[node] { member < at }
         }
       }
     }
 }
 
-// Each use that's recorded is one that an event before `end` made.
-spec fn are_real(uses: Map<Str, Uses>, log: [Event], end: Int) -> Bool {
-  end <= log.size and every resource, each in uses {
-    (if each.last_write is some(write) { write < end and log[write].writes.has(resource) })
-      and every at in each.reads_since { at < end and log[at].reads.has(resource) }
+// An event only needs those that it conflicts with, and a short chain of conflicts leads from any
+// other such event to one that it needs.
+pub spec fn are_dependencies(dependencies: Dependencies, log: [Event]) -> Bool {
+  dependencies.size == log.size and dependencies.look_back() and every at in 0..log.size {
+    every earlier in 0..at {
+      if conflict(log[earlier], log[at]) {
+        any step in 0..at {
+          dependencies.needs(at, step) and is_behind(log, earlier, step)
+        }
+      } else {
+        not dependencies.needs(at, earlier)
+      }
+    }
   }
 }
 
-// Each use by an event before `end` is recorded, or else a write that came after it is.
-spec fn are_complete(uses: Map<Str, Uses>, log: [Event], end: Int) -> Bool {
-  end <= log.size and every at in 0..end {
-    (every resource in log[at].reads { knows_read(uses, resource, at) })
-      and every resource in log[at].writes { knows_write(uses, resource, at) }
-  }
-}
-
-spec fn knows_write(uses: Map<Str, Uses>, resource: Str, at: Int) -> Bool {
-  uses.get(resource) is some(each) and each.last_write is some(write) and write >= at
-}
-
-spec fn knows_read(uses: Map<Str, Uses>, resource: Str, at: Int) -> Bool {
-  knows_write(uses, resource, at)
-    or (uses.get(resource) is some(each) and any since in each.reads_since { since == at })
+// Whether a chain of at most two conflicts, or none, leads from one event to the other.
+pub spec fn is_behind(log: [Event], from: Int, to: Int) -> Bool {
+  0 <= from <= to < log.size
+    and (from == to or conflict(log[from], log[to]) or any middle in from + 1..to {
+      conflict(log[from], log[middle]) and conflict(log[middle], log[to])
+    })
 }

@@ -52,6 +52,19 @@ pub fn Event.contested_resources(self, other: Event) -> List<Text> {
   )
 }
 
+// What an event's uses of one resource amount to.
+pub type Access = unused | reading | exclusive
+
+pub fn access_to(event: Event, resource: Str) -> Access {
+  if is_among(resource, event.writes) { return :exclusive }
+  if is_among(resource, event.reads) { :reading } else { :unused }
+}
+
+// Whether two events conflict on a resource to which they have these kinds of access.
+pub fn clash(a: Access, b: Access) -> Bool {
+  a != :unused and b != :unused and (a != b or a == :exclusive)
+}
+
 // Searches the longer list, since an event such as a barrier may name every resource there is.
 fn common(left: [Text], right: [Text]) -> List<Text> {
   proved require is_increasing(left) and is_increasing(right)
@@ -73,7 +86,7 @@ fn common(left: [Text], right: [Text]) -> List<Text> {
   found
 }
 
-fn is_among(resource: Text, sorted: [Text]) -> Bool {
+fn is_among(resource: Str, sorted: [Text]) -> Bool {
   proved require is_increasing(sorted)
   claim result == sorted.has(resource)
 

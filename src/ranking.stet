@@ -1,6 +1,6 @@
 // Puts divergences in an order that doesn't depend on how independent events were interleaved.
 
-import ./dependencies { find_depths }
+import ./dependencies { Dependencies, find_depths }
 import ./divergences { Divergence }
 import ./events { Event }
 
@@ -15,9 +15,9 @@ Start is Ordered
 pub fn sort_divergences(
   edit divergences: [Divergence],
   first: [Event],
-  first_dependencies: [List<Size>],
+  first_dependencies: Dependencies,
   second: [Event],
-  second_dependencies: [List<Size>],
+  second_dependencies: Dependencies,
 ) {
   claim is_permutation(divergences, old divergences)
 

@@ -1,6 +1,6 @@
 // Reorders the second log to resemble the first.
 
-import ./dependencies { are_dependencies }
+import ./dependencies { Dependencies, are_dependencies }
 import ./divergences { is_match }
 import ./events { Event, conflict }
 import ./pairing { Pairing, is_pairing }
@@ -8,21 +8,20 @@ import ./pairing { Pairing, is_pairing }
 // Returns the second log's positions in their new order. Of the events whose dependencies have all
 // been placed, the next is always the one that the first log has soonest. An extra event goes as
 // early as it can, so that it holds up no other.
-pub fn reorder(take dependencies: List<List<Size>>, in_first: [Size?]) -> List<Size> {
+pub fn reorder(dependencies: Dependencies, in_first: [Size?]) -> List<Size> {
   require in_first.size == dependencies.size
-  proved require every at, direct in dependencies {
-    every each in direct { each < at }
-  }
-
+  proved require dependencies.look_back()
   claim terminates
   claim has_each_once(result, in_first.size)
-  claim follows(result, old dependencies)
-  claim takes_soonest(result, old dependencies, in_first)
+  claim follows(result, dependencies)
+  claim takes_soonest(result, dependencies, in_first)
 
-  size = in_first.size
+  size = dependencies.direct.size
+  var unmet = copy dependencies.direct
   var order = List<Size>(), is_placed = List.filled(size, false)
 
-  // Until it's placed, an event is either a candidate or waiting for one of its dependencies.
+  // Until it's placed, a node is either a candidate or waiting for one of its dependencies. A group
+  // is placed as soon as its events are, and is left out of the order.
   var candidates = Heap<Size>(), waiting_for = List.filled(size, List<Size>())
   for at in 0..size {
     invariant every each: Size { candidates.items().count_of(each) == Int(each < at) }
@@ -36,16 +35,19 @@ pub fn reorder(take dependencies: List<List<Size>>, in_first: [Size?]) -> List<S
   spec var blockers = List<Int>.filled(size, -1)
   while candidates.pop((a, b) => is_sooner(in_first, a, b)) is some(at) {
     decreases (is_placed.count(each => not each), candidates.size)
-    invariant dependencies.size == size
+    invariant unmet.size == size
       and is_placed.size == size
       and waiting_for.size == size
       and blockers.size == size
-    invariant every each in 0..size { -1 <= blockers[each] < each }
+    invariant every each in 0..size { -1 <= blockers[each] < size }
     invariant every each in 0..size {
       if is_placed[each] { is_free(each, blockers, is_placed) }
     }
 
-    invariant every each: Size { order.count_of(each) == Int(each < size and is_placed[each]) }
+    invariant every each: Size {
+      order.count_of(each) == Int(each < in_first.size and is_placed[each])
+    }
+
     invariant every each: Size {
       candidates.items().count_of(each)
         == Int(each < size and not is_placed[each] and is_free(each, blockers, is_placed))
@@ -60,46 +62,46 @@ pub fn reorder(take dependencies: List<List<Size>>, in_first: [Size?]) -> List<S
     }
 
     invariant every each in 0..size {
-      every unmet in dependencies[each] { unmet < each }
-    }
-
-    invariant every each in 0..size {
-      every needed in (old dependencies)[each] {
-        is_placed[needed] or dependencies[each].has(needed)
+      if is_placed[each] {
+        every needed in dependencies.direct[each] { is_placed[needed] }
       }
     }
 
-    invariant follows(order, old dependencies)
+    invariant every each in 0..size {
+      every needed in dependencies.direct[each] { is_placed[needed] or unmet[each].has(needed) }
+    }
+
+    invariant follows(order, dependencies)
     invariant is_heap(candidates.items(), (a, b) => is_sooner(in_first, a, b))
     invariant every each in 0..size {
-      every unmet in dependencies[each] { (old dependencies)[each].has(unmet) }
+      every needed in unmet[each] { dependencies.direct[each].has(needed) }
     }
 
     invariant every each in 0..size {
-      blockers[each] < 0 or any needed in (old dependencies)[each] { needed == blockers[each] }
+      blockers[each] < 0 or any needed in dependencies.direct[each] { needed == blockers[each] }
     }
 
     invariant is_strict_weak_order(candidates.items(), (a, b) => is_sooner(in_first, a, b)) by {
       is_valid_order(candidates.items(), in_first)
     }
 
-    invariant takes_soonest(order, old dependencies, in_first)
+    invariant takes_soonest(order, dependencies, in_first)
 
     prove at < size and not is_placed[at] and is_free(at, blockers, is_placed)
-    if last_unplaced(edit dependencies[at], is_placed) is some(dependency) {
+    if last_unplaced(edit unmet[at], is_placed) is some(dependency) {
       waiting_for[dependency].push(at)
       spec blockers[at] = dependency
       continue
     }
 
     prove every each in 0..size {
-      if is_ready(each, order, old dependencies) { not is_sooner(in_first, each, at) }
+      if is_ready(each, order, dependencies) { not is_sooner(in_first, each, at) }
     } by {
       prove not is_placed[each] and is_free(each, blockers, is_placed)
       prove each == at or candidates.items().has(each)
     }
 
-    order.push(at)
+    if at < in_first.size { order.push(at) }
     is_placed[at] = true
     spec before = candidates.items()
     for nth, waiter in waiting_for[at] {
@@ -120,12 +122,16 @@ pub fn reorder(take dependencies: List<List<Size>>, in_first: [Size?]) -> List<S
 }
 
 fn is_sooner(in_first: [Size?], a: Size, b: Size) -> Bool {
-  (in_first[a] else -1, a) < (in_first[b] else -1, b)
+  (priority(in_first, a), a) < (priority(in_first, b), b)
+}
+
+// Groups come first, then extra events, and then the paired ones in the first log's order.
+fn priority(in_first: [Size?], node: Size) -> Int {
+  if node < in_first.size { in_first[node] else -1 } else { -2 }
 }
 
 // A heap only works if its order is a valid one.
 proof fn is_valid_order(events: [Size], in_first: [Size?]) {
-  require every at in events { at < in_first.size }
   claim is_strict_weak_order(events, (a, b) => is_sooner(in_first, a, b))
 }
 
@@ -160,17 +166,19 @@ pub proof fn has_no_repeats(order: [Size], size: Int) {
 }
 
 // Each event in the order comes after all of its direct dependencies.
-pub spec fn follows(order: [Size], dependencies: [List<Size>]) -> Bool {
+pub spec fn follows(order: [Size], dependencies: Dependencies) -> Bool {
   every nth, at in order {
-    at < dependencies.size and every needed in dependencies[at] {
-      any sooner in 0..nth { order[sooner] == needed }
+    at < dependencies.size and every needed in 0..dependencies.size {
+      if dependencies.needs(at, needed) {
+        any sooner in 0..nth { order[sooner] == needed }
+      }
     }
   }
 }
 
 // Each event in the order is, of those that could have come next, the one that the first log has
 // soonest.
-pub spec fn takes_soonest(order: [Size], dependencies: [List<Size>], in_first: [Size?]) -> Bool {
+pub spec fn takes_soonest(order: [Size], dependencies: Dependencies, in_first: [Size?]) -> Bool {
   every nth, at in order {
     at < in_first.size and every other in 0..in_first.size {
       if is_ready(other, order[..nth], dependencies) {
@@ -181,10 +189,14 @@ pub spec fn takes_soonest(order: [Size], dependencies: [List<Size>], in_first: [
 }
 
 // Whether an event is still to be placed, and all its direct dependencies have been.
-pub spec fn is_ready(at: Int, placed: [Size], dependencies: [List<Size>]) -> Bool {
+pub spec fn is_ready(at: Int, placed: [Size], dependencies: Dependencies) -> Bool {
   0 <= at < dependencies.size
     and (every each in placed { each != at })
-    and every needed in dependencies[at] { placed.has(needed) }
+    and every needed in 0..dependencies.size {
+      if dependencies.needs(at, needed) {
+        any each in placed { each == needed }
+      }
+    }
 }
 
 // Whether an event isn't waiting for a dependency.
@@ -215,7 +227,7 @@ pub spec fn swaps_no_conflict(order: [Size], log: [Event]) -> Bool {
 }
 
 // To keep the direct dependencies in order is to keep every conflict in order.
-pub proof fn conflicts_follow(order: [Size], dependencies: [List<Size>], log: [Event]) {
+pub proof fn conflicts_follow(order: [Size], dependencies: Dependencies, log: [Event]) {
   require are_dependencies(dependencies, log) and has_each_once(order, log.size)
   require follows(order, dependencies)
   claim swaps_no_conflict(order, log)
@@ -224,7 +236,7 @@ pub proof fn conflicts_follow(order: [Size], dependencies: [List<Size>], log: [E
   conflicts_come_sooner(order, dependencies, log, order.size)
 }
 
-proof fn conflicts_come_sooner(order: [Size], dependencies: [List<Size>], log: [Event], end: Int) {
+proof fn conflicts_come_sooner(order: [Size], dependencies: Dependencies, log: [Event], end: Int) {
   require are_dependencies(dependencies, log)
     and follows(order, dependencies)
     and 0 <= end <= order.size
@@ -242,7 +254,7 @@ proof fn conflicts_come_sooner(order: [Size], dependencies: [List<Size>], log: [
 // If the logs match, the first log's next event is always ready, so it's the one that's taken.
 pub proof fn match_is_restored(
   order: [Size],
-  dependencies: [List<Size>],
+  dependencies: Dependencies,
   pairing: Pairing,
   first: [Event],
   second: [Event],
@@ -260,7 +272,7 @@ pub proof fn match_is_restored(
 proof fn restored_up_to(
   end: Int,
   order: [Size],
-  dependencies: [List<Size>],
+  dependencies: Dependencies,
   pairing: Pairing,
   first: [Event],
   second: [Event],
@@ -280,7 +292,9 @@ proof fn restored_up_to(
   if taken < last { prove order[taken] == order[last] }
 
   next = pairing.in_second[last] else 0
-  prove every needed in dependencies[next] { order[..last].has(needed) } by {
+  prove every needed in 0..second.size {
+    if dependencies.needs(next, needed) { order[..last].has(needed) }
+  } by {
     there = pairing.in_first[needed] else 0
     prove conflict(first[last], first[there])
     prove order[there] == needed

@@ -14,8 +14,8 @@ spec fn places_to_nodes(first: [Size], second: [Size]) -> [Int] {
 }
 
 spec fn Run.has_edge(self, edge: (Int, Int)) -> Bool {
-  @nodes.size == @dependencies.size and any at in 0..@nodes.size {
-    any earlier in @dependencies[at] {
+  @nodes.size == @dependencies.direct.size and any at in 0..@nodes.size {
+    any earlier in @dependencies.direct[at] {
       earlier < @nodes.size and edge.0 == @nodes[earlier] and edge.1 == @nodes[at]
     }
   }
@@ -23,8 +23,8 @@ spec fn Run.has_edge(self, edge: (Int, Int)) -> Bool {
 
 // `edges` has those that lead to the events before `end`.
 spec fn Run.has_edges_in(self, edges: [(Int, Int)], end: Int) -> Bool {
-  end <= @nodes.size and @nodes.size == @dependencies.size and every at in 0..end {
-    every earlier in @dependencies[at] {
+  end <= @nodes.size and @nodes.size == @dependencies.direct.size and every at in 0..end {
+    every earlier in @dependencies.direct[at] {
       earlier < @nodes.size
         and any edge in edges { edge.0 == @nodes[earlier] and edge.1 == @nodes[at] }
     }
@@ -76,7 +76,7 @@ spec fn are_earliest(is_earliest: [Bool], divergences: [Divergence], logs: Logs)
 
 // `flags` says which events have no direct dependency with a source.
 spec fn Run.has_common_pasts(self, flags: [Bool], sources: [Size?]) -> Bool {
-  flags.size == @dependencies.size and every at, direct in @dependencies {
+  flags.size == @dependencies.size and every at, direct in @dependencies.direct[..flags.size] {
     flags[at] == every earlier in direct {
       earlier < @nodes.size and @nodes[earlier] < sources.size and sources[@nodes[earlier]] is none
     }
@@ -128,20 +128,20 @@ proof fn direct_past_is_enough(
   logs: Logs,
   offset: Int,
   log: [Event],
-  dependencies: [List<Size>],
+  dependencies: Dependencies,
   at: Int,
 ) {
   require (offset == 0 and log == logs.first) or (offset == logs.first.size and log == logs.second)
   require are_dependencies(dependencies, log) and 0 <= at < log.size
   claim logs.follows_no_difference(offset + at)
-    == every step in dependencies[at] { not logs.is_affected(offset + step) }
+    == every step in dependencies.direct[at] { not logs.is_affected(offset + step) }
 
   prove every earlier in 0..offset + at {
     if logs.precedes(earlier, offset + at) and logs.is_affected(earlier) {
-      any step in dependencies[at] { logs.is_affected(offset + step) }
+      any step in dependencies.direct[at] { logs.is_affected(offset + step) }
     }
   } by {
-    prove every step in dependencies[at] {
+    prove every step in dependencies.direct[at] {
       if earlier - offset < step and conflict(log[earlier - offset], log[step]) {
         logs.is_affected(offset + step)
       }

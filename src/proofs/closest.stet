@@ -2,18 +2,12 @@
 
 part of closest
 
-spec fn look_back(dependencies: [List<Size>]) -> Bool {
-  every at, direct in dependencies {
-    every each in direct { each < at }
-  }
-}
-
-// The dependencies of each event before `end` are in `turned`, the other way round.
-spec fn are_turned(turned: [List<Size>], dependencies: [List<Size>], end: Int) -> Bool {
+// Each dependency is in `turned`, the other way round.
+spec fn are_turned(turned: Dependencies, dependencies: Dependencies) -> Bool {
   last = dependencies.size - 1
-  turned.size == dependencies.size and end <= dependencies.size and every at in 0..end {
-    every needed in dependencies[at] {
-      needed < at and any each in turned[last - needed] { each == last - at }
+  turned.size == dependencies.size and every at in 0..dependencies.size {
+    every needed in 0..dependencies.size {
+      if dependencies.needs(at, needed) { turned.needs(last - needed, last - at) }
     }
   }
 }
@@ -45,18 +39,19 @@ proof fn mirror_keeps_count(order: [Size], image: [Size], size: Size, at: Size) 
 proof fn mirror_follows(
   order: [Size],
   image: [Size],
-  dependencies: [List<Size>],
-  turned: [List<Size>],
+  dependencies: Dependencies,
+  turned: Dependencies,
 ) {
-  require is_mirror(order, image, dependencies.size)
-    and are_turned(turned, dependencies, dependencies.size)
+  require is_mirror(order, image, dependencies.size) and are_turned(turned, dependencies)
   require has_each_once(order, dependencies.size) and follows(image, turned)
   claim follows(order, dependencies)
 
   last = order.size - 1
   prove every nth, at in order {
-    every needed in dependencies[at] {
-      any sooner in 0..nth { order[sooner] == needed }
+    every needed in 0..dependencies.size {
+      if dependencies.needs(at, needed) {
+        any sooner in 0..nth { order[sooner] == needed }
+      }
     }
   } by {
     found = order.find(needed) else 0
@@ -92,7 +87,7 @@ spec fn keeps_to(order: [Size], guide: [Size], in_first: [Size?]) -> Bool {
 proof fn guide_is_followed(
   order: [Size],
   guide: [Size],
-  dependencies: [List<Size>],
+  dependencies: Dependencies,
   in_guide: [Size?],
   in_first: [Size?],
 ) {
@@ -122,7 +117,7 @@ proof fn none_is_passed(
   end: Int,
   order: [Size],
   guide: [Size],
-  dependencies: [List<Size>],
+  dependencies: Dependencies,
   in_guide: [Size?],
   in_first: [Size?],
 ) {
