@@ -164,6 +164,7 @@ fn list_resources(event: Event) -> Text {
   var text = ""
   if not event.reads.is_empty() { text.add("; reads {event.reads.join(", ")}") }
   if not event.writes.is_empty() { text.add("; writes {event.writes.join(", ")}") }
+  if not event.updates.is_empty() { text.add("; updates {event.updates.join(", ")}") }
   text
 }
 

@@ -6,22 +6,31 @@ pub type Event {
   pub readonly label: Text,
   pub readonly reads: List<Text>,
   pub readonly writes: List<Text>,
+  pub readonly updates: List<Text>,
 }
-  claim is_increasing(@reads) and is_increasing(@writes)
+  claim is_increasing(@reads) and is_increasing(@writes) and is_increasing(@updates)
 
 pub Event is Equal, Ordered
 
 // Events in two logs can only be paired if they're equal, so leave out of the label whatever
-// differs between good runs, such as the time.
+// differs between good runs, such as the time. An update is a change that you promise can swap
+// places with any other update of that resource, such as adding to a counter.
 pub fn Event.new(
   take label: Text,
   take reads: List<Text> = [],
   take writes: List<Text> = [],
+  take updates: List<Text> = [],
 ) -> Event {
   claim result.label == old label
   claim has_same_members(result.reads, old reads) and has_same_members(result.writes, old writes)
+  claim has_same_members(result.updates, old updates)
 
-  Event { label, reads: sorted_set(reads), writes: sorted_set(writes) }
+  Event {
+    label,
+    reads: sorted_set(reads),
+    writes: sorted_set(writes),
+    updates: sorted_set(updates),
+  }
 }
 
 fn sorted_set(take resources: List<Text>) -> List<Text> {

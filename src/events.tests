@@ -24,6 +24,16 @@ test "an event that reads what it writes isn't one that only writes it" {
   expect Event("e", ["a"], ["a"]) != Event("e", writes: ["a"])
 }
 
+test "updates come after reads and writes, are a set, and are empty if they're left out" {
+  expect Event("e", ["a"], ["b"], ["n", "m", "n"]).updates == ["m", "n"]
+  expect Event("e", ["a"], ["b"]).updates.is_empty()
+}
+
+test "events are only equal if their updates are" {
+  expect Event("e", updates: ["a"])
+    != each(Event("e"), Event("e", updates: ["b"]), Event("e", ["a"]), Event("e", writes: ["a"]))
+}
+
 test "labels and resources are compared byte for byte" {
   (one, other) = each(("a", "A"), ("a", "a "), ("\u{e9}", "e\u{301}"))
   expect Event(one) != Event(other)

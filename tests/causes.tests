@@ -153,7 +153,10 @@ fn in_listed_order(divergences: [Divergence], first: [Event], second: [Event]) -
   depth = depths(first) + depths(second)
   divergences.sorted_by(divergence => {
     starts_of(divergence, first.size)
-      .map(at => (depth[at], copy both[at].label, copy both[at].reads, copy both[at].writes, at))
+      .map(at => {
+        Event { label, reads, writes, updates } = both[at]
+        (depth[at], copy label, copy reads, copy writes, copy updates, at)
+      })
       .sorted()
   })
 }

@@ -28,6 +28,24 @@ test "an event's reads come before its writes, and each are in byte order" {
     == `missing: "copy" (first[0]); reads cfg, src; writes dst, t1`
 }
 
+test "what an event updates comes last" {
+  expect report(log("a:xY+z"), []) == `missing: "a" (first[0]); reads x; writes y; updates z`
+}
+
+test "an update doesn't correspond to a write with the same label" {
+  expect report([Event("inc", writes: ["n"])], [Event("inc", updates: ["n", "m", "n"])]) == """
+    extra: "inc" (second[0]); updates m, n
+    missing: "inc" (first[0]); writes n
+    """
+}
+
+test "events that differ only in their updates are listed by those" {
+  expect report(log("a:+y"), log("a:+x")) == """
+    extra: "a" (second[0]); updates x
+    missing: "a" (first[0]); updates y
+    """
+}
+
 test "reads and writes are only mentioned if there are any" {
   expect report([], log("note peek:x")) == """
     extra: "note" (second[0])
@@ -86,9 +104,10 @@ test "any report has a line for each divergence, under its cause" (
 // Reads the event back from a line, whose label and resources have no punctuation.
 fn event_in(line: Str) -> Event {
   [_, label, rest] = line.split('"').list() else panic("the label is in quotes")
-  (start, writes) = rest.cut_text("; writes ")
+  (others, updates) = rest.cut_text("; updates ")
+  (start, writes) = others.cut_text("; writes ")
   (_, reads) = start.cut_text("; reads ")
-  Event(label, resources_in(reads), resources_in(writes))
+  Event(label, resources_in(reads), resources_in(writes), resources_in(updates))
 }
 
 fn resources_in(list: Str?) -> List<Text> {
@@ -96,12 +115,15 @@ fn resources_in(list: Str?) -> List<Text> {
   names.split_text(", ").map(name => "{name}")
 }
 
+fn names(numbers: [u8]) -> List<Text> { numbers.map(number => "{number}") }
+
 test "the line for any missing or extra event says just which event it is" (
   label: u8,
   reads: List<u8>,
   writes: List<u8>,
+  updates: List<u8>,
 ) {
-  event = Event("{label}", reads.map(name => "{name}"), writes.map(name => "{name}"))
+  event = Event("{label}", names(reads), names(writes), names(updates))
   expect event_in(describe(:missing(0), [event], log("other:Xy"))) == event
   expect event_in(describe(:extra(0), log("other:Xy"), [event])) == event
 }

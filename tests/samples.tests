@@ -3,16 +3,19 @@
 import ../src/events { Event }
 
 // Spells a log in a line. "a:Xy b:x" is an event a that writes x and reads y, and then an event b
-// that reads x.
+// that reads x. What an event updates comes after a plus sign, as in "c:y+x" or "d:+x".
 pub fn log(line: Str) -> List<Event> {
   line.words().map(word => {
     (label, uses) = word.cut(':')
-    letters = (uses else "").char_list()
+    (others, updates) = (uses else "").cut('+')
+    letters = others.char_list()
     reads = letters.filter(letter => letter is 'a'..='z')
     writes = letters.filter(letter => letter is 'A'..='Z')
-    Event(label, reads.map(letter => "{letter}"), writes.map(letter => "{letter.lower_ascii()}"))
+    Event(label, resources(reads), resources(writes), resources((updates else "").char_list()))
   })
 }
+
+fn resources(letters: [Char]) -> List<Text> { letters.map(letter => "{letter.lower_ascii()}") }
 
 // There are few enough of these that a generated log has many repeats and conflicts.
 pub table Sample | spelling: Str {
