@@ -6,7 +6,7 @@ pub module
 import printf
 import ./src/causes { find_causes, names_first_cause }
 import ./src/closest { find_reordering }
-import ./src/dependencies { find_dependencies }
+import ./src/dependencies { find_dependencies, find_depths }
 import ./src/divergences { find_divergences }
 import ./src/events
 import ./src/influence { Logs, nothing_is_hidden }
@@ -98,7 +98,9 @@ pub fn compare(first: [Event], second: [Event]) -> Comparison {
   paired = pair_events(first, second)
   first_dependencies = find_dependencies(first)
   second_dependencies = find_dependencies(second)
-  var found = find_divergences(first, second, paired)
+  first_depths = find_depths(first_dependencies)
+  second_depths = find_depths(second_dependencies)
+  var found = find_divergences(first, first_depths, second, second_depths, paired)
   prove if found.is_empty() { are_equivalent(first, second) } by {
     match_is_equivalent(paired, first, second)
   }
@@ -110,7 +112,7 @@ pub fn compare(first: [Event], second: [Event]) -> Comparison {
   pairs = paired.pairs()
   spec compared = Logs { first, second, pairs }
   proof nothing_is_hidden(compared, paired, found)
-  sort_divergences(edit found, first, first_dependencies, second, second_dependencies)
+  sort_divergences(edit found, first, first_depths, second, second_depths)
   prove every at in 0..first.size {
     (any pair in pairs { pair.first == at }) or found.has(:missing(at))
   }

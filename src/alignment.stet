@@ -6,7 +6,7 @@
 
 import ./events { Event }
 
-data Tally { reads: Int = 0, writes: Int = 0 }
+data Tally { reads: Int = 0, writes: Int = 0, updates: Int = 0 }
 
 // An event's stamp counts the earlier uses of its resources that conflict with it. Only landmarks
 // are counted, which are events that have a counterpart in the other log.
@@ -15,10 +15,16 @@ pub fn find_stamps(log: [Event], is_landmark: [Bool]) -> List<Int> {
   for at, event in log {
     var stamp = 0
     for resource in event.reads {
-      if tallies.get(resource) is some(tally) { stamp += tally.writes }
+      if tallies.get(resource) is some(tally) { stamp += tally.writes + tally.updates }
     }
 
     for resource in event.writes {
+      if tallies.get(resource) is some(tally) {
+        stamp += tally.reads + tally.writes + tally.updates
+      }
+    }
+
+    for resource in event.updates {
       if tallies.get(resource) is some(tally) { stamp += tally.reads + tally.writes }
     }
 
@@ -26,6 +32,7 @@ pub fn find_stamps(log: [Event], is_landmark: [Bool]) -> List<Int> {
     if not is_landmark[at] { continue }
     for resource in event.reads { tallies.get_or_insert(resource, Tally {}).reads += 1 }
     for resource in event.writes { tallies.get_or_insert(resource, Tally {}).writes += 1 }
+    for resource in event.updates { tallies.get_or_insert(resource, Tally {}).updates += 1 }
   }
 
   stamps

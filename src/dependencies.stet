@@ -1,8 +1,8 @@
 // Builds the order that matters in one log.
 //
-// A resource's uses fall into turns. A turn is one write or a run of reads, and each of its events
-// depends on all those of the turn before. To keep that from taking a link for each pair, a turn of
-// several events gets a node of its own, called a group.
+// A resource's uses fall into turns. A turn is one exclusive use, a run of reads or a run of
+// updates, and each of its events depends on all those of the turn before. To keep that from taking
+// a link for each pair, a turn of several events gets a node of its own, called a group.
 
 import ./events { Access, Event, access_to, clash, conflict }
 
@@ -27,6 +27,10 @@ pub fn find_dependencies(log: [Event]) -> Dependencies {
     }
 
     for resource in event.reads {
+      record_use(log, at, resource, edit turns, edit groups, edit found)
+    }
+
+    for resource in event.updates {
       record_use(log, at, resource, edit turns, edit groups, edit found)
     }
 
@@ -102,6 +106,15 @@ fn deepest_of(events: [Size], depths: [Size]) -> Size {
   var deepest: Size = 0
   for at in events { deepest = max(deepest, depths[at]) }
   deepest
+}
+
+// Of two events that conflict, the later is the deeper.
+pub spec fn are_depths(depths: [Size], log: [Event]) -> Bool {
+  depths.size == log.size and every later in 0..log.size {
+    every at in 0..later {
+      if conflict(log[at], log[later]) { depths[at] < depths[later] }
+    }
+  }
 }
 
 // Whether one event directly depends on another, alone or in a group.

@@ -10,6 +10,15 @@ test "an event that reads and writes a resource doesn't depend on itself" {
   expect find_dependencies(log("a:xX b:x")).direct == [[], [0]]
 }
 
+test "reads depend on the updates before them through one group" {
+  expect find_dependencies(log("a:+x b:+x c:x d:x e:+x"))
+    == Dependencies { size: 5, direct: [[], [], [5], [5], [6], [0, 1], [2, 3]] }
+}
+
+test "an event that reads and updates a resource has a turn to itself" {
+  expect find_dependencies(log("a:x b:x+x c:x+x d:+x")).direct == [[], [0], [1], [2]]
+}
+
 test "chains of direct dependencies lead to exactly an event's past" (samples: List<Sample>) {
   events = sample_log(samples)
   expected = pasts(events)

@@ -1,6 +1,8 @@
 // Finds the differences between two logs whose events have been paired.
 
-import ./events { Event, conflict }
+import ./crossings { find_crossings, is_crossing }
+import ./dependencies { are_depths }
+import ./events { Event, conflict, is_used }
 import ./pairing { Pair, Pairing, is_pairing }
 
 pub type Divergence =
@@ -8,8 +10,15 @@ pub type Divergence =
   | extra(at: Size)  // The second log's event at this position isn't in the first.
   | reversed(before: Pair, after: Pair)  // They conflict, and only the first log has this order.
 
-// Returns every unpaired event, and the reversed dependencies that `find_overtakes` picks.
-pub fn find_divergences(first: [Event], second: [Event], pairing: Pairing) -> List<Divergence> {
+// Returns every unpaired event, and the reversals that `find_overtakes` and `find_crossings` pick.
+pub fn find_divergences(
+  first: [Event],
+  first_depths: [Size],
+  second: [Event],
+  second_depths: [Size],
+  pairing: Pairing,
+) -> List<Divergence> {
+  proved require are_depths(first_depths, first) and are_depths(second_depths, second)
   proved require is_pairing(pairing, first, second)
   claim are_divergences(result, first, pairing)
   claim result.is_empty() == is_match(pairing, first)
@@ -32,7 +41,7 @@ pub fn find_divergences(first: [Event], second: [Event], pairing: Pairing) -> Li
   spec unpaired = found
   spec is_all_paired = found.is_empty()
 
-  // One of two conflicting events is a write, which overtakes the other in one of the directions.
+  // If one of two reversed events is a write, it overtakes the other in one of the directions.
   forward = find_overtakes(first, pairing.in_second)
   for nth, (event, write) in forward {
     invariant every done in forward[..nth] { found.has(:reversed(done.0, done.1)) }
@@ -55,6 +64,9 @@ pub fn find_divergences(first: [Event], second: [Event], pairing: Pairing) -> Li
     prove is_reversal(write.flipped(), event.flipped(), first, pairing.in_second)
     found.add(:reversed(write.flipped(), event.flipped()))
   }
+
+  crossings = find_crossings(first, first_depths, second, second_depths, pairing)
+  for (before, after) in crossings { found.add(:reversed(before, after)) }
 
   prove every before: Pair {
     every after: Pair {
@@ -99,6 +111,12 @@ fn find_overtakes(log: [Event], partners: [Size?]) -> List<(Pair, Pair)> {
       invariant every (one, write) in overtakes { is_reversal(one, write, log, partners) }
       invariant every done in event.reads[..nth] { is_checked(overtakes, log, pair, done, before) }
 
+      if soonest.get(resource) is some(write) and write.second < partner {
+        overtakes.push((pair, write))
+      }
+    }
+
+    for resource in event.updates {
       if soonest.get(resource) is some(write) and write.second < partner {
         overtakes.push((pair, write))
       }
@@ -151,12 +169,14 @@ pub spec fn is_real(divergence: Divergence, first: [Event], pairing: Pairing) ->
 }
 
 // Whether a divergence is the reversal of these events, or has one of them and, in place of the
-// other, an event that comes before that one and conflicts with it.
+// other, an event that comes before that one and conflicts with it. For a crossing, it's enough to
+// have one of them.
 pub spec fn stands_for(divergence: Divergence, before: Pair, after: Pair, first: [Event]) -> Bool {
   divergence is :reversed(one, other)
     and max(one.first, other.first) < first.size
     and max(before.first, after.first) < first.size
     and ((one == before and other == after)
+      or ((one == before or other == after) and is_crossing(before, after, first))
       or (one == before
         and other.second < after.second
         and conflict(first[other.first], first[after.first]))
@@ -165,7 +185,7 @@ pub spec fn stands_for(divergence: Divergence, before: Pair, after: Pair, first:
         and conflict(first[one.first], first[before.first])))
 }
 
-// One of two conflicting events is a write, which overtakes the other in one of the directions.
+// If one of two reversed events is a write, it overtakes the other in one of the directions.
 proof fn overtakes_stand_for(
   before: Pair,
   after: Pair,
@@ -215,7 +235,7 @@ pub spec fn is_match(pairing: Pairing, first: [Event]) -> Bool {
     }
 }
 
-spec fn is_reversal(before: Pair, after: Pair, log: [Event], partners: [Size?]) -> Bool {
+pub spec fn is_reversal(before: Pair, after: Pair, log: [Event], partners: [Size?]) -> Bool {
   is_pair(before, log, partners)
     and is_pair(after, log, partners)
     and before.first < after.first
@@ -223,7 +243,7 @@ spec fn is_reversal(before: Pair, after: Pair, log: [Event], partners: [Size?]) 
     and conflict(log[before.first], log[after.first])
 }
 
-spec fn is_pair(pair: Pair, log: [Event], partners: [Size?]) -> Bool {
+pub spec fn is_pair(pair: Pair, log: [Event], partners: [Size?]) -> Bool {
   pair.first < log.size
     and pair.first < partners.size
     and partners[pair.first] is some(partner)
@@ -241,9 +261,7 @@ spec fn has_first_overtakes(
     every later in at + 1..log.size {
       if partners[at] is some(a) and partners[later] is some(b) and b < a {
         every resource in log[later].writes {
-          if log[at].reads.has(resource) or log[at].writes.has(resource) {
-            is_overtaken(overtakes, log, at, resource, b)
-          }
+          if is_used(resource, log[at]) { is_overtaken(overtakes, log, at, resource, b) }
         }
       }
     }

@@ -1,10 +1,15 @@
 import ../tests/model { are_dependent }
 import ../tests/samples { Edit, Sample, edited, log, sample_log }
+import ./dependencies { find_dependencies, find_depths }
 import ./pairing { pair_events }
 
-fn divergences(first: [Event], second: [Event]) -> Set<Divergence> {
-  Set.of(find_divergences(first, second, pair_events(first, second)))
+fn listed(first: [Event], second: [Event]) -> List<Divergence> {
+  first_depths = find_depths(find_dependencies(first))
+  second_depths = find_depths(find_dependencies(second))
+  find_divergences(first, first_depths, second, second_depths, pair_events(first, second))
 }
+
+fn divergences(first: [Event], second: [Event]) -> Set<Divergence> { Set.of(listed(first, second)) }
 
 test "an event that only one log has is missing or extra" {
   expect divergences(log("a b"), log("c d a"))
@@ -14,7 +19,7 @@ test "an event that only one log has is missing or extra" {
 test "a reversal over several resources is found once" {
   first = log("a:XYz b:XYZ")
   second = log("b:XYZ a:XYz")
-  expect find_divergences(first, second, pair_events(first, second))
+  expect listed(first, second)
     == [:reversed(Pair { first: 0, second: 1 }, Pair { first: 1, second: 0 })]
 }
 

@@ -41,10 +41,23 @@ fn sorted_set(take resources: List<Text>) -> List<Text> {
   resources
 }
 
-// Whether the order of two events matters: one of them writes a resource that the other uses.
+// Whether the order of two events matters: one of them writes a resource that the other uses, or
+// updates one that the other reads.
 pub fn Event.conflicts_with(self, other: Event) -> Bool {
   claim result == conflict(self, other)
-  claim if @writes.is_empty() and other.writes.is_empty() { not result }
+
+  // Two reads never conflict, and nor do two updates.
+  claim if (@writes + other.writes + @updates + other.updates).is_empty() { not result }
+  claim if (@writes + other.writes + @reads + other.reads).is_empty() { not result }
+
+  // No read or write of what an event updates is ever overlooked.
+  claim every resource in @updates {
+    if other.reads.has(resource) or other.writes.has(resource) { result }
+  }
+
+  claim every resource in other.updates {
+    if @reads.has(resource) or @writes.has(resource) { result }
+  }
 
   not @contested_resources(other).is_empty()
 }
@@ -52,21 +65,33 @@ pub fn Event.conflicts_with(self, other: Event) -> Bool {
 // Returns the resources that two events conflict over, in alphabetical order.
 pub fn Event.contested_resources(self, other: Event) -> List<Text> {
   claim every resource in result { contest(self, other, resource) }
-  claim every resource in @writes + other.writes {
+  claim every resource in @writes + other.writes + @updates + other.updates {
     if contest(self, other, resource) { result.has(resource) }
   }
 
   sorted_set(
-    common(@writes, other.writes) + common(@writes, other.reads) + common(@reads, other.writes)
+    common(@writes, other.writes)
+      + common(@writes, other.reads)
+      + common(@reads, other.writes)
+      + common(@writes, other.updates)
+      + common(@updates, other.writes)
+      + common(@reads, other.updates)
+      + common(@updates, other.reads)
   )
 }
 
-// What an event's uses of one resource amount to.
-pub type Access = unused | reading | exclusive
+// What an event's uses of one resource amount to. To both read and update it conflicts with every
+// other use, as a write does.
+pub type Access = unused | reading | updating | exclusive
 
 pub fn access_to(event: Event, resource: Str) -> Access {
   if is_among(resource, event.writes) { return :exclusive }
-  if is_among(resource, event.reads) { :reading } else { :unused }
+  match (is_among(resource, event.reads), is_among(resource, event.updates)) {
+    (true, true) => :exclusive
+    (true, false) => :reading
+    (false, true) => :updating
+    (false, false) => :unused
+  }
 }
 
 // Whether two events conflict on a resource to which they have these kinds of access.
@@ -105,13 +130,25 @@ fn is_among(resource: Str, sorted: [Text]) -> Bool {
 // The claims of the whole package are written in terms of these definitions.
 
 pub spec fn conflict(a: Event, b: Event) -> Bool {
-  (any resource in a.writes { b.reads.has(resource) or b.writes.has(resource) })
-    or any resource in b.writes { a.reads.has(resource) }
+  (any resource in a.writes { is_used(resource, b) })
+    or (any resource in b.writes { is_used(resource, a) })
+    or reads_update(a, b)
+    or reads_update(b, a)
+}
+
+pub spec fn reads_update(reader: Event, updater: Event) -> Bool {
+  any resource in reader.reads { updater.updates.has(resource) }
+}
+
+pub spec fn is_used(resource: Text, event: Event) -> Bool {
+  event.reads.has(resource) or event.writes.has(resource) or event.updates.has(resource)
 }
 
 spec fn contest(a: Event, b: Event, resource: Text) -> Bool {
-  (a.writes.has(resource) and (b.reads.has(resource) or b.writes.has(resource)))
-    or (b.writes.has(resource) and a.reads.has(resource))
+  (a.writes.has(resource) and is_used(resource, b))
+    or (b.writes.has(resource) and is_used(resource, a))
+    or (a.updates.has(resource) and b.reads.has(resource))
+    or (b.updates.has(resource) and a.reads.has(resource))
 }
 
 spec fn is_increasing(resources: [Text]) -> Bool {

@@ -10,6 +10,13 @@ test "two reads of the same resource don't conflict" {
   expect not left.conflicts_with(right)
 }
 
+test "an update conflicts with a read or a write, but not with another update" {
+  add = Event("add", updates: ["x"])
+  expect not add.conflicts_with(add)
+  other = each(Event("get", ["x"]), Event("set", [], ["x"]), Event("next", ["x"], [], ["x"]))
+  expect add.conflicts_with(other) and other.conflicts_with(add)
+}
+
 test "an event with no resources conflicts with nothing" {
   idle = Event("idle")
   expect not idle.conflicts_with(each(idle, Event("write", writes: [""])))
@@ -44,18 +51,19 @@ type Resource = w | x | y | z
 
 fn names(resources: [Resource]) -> List<Text> { resources.map(resource => "{resource.name}") }
 
-test "the contested resources are those that both use and one writes" (
-  left_reads: List<Resource>,
-  left_writes: List<Resource>,
-  right_reads: List<Resource>,
-  right_writes: List<Resource>,
+test "the contested resources are those that both use, unless both only read or only update" (
+  left_sets: [List<Resource>; 3],
+  right_sets: [List<Resource>; 3],
 ) {
-  left = Event("left", names(left_reads), names(left_writes))
-  right = Event("right", names(right_reads), names(right_writes))
+  left = Event("left", names(left_sets[0]), names(left_sets[1]), names(left_sets[2]))
+  right = Event("right", names(right_sets[0]), names(right_sets[1]), names(right_sets[2]))
   contested = Resource.all.filter(resource => {
-    (left_reads + left_writes).has(resource)
-      and (right_reads + right_writes).has(resource)
-      and (left_writes + right_writes).has(resource)
+    is_read = (left_sets[0] + right_sets[0]).has(resource)
+    is_written = (left_sets[1] + right_sets[1]).has(resource)
+    is_updated = (left_sets[2] + right_sets[2]).has(resource)
+    left_sets.any(set => set.has(resource))
+      and right_sets.any(set => set.has(resource))
+      and (is_written or (is_read and is_updated))
   })
 
   expect left.contested_resources(right) == names(contested)

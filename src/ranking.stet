@@ -1,6 +1,5 @@
 // Puts divergences in an order that doesn't depend on how independent events were interleaved.
 
-import ./dependencies { Dependencies, find_depths }
 import ./divergences { Divergence }
 import ./events { Event }
 
@@ -15,13 +14,13 @@ Start is Ordered
 pub fn sort_divergences(
   edit divergences: [Divergence],
   first: [Event],
-  first_dependencies: Dependencies,
+  first_depths: [Size],
   second: [Event],
-  second_dependencies: Dependencies,
+  second_depths: [Size],
 ) {
   claim is_permutation(divergences, old divergences)
 
-  depths = find_depths(first_dependencies) + find_depths(second_dependencies)
+  depths = first_depths + second_depths
   var is_start = List.filled(depths.size, false)
   for divergence in divergences {
     (one, other) = starts_of(divergence, first.size)
@@ -44,6 +43,16 @@ pub fn sort_divergences(
     (one, other) = starts_of(divergence, first.size)
     (min(ranks[one], ranks[other]), max(ranks[one], ranks[other]))
   })
+}
+
+// Ranks the events that update anything, by what they are and then by position. It's done once,
+// since an event with many resources is slow to compare, and may meet a rival at each of them.
+pub fn rank_updaters(log: [Event]) -> List<Size> {
+  var updaters = List<Size>.filled_by(log.size, at => at), ranks = List<Size>.filled(log.size, 0)
+  updaters.retain(at => not log[at].updates.is_empty())
+  updaters.sort_with((a, b) => log[a] < log[b])
+  for rank, at in updaters { ranks[at] = rank }
+  ranks
 }
 
 // A reversal begins in both logs. Any other divergence has one start, which is returned twice.

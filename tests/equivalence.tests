@@ -21,7 +21,7 @@ test "each log needs each event equally often" {
 }
 
 test "every two short logs are equivalent exactly when swaps turn one into the other" {
-  logs = all_logs(log("a:X b:x c:xY d:y"), 4)
+  logs = all_logs(log(each("a:X b:x c:xY d:y", "a:+x b:x c:x+xy d:Y+x")), 4)
   for first in logs {
     reachable = reachable_by_swaps(first)
     for second in logs {

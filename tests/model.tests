@@ -1,10 +1,13 @@
-// Slow, plain versions of the rules, written from SPEC.md. They call nothing of the package's.
+// Slow, plain versions of the rules, in the owner's words. They call nothing of the package's.
 
 import ../src/events { Event }
 
-pub fn are_dependent(a: Event, b: Event) -> Bool {
-  a.writes.any(resource => b.reads.has(resource) or b.writes.has(resource))
-    or b.writes.any(resource => a.reads.has(resource))
+pub fn are_dependent(a: Event, b: Event) -> Bool { changes_for(a, b) or changes_for(b, a) }
+
+// One writes what the other reads, writes or updates, or it updates what the other reads.
+fn changes_for(one: Event, other: Event) -> Bool {
+  one.writes.any(name => other.reads.has(name) or other.writes.has(name) or other.updates.has(name))
+    or one.updates.any(name => other.reads.has(name))
 }
 
 // Returns every log that swapping adjacent independent events can turn this one into.
