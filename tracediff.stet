@@ -4,11 +4,12 @@
 pub module
 
 import printf
-import ./src/causes { find_causes, names_first_cause }
+import ./src/causes { find_causes, merge, names_first_cause }
 import ./src/closest { find_reordering }
 import ./src/dependencies { find_dependencies, find_depths }
 import ./src/divergences { find_divergences }
 import ./src/events
+import ./src/frontier { add_earliest_crossings }
 import ./src/influence { Logs, nothing_is_hidden }
 import ./src/pairing { pair_events }
 import ./src/ranking { sort_divergences }
@@ -112,6 +113,8 @@ pub fn compare(first: [Event], second: [Event]) -> Comparison {
   pairs = paired.pairs()
   spec compared = Logs { first, second, pairs }
   proof nothing_is_hidden(compared, paired, found)
+  merged = merge(first_dependencies, second_dependencies, paired.in_first, proof_only(compared))
+  add_earliest_crossings(edit found, first, pairs, merged, proof_only(compared))
   sort_divergences(edit found, first, first_depths, second, second_depths)
   prove every at in 0..first.size {
     (any pair in pairs { pair.first == at }) or found.has(:missing(at))
@@ -121,13 +124,7 @@ pub fn compare(first: [Event], second: [Event]) -> Comparison {
     (any pair in pairs { pair.second == at }) or found.has(:extra(at))
   }
 
-  split = find_causes(
-    found,
-    first_dependencies,
-    second_dependencies,
-    paired.in_first,
-    proof_only(compared),
-  )
+  split = find_causes(found, merged, proof_only(compared))
   proof compared.is_summed_up_by_causes(found, split.earliest)
 
   order = find_reordering(second_dependencies, paired, proof_only(compared))

@@ -23,17 +23,14 @@ pub data Causes { earliest: List<Divergence>, downstream: List<Consequence> }
 // One log's direct dependencies, and the graph's node for each of its events and groups.
 type Run { dependencies: read Dependencies, nodes: List<Size> }
 
-type Merged { first: Run, second: Run, graph: Graph }
+pub type Merged { first: Run, second: Run, graph: Graph }
+
+// For each event, whether a difference affects it, though none affects anything that it depends on.
+pub data Frontier { in_first: List<Bool>, in_second: List<Bool> }
 
 // Both lists keep the order of `divergences`.
-pub fn find_causes(
-  divergences: [Divergence],
-  first_dependencies: Dependencies,
-  second_dependencies: Dependencies,
-  in_first: [Size?],
-  logs: ProofOnly<Logs>,
-) -> Causes {
-  proved require are_about(logs, first_dependencies, second_dependencies, in_first)
+pub fn find_causes(divergences: [Divergence], merged: Merged, logs: ProofOnly<Logs>) -> Causes {
+  proved require merged.agrees_with(logs)
   proved require logs.is_summed_up_by(divergences)
   claim result.earliest.size + result.downstream.size == divergences.size
   claim every each in result.downstream { names_first_cause(each, result.earliest, logs) }
@@ -56,7 +53,6 @@ pub fn find_causes(
     divergences,
   )
 
-  merged = merge(first_dependencies, second_dependencies, in_first, logs)
   is_earliest = merged.choose_earliest(divergences, logs)
   var earliest = List<Divergence>(), later = List<Divergence>()
   for at, divergence in divergences {
@@ -94,7 +90,7 @@ pub fn find_causes(
   Causes { earliest, downstream }
 }
 
-fn merge(
+pub fn merge(
   first_dependencies: Dependencies,
   second_dependencies: Dependencies,
   in_first: [Size?],
@@ -148,6 +144,25 @@ fn Merged.node_of(self, divergence: Divergence) -> Int {
     :missing(at) => @first.nodes[at]
     :extra(at) => @second.nodes[at]
     :reversed(before, _) => @first.nodes[before.first]
+  }
+}
+
+pub fn Merged.find_frontier(self, divergences: [Divergence], logs: ProofOnly<Logs>) -> Frontier {
+  proved require @agrees_with(logs) and logs.is_summed_up_by(divergences)
+
+  nodes = divergences.map(each => @node_of(each))
+  sources = first_sources(@graph, nodes)
+  in_first = @first.common_pasts(sources)
+  in_second = @second.common_pasts(sources)
+  Frontier {
+    in_first: List.filled_by(
+      in_first.size,
+      at => in_first[at] and sources[@first.nodes[at]] is not none,
+    ),
+    in_second: List.filled_by(
+      in_second.size,
+      at => in_second[at] and sources[@second.nodes[at]] is not none,
+    ),
   }
 }
 

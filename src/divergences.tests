@@ -1,5 +1,5 @@
-import ../tests/model { are_dependent }
-import ../tests/samples { Edit, Sample, edited, log, sample_log }
+import ../tests/model { are_dependent, depths }
+import ../tests/samples { Edit, Sample, edited, jumbled_updates, log, sample_log }
 import ./dependencies { find_dependencies, find_depths }
 import ./pairing { pair_events }
 
@@ -39,12 +39,21 @@ fn first_overtaker(events: [Event], pairs: [Pair], event: Pair, resource: Text) 
   try overtakers.min_by(write => write.second)
 }
 
-test "the divergences are the unpaired events, and the first writes to overtake each event" (
-  samples: List<Sample>,
-  edits: List<Edit>,
-) {
-  first = sample_log(samples)
-  second = edited(first, edits)
+// Returns the update that overtook a read first, going by the other log's chains.
+fn first_updater(other: [Event], pairs: [Pair], reader: Pair, resource: Text) -> Pair? {
+  overtakers = pairs.filter(update => {
+    other[update.second].updates.has(resource)
+      and update.first > reader.first
+      and update.second < reader.second
+  })
+
+  try overtakers.min_by(update => {
+    Event { label, reads, writes, updates } = other[update.second]
+    (depths(other)[update.second], copy label, copy reads, copy writes, copy updates, update.second)
+  })
+}
+
+fn check_listed(first: [Event], second: [Event]) {
   pairs = pair_events(first, second).pairs()
   flipped = pairs.map(pair => pair.flipped())
 
@@ -58,7 +67,18 @@ test "the divergences are the unpaired events, and the first writes to overtake 
   }
 
   for pair in pairs {
-    for resource in first[pair.first].reads + first[pair.first].writes {
+    event = first[pair.first]
+    for resource in event.reads {
+      if first_updater(second, pairs, pair, resource) is some(update) {
+        expected.add(:reversed(pair, update))
+      }
+
+      if first_updater(first, flipped, pair.flipped(), resource) is some(update) {
+        expected.add(:reversed(update.flipped(), pair))
+      }
+    }
+
+    for resource in event.reads + event.writes + event.updates {
       if first_overtaker(first, pairs, pair, resource) is some(write) {
         expected.add(:reversed(pair, write))
       }
@@ -72,12 +92,15 @@ test "the divergences are the unpaired events, and the first writes to overtake 
   expect divergences(first, second) == expected
 }
 
-test "every reversal is real, and every real one has an event in one that's found" (
+test "the divergences are the unpaired events, and the first writes and updates to overtake" (
   samples: List<Sample>,
   edits: List<Edit>,
 ) {
   first = sample_log(samples)
-  second = edited(first, edits)
+  check_listed(first, edited(first, edits))
+}
+
+fn check_coverage(first: [Event], second: [Event]) {
   found = divergences(first, second)
   pairs = pair_events(first, second).pairs()
   for a in pairs {
@@ -91,4 +114,18 @@ test "every reversal is real, and every real one has an event in one that's foun
       }
     }
   }
+}
+
+test "every reversal is real, and every real one has an event in one that's found" (
+  samples: List<Sample>,
+  edits: List<Edit>,
+) {
+  first = sample_log(samples)
+  check_coverage(first, edited(first, edits))
+}
+
+test "both of those hold for jumbled reads and updates" (steps: [(u8, u8, u8); 12]) {
+  (first, second) = jumbled_updates(steps)
+  check_listed(first, second)
+  check_coverage(first, second)
 }

@@ -1,6 +1,6 @@
 import ../tracediff { Comparison, Divergence, Event, Pair, compare }
 import ./model { after_common_start, are_dependent, could_be_next, depths }
-import ./samples { Edit, Sample, all_logs, edited, log, sample_log }
+import ./samples { Edit, Sample, all_logs, edited, jumbled_updates, log, sample_log }
 
 // Lists each earliest divergence with its consequences. "-a" is missing, "+a" is extra, and "a/b"
 // is reversed.
@@ -202,6 +202,22 @@ test "the earliest divergences of every two short logs are where they stop agree
   for first in logs {
     for second in logs { check_causes(first, second) }
   }
+}
+
+test "the earliest divergences of every two short logs with updates are where they stop agreeing" {
+  logs = all_logs(log(each("a:+x b:+x c:x d:x", "a:y+x b:x+y c:x+x d:X")), 4)
+  for first in logs {
+    for second in logs { check_causes(first, second) }
+  }
+}
+
+// With so few writes, many crossings have nothing different before them.
+test "the earliest divergences of jumbled reads and updates are where they stop agreeing" (
+  steps: [(u8, u8, u8); 10],
+) {
+  (first, second) = jumbled_updates(steps)
+  check_causes(first, second)
+  check_causes(first[1..], second[..second.size - 1])
 }
 
 // Few of these events have a past in common, so there are many knots, some downstream of others.

@@ -1,10 +1,10 @@
 import ../tracediff { Divergence, Event, Pair, compare }
 import ./model { reachable_by_swaps, shuffled }
-import ./samples { Edit, Sample, edited, log, sample_log }
+import ./samples { Edit, Sample, edited, jumbled_updates, log, sample_log }
 
 // Names an event by what it is and how many equal ones come before it, and not by its position.
 fn name(events: [Event], at: Size) -> Text {
-  "{events[at].label}{events[..at].count(each => each == events[at])}"
+  "{events[at].label}{events[at].updates}{events[..at].count(each => each == events[at])}"
 }
 
 fn pair_name(pair: Pair, first: [Event], second: [Event]) -> Text {
@@ -36,6 +36,17 @@ test "shuffling independent events changes no finding, nor their order" (
 ) {
   first = sample_log(samples)
   second = edited(first, edits)
+  expect findings(shuffled(first, first_swaps), shuffled(second, second_swaps))
+    == findings(first, second)
+}
+
+test "shuffling updates doesn't change which of them a read is listed with" (
+  steps: [(u8, u8, u8); 12],
+  first_swaps: [u8; 40],
+  second_swaps: [u8; 40],
+) {
+  (jumbled, second) = jumbled_updates(steps)
+  first = log(each("", "gone:XY")) + jumbled
   expect findings(shuffled(first, first_swaps), shuffled(second, second_swaps))
     == findings(first, second)
 }

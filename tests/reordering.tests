@@ -162,8 +162,8 @@ test "moving one event that has no repeats leaves at most one out of place" (
 }
 
 test "so does every such move in a short log, however the result is shuffled" {
-  event = log(each("m:x", "m:X", "m:Xy", "m:XY"))[0]
-  for others in all_logs(log("a:X b:x c:xY d:y"), 4) {
+  event = log(each("m:x", "m:X", "m:Xy", "m:XY", "m:+x"))[0]
+  for others in all_logs(log(each("a:X b:x c:xY d:y", "a:+x b:x c:Y+x")), 4) {
     for to in 0..=others.size {
       for second in reachable_by_swaps(inserted(event, to, others)) {
         for from in 0..=others.size {

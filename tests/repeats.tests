@@ -18,9 +18,12 @@ test "of two repeats that are equally far off, in opposite directions, the last 
   expect pairs("v:X a:x w:X", "a:x v:X w:X a:x") == [(0, 1), (1, 0), (2, 2)]
 }
 
-// An event's uses of resources, each with whether it's a write.
-fn uses(event: Event) -> List<(Text, Bool)> {
-  event.reads.map(name => (name, false)) + event.writes.map(name => (name, true))
+type Use = reads | writes | updates
+
+fn uses(event: Event) -> List<(Text, Use)> {
+  event.reads.map(name => (name, Use.reads))
+    + event.writes.map(name => (name, Use.writes))
+    + event.updates.map(name => (name, Use.updates))
 }
 
 // Counts the uses that come before this event's and conflict with them, by landmarks other than its
@@ -30,8 +33,8 @@ fn progress(events: [Event], at: Size, landmarks: [Size]) -> Int {
   for landmark in landmarks {
     earlier = events[landmark]
     if landmark >= at or earlier == events[at] { continue }
-    for (name, is_write) in uses(earlier) {
-      count += uses(events[at]).count(use => use.0 == name and (use.1 or is_write))
+    for (name, kind) in uses(earlier) {
+      count += uses(events[at]).count(use => use.0 == name and (use.1 != kind or kind == :writes))
     }
   }
 
@@ -111,7 +114,7 @@ fn expected_pairs(first: [Event], second: [Event]) -> List<Pair> {
 }
 
 test "the repeats of every two short logs are paired as the model says" {
-  logs = all_logs(log(each("a:x w:X", "a:xY w:Xy")), 6)
+  logs = all_logs(log(each("a:x w:X", "a:xY w:Xy", "a:+x r:x", "a:+x f:x+x")), 6)
   for first in logs {
     for second in logs {
       expect compare(first, second).pairs == expected_pairs(first, second)

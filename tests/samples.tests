@@ -26,11 +26,17 @@ pub table Sample | spelling: Str {
   read_y         | "e:y"
   x_to_y         | "f:xY"
   y_to_z         | "g:yZ"
-  update_z       | "h:zZ"
+  modify_z       | "h:zZ"
   write_all      | "i:XYZ"
   read_both      | "j:xz"
   write_w        | "k:W"
   idle           | "l"
+  update_x       | "m:+x"
+  update_both    | "n:+xy"
+  take_ticket    | "o:x+x"
+  w_into_x       | "p:W+x"
+  x_into_y       | "q:x+y"
+  reset_y        | "r:Y+yz"
 }
 
 pub fn sample_log(samples: [Sample]) -> List<Event> {
@@ -65,4 +71,14 @@ pub fn all_logs(alphabet: [Event], max_size: Size) -> List<List<Event>> {
   }
 
   logs
+}
+
+// Returns two orders of the same events, which mostly read and update. Each step picks an event,
+// and how soon it comes in each log.
+pub fn jumbled_updates(steps: [(u8, u8, u8)]) -> (List<Event>, List<Event>) {
+  kinds = log("a:+x b:+x c:x d:x e:+xy f:xy g:+y h:y i:y+x j:T+x k:xT l:y+y a:+xz")
+  (
+    steps.sorted_by(step => step.1).map(step => kinds[Int(step.0) % kinds.size]),
+    steps.sorted_by(step => step.2).map(step => kinds[Int(step.0) % kinds.size]),
+  )
 }

@@ -47,6 +47,24 @@ test "a reversal doesn't name a resource that both events only update" {
     == `reversed on A: "a" (first[0], second[1]) and "c" (first[1], second[0])`
 }
 
+test "every crossing with nothing different before it is listed" {
+  expect compare(run("a b r s"), run("s r b a")).reordering == [1, 0, 3, 2]
+  expect report("a b r s", "s r b a") == """
+    reversed on n: "a" (first[0], second[3]) and "r" (first[2], second[1])
+    reversed on n: "a" (first[0], second[3]) and "s" (first[3], second[0])
+    reversed on n: "b" (first[1], second[2]) and "r" (first[2], second[1])
+    reversed on n: "b" (first[1], second[2]) and "s" (first[3], second[0])
+    """
+}
+
+test "after a difference, each read is only listed with the first update that it crossed" {
+  expect report("z b a r s", "s r b a") == """
+    missing: "z" (first[0]); writes n
+      then reversed on n: "a" (first[2], second[3]) and "r" (first[3], second[1])
+      then reversed on n: "a" (first[2], second[3]) and "s" (first[4], second[0])
+    """
+}
+
 test "a divergence spreads from an update to a read, but not to another update" {
   expect report("a b r", "") == """
     missing: "a" (first[0]); writes A; updates n

@@ -2,7 +2,7 @@
 
 part of causes
 
-spec fn Merged.agrees_with(self, logs: Logs) -> Bool {
+pub spec fn Merged.agrees_with(self, logs: Logs) -> Bool {
   are_dependencies(@first.dependencies, logs.first)
     and are_dependencies(@second.dependencies, logs.second)
     and @first.nodes.size == logs.first.size
