@@ -2,7 +2,7 @@
 // first argument, if there is one.
 
 import random
-import tracediff { Comparison, Event, compare }
+import tracediff { Comparison, Event, Pair, compare }
 
 const thread_count = 16
 
@@ -46,12 +46,61 @@ fn racing_step(thread: Int, nth: Int) -> Event {
   )
 }
 
+fn counting_step(thread: Int, nth: Int) -> Event {
+  Event("{thread} step {nth}", ["count {nth % 7}"], ["thread {thread}"], ["count {nth % 5}"])
+}
+
 // Runs groups of four events in turn, with each group's in this order.
 fn knots(size: Size, order: [Int]) -> List<Event> {
   resources = [["x", "p"], ["y", "p"], ["y", "q"], ["x", "q"]]
   List.filled_by(size / 4 * 4, at => {
     nth = order[at % 4]
     Event("{at / 4}.{nth}", writes: resources[nth].map(name => "{name}"))
+  })
+}
+
+fn check_updates(size: Size) {
+  half = size / 2
+  updates = List.filled_by(half, nth => Event("u{nth + 1}", updates: ["n"]))
+  reads = List.filled_by(half, nth => Event("r{nth + 1}", reads: ["n"]))
+  good = updates + reads
+  check("updates and reads, each backward", good, updates.reversed() + reads.reversed(), found => {
+    found.is_equivalent()
+  })
+
+  var bad = copy good
+  bad.swap(half - 1, half)
+  late = Pair { first: half - 1, second: half }
+  check("one read too soon", good, bad, found => {
+    found.earliest == [:reversed(late, late.flipped())] and found.downstream.is_empty()
+  })
+
+  reset: List<Event> = [Event("reset", writes: ["n"])]
+  check("all reads too soon, after a missing write", reset + good, good.reversed(), found => {
+    found.earliest == [:missing(0)] and found.downstream.size == half
+  })
+
+  few = size.isqrt()
+  crossed = updates[..few] + reads[..few]
+  check("all reads too soon, after nothing", crossed, crossed.reversed(), found => {
+    found.earliest.size == few * few and found.downstream.is_empty()
+  })
+
+  check(
+    "counters read in a race",
+    run(size, 1, counting_step),
+    run(size, 2, counting_step),
+    found => {
+      found.pairs.size == size and 1 <= found.earliest.size and found.downstream.size <= 2 * size
+    },
+  )
+
+  // Two equal events meet at every resource, and are slow to compare.
+  counters = List.filled_by(half, nth => "counter {nth}")
+  bumps = List.filled(2, Event("bump all", updates: counters))
+  sum: List<Event> = [Event("sum", reads: counters)]
+  check("events that use every counter", bumps + sum, sum + bumps, found => {
+    found.earliest.size == 2 and found.downstream.is_empty()
   })
 }
 
@@ -113,4 +162,6 @@ fn main() {
   check("a barrier on the wrong side", cells + barrier + uses, cells + uses + barrier, found => {
     found.earliest.size == size and found.downstream.is_empty()
   })
+
+  check_updates(size)
 }
