@@ -20,38 +20,49 @@ pub fn find_dependencies(log: [Event]) -> Dependencies {
   claim are_dependencies(result, log)
 
   var direct = List<List<Size>>(), groups = List<List<Size>>(), turns = Map<Str, Turn>()
-  for at, event in log {
-    var found = List<Size>()
-    for resource in event.writes {
-      record_use(log, at, resource, edit turns, edit groups, edit found)
-    }
-
-    for resource in event.reads {
-      record_use(log, at, resource, edit turns, edit groups, edit found)
-    }
-
-    for resource in event.updates {
-      record_use(log, at, resource, edit turns, edit groups, edit found)
-    }
-
-    direct.push(found)
-  }
+  for at in 0..log.size { direct.push(take_turns(log, at, edit turns, edit groups)) }
 
   direct.append(groups)
   Dependencies { size: log.size, direct }
 }
 
-fn record_use(
+// Gives an event its turn at each of its resources, and returns the nodes that it has to follow.
+fn take_turns(
+  log: [Event],
+  at: Size,
+  edit turns: Map<Str, Turn>,
+  edit groups: List<List<Size>>,
+) -> List<Size> {
+  from log
+
+  event = log[at]
+  var found = List<Size>()
+  for resource in event.writes {
+    take_turn(log, at, resource, :exclusive, edit turns, edit groups, edit found)
+  }
+
+  for resource in event.reads {
+    take_turn(log, at, resource, access_to(event, resource), edit turns, edit groups, edit found)
+  }
+
+  for resource in event.updates {
+    take_turn(log, at, resource, access_to(event, resource), edit turns, edit groups, edit found)
+  }
+
+  found
+}
+
+fn take_turn(
   log: [Event],
   at: Size,
   resource: Str,
+  access: Access,
   edit turns: Map<Str, Turn>,
   edit groups: List<List<Size>>,
   edit found: List<Size>,
 ) {
   from resource
 
-  access = access_to(log[at], resource)
   edit turn = turns.get_or_insert_by(resource, () => Turn { access, events: [at] })
 
   // An event takes one turn at a resource, however many of its sets list it.

@@ -17,6 +17,7 @@ pub fn reorder(dependencies: Dependencies, in_first: [Size?]) -> List<Size> {
   claim takes_soonest(result, dependencies, in_first)
 
   size = dependencies.direct.size
+  priorities = List.filled_by(size, node => priority(in_first, node))
   var unmet = copy dependencies.direct
   var order = List<Size>(), is_placed = List.filled(size, false)
 
@@ -25,15 +26,15 @@ pub fn reorder(dependencies: Dependencies, in_first: [Size?]) -> List<Size> {
   var candidates = Heap<Size>(), waiting_for = List.filled(size, List<Size>())
   for at in 0..size {
     invariant every each: Size { candidates.items().count_of(each) == Int(each < at) }
-    invariant is_heap(candidates.items(), (a, b) => is_sooner(in_first, a, b))
+    invariant is_heap(candidates.items(), (a, b) => is_sooner(priorities, a, b))
 
-    proof is_valid_order(candidates.items() + [at], in_first)
-    candidates.push(at, (a, b) => is_sooner(in_first, a, b))
+    proof is_valid_order(candidates.items() + [at], priorities)
+    candidates.push(at, (a, b) => is_sooner(priorities, a, b))
   }
 
   // The dependency that each event last had to wait for, or -1.
   spec var blockers = List<Int>.filled(size, -1)
-  while candidates.pop((a, b) => is_sooner(in_first, a, b)) is some(at) {
+  while candidates.pop((a, b) => is_sooner(priorities, a, b)) is some(at) {
     decreases (is_placed.count(each => not each), candidates.size)
     invariant unmet.size == size
       and is_placed.size == size
@@ -72,7 +73,7 @@ pub fn reorder(dependencies: Dependencies, in_first: [Size?]) -> List<Size> {
     }
 
     invariant follows(order, dependencies)
-    invariant is_heap(candidates.items(), (a, b) => is_sooner(in_first, a, b))
+    invariant is_heap(candidates.items(), (a, b) => is_sooner(priorities, a, b))
     invariant every each in 0..size {
       every needed in unmet[each] { dependencies.direct[each].has(needed) }
     }
@@ -81,8 +82,8 @@ pub fn reorder(dependencies: Dependencies, in_first: [Size?]) -> List<Size> {
       blockers[each] < 0 or any needed in dependencies.direct[each] { needed == blockers[each] }
     }
 
-    invariant is_strict_weak_order(candidates.items(), (a, b) => is_sooner(in_first, a, b)) by {
-      is_valid_order(candidates.items(), in_first)
+    invariant is_strict_weak_order(candidates.items(), (a, b) => is_sooner(priorities, a, b)) by {
+      is_valid_order(candidates.items(), priorities)
     }
 
     invariant takes_soonest(order, dependencies, in_first)
@@ -95,7 +96,7 @@ pub fn reorder(dependencies: Dependencies, in_first: [Size?]) -> List<Size> {
     }
 
     prove every each in 0..size {
-      if is_ready(each, order, dependencies) { not is_sooner(in_first, each, at) }
+      if is_ready(each, order, dependencies) { not is_sooner(priorities, each, at) }
     } by {
       prove not is_placed[each] and is_free(each, blockers, is_placed)
       prove each == at or candidates.items().has(each)
@@ -110,10 +111,10 @@ pub fn reorder(dependencies: Dependencies, in_first: [Size?]) -> List<Size> {
           == before.count_of(each) + waiting_for[at][..nth].count_of(each)
       }
 
-      invariant is_heap(candidates.items(), (a, b) => is_sooner(in_first, a, b))
+      invariant is_heap(candidates.items(), (a, b) => is_sooner(priorities, a, b))
 
-      proof is_valid_order(candidates.items() + [waiter], in_first)
-      candidates.push(waiter, (a, b) => is_sooner(in_first, a, b))
+      proof is_valid_order(candidates.items() + [waiter], priorities)
+      candidates.push(waiter, (a, b) => is_sooner(priorities, a, b))
     }
   }
 
@@ -121,8 +122,8 @@ pub fn reorder(dependencies: Dependencies, in_first: [Size?]) -> List<Size> {
   order
 }
 
-fn is_sooner(in_first: [Size?], a: Size, b: Size) -> Bool {
-  (priority(in_first, a), a) < (priority(in_first, b), b)
+fn is_sooner(priorities: [Int], a: Size, b: Size) -> Bool {
+  (priorities[a], a) < (priorities[b], b)
 }
 
 // Groups come first, then extra events, and then the paired ones in the first log's order.
@@ -131,8 +132,9 @@ fn priority(in_first: [Size?], node: Size) -> Int {
 }
 
 // A heap only works if its order is a valid one.
-proof fn is_valid_order(events: [Size], in_first: [Size?]) {
-  claim is_strict_weak_order(events, (a, b) => is_sooner(in_first, a, b))
+proof fn is_valid_order(events: [Size], priorities: [Int]) {
+  require every at in events { at < priorities.size }
+  claim is_strict_weak_order(events, (a, b) => is_sooner(priorities, a, b))
 }
 
 // Drops the placed events that it passes, so that no dependency is looked at again once it's met.
