@@ -6,8 +6,8 @@ pub module
 import printf
 import ./src/causes { find_causes, merge, names_first_cause }
 import ./src/closest { find_reordering }
-import ./src/dependencies { find_dependencies, find_depths }
-import ./src/divergences { find_divergences }
+import ./src/dependencies { depths_grow, find_dependencies, find_depths }
+import ./src/divergences { find_divergences, is_real }
 import ./src/events
 import ./src/frontier { add_earliest_crossings }
 import ./src/influence { Logs, nothing_is_hidden }
@@ -101,21 +101,29 @@ pub fn compare(first: [Event], second: [Event]) -> Comparison {
   second_dependencies = find_dependencies(second)
   first_depths = find_depths(first_dependencies)
   second_depths = find_depths(second_dependencies)
+  proof depths_grow(first_depths, first_dependencies, first)
+  proof depths_grow(second_depths, second_dependencies, second)
   var found = find_divergences(first, first_depths, second, second_depths, paired)
   prove if found.is_empty() { are_equivalent(first, second) } by {
     match_is_equivalent(paired, first, second)
-  }
-
-  prove if are_equivalent(first, second) { found.is_empty() } by {
-    equivalent_is_match(paired, first, second)
   }
 
   pairs = paired.pairs()
   spec compared = Logs { first, second, pairs }
   proof nothing_is_hidden(compared, paired, found)
   merged = merge(first_dependencies, second_dependencies, paired.in_first, proof_only(compared))
+  spec chosen = found
   add_earliest_crossings(edit found, first, pairs, merged, proof_only(compared))
+  prove chosen.is_empty() or found.has(chosen[0])
+  prove if are_equivalent(first, second) { found.is_empty() } by {
+    equivalent_is_match(paired, first, second)
+    if not found.is_empty() { prove is_real(found[0], first, paired) }
+  }
+
   sort_divergences(edit found, first, first_depths, second, second_depths)
+
+  // Without this step, the claim about equivalence takes a long search.
+  prove found.is_empty() == are_equivalent(first, second)
   prove every at in 0..first.size {
     (any pair in pairs { pair.first == at }) or found.has(:missing(at))
   }

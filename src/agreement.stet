@@ -2,7 +2,7 @@
 // Nothing here is compiled.
 
 import graph { Graph }
-import ./dependencies { Dependencies, are_dependencies }
+import ./dependencies { Dependencies, are_dependencies, is_behind }
 import ./events { Event, conflict }
 import ./influence { Logs }
 import ./reach {
@@ -29,13 +29,14 @@ pub spec fn are_merged(nodes: [Int], logs: Logs) -> Bool {
   }
 }
 
-// Each edge is a conflict, and a path joins each two events that conflict.
+// Each edge between events is a conflict, as is each way through a group. A path joins each two
+// events that conflict.
 spec fn is_graph_of(graph: Graph, nodes: [Int], logs: Logs) -> Bool {
-  graph.node_count == nodes.size
+  graph.node_count >= nodes.size
     and are_merged(nodes, logs)
-    and (every from in 0..nodes.size {
+    and (every from in 0..graph.node_count {
       every to in 0..nodes.size {
-        if is_edge(graph, from, to) { is_conflict(from, to, nodes, logs) }
+        if is_edge(graph, from, to) { stands_for_conflicts(graph, from, to, nodes, logs) }
       }
     })
     and every from in 0..nodes.size {
@@ -45,7 +46,23 @@ spec fn is_graph_of(graph: Graph, nodes: [Int], logs: Logs) -> Bool {
     }
 }
 
-spec fn is_conflict(from: Int, to: Int, nodes: [Int], logs: Logs) -> Bool {
+pub spec fn stands_for_conflicts(
+  graph: Graph,
+  from: Int,
+  to: Int,
+  nodes: [Int],
+  logs: Logs,
+) -> Bool {
+  if from < nodes.size {
+    is_conflict(from, to, nodes, logs)
+  } else {
+    every member in 0..graph.node_count {
+      if is_edge(graph, member, from) { is_conflict(member, to, nodes, logs) }
+    }
+  }
+}
+
+pub spec fn is_conflict(from: Int, to: Int, nodes: [Int], logs: Logs) -> Bool {
   any earlier in 0..nodes.size {
     any later in 0..nodes.size {
       logs.precedes(earlier, later) and nodes[earlier] == from and nodes[later] == to
@@ -109,12 +126,20 @@ proof fn path_is_chain(graph: Graph, nodes: [Int], logs: Logs, from: Int, to: In
     every later in 0..nodes.size {
       if logs.precedes(earlier, later)
           and nodes[later] == nodes[to]
-          and is_within(graph, nodes[from], nodes[earlier], count - 1) {
+          and (is_within(graph, nodes[from], nodes[earlier], count - 1)
+            or (count > 1 and is_within(graph, nodes[from], nodes[earlier], count - 2))) {
         logs.leads_to(from, to)
       }
     }
   } by {
-    path_is_chain(graph, nodes, logs, from, earlier, count - 1)
+    // The last conflict takes one edge, or two if it goes through a group.
+    rest = if is_within(graph, nodes[from], nodes[earlier], count - 1) {
+      count - 1
+    } else {
+      count - 2
+    }
+
+    path_is_chain(graph, nodes, logs, from, earlier, rest)
     logs.leads_on(from, earlier, later)
   }
 }
@@ -134,7 +159,7 @@ proof fn crosses_over(nodes: [Int], logs: Logs, from: Int, one: Int, other: Int)
 pub spec fn has_edges_for(graph: Graph, nodes: [Size], dependencies: Dependencies) -> Bool {
   nodes.size == dependencies.direct.size and every at in 0..nodes.size {
     every earlier in dependencies.direct[at] {
-      earlier < at and is_edge(graph, nodes[earlier], nodes[at])
+      earlier < nodes.size and is_edge(graph, nodes[earlier], nodes[at])
     }
   }
 }
@@ -160,12 +185,24 @@ pub proof fn conflicts_are_paths(
   last = end - 1
   conflicts_are_paths(graph, nodes, dependencies, log, last)
   prove every at in 0..last {
-    every step in dependencies.direct[last] {
-      if step == at or (at < step and conflict(log[at], log[step])) {
-        leads_to(graph, nodes[at], nodes[last])
+    every step in 0..last {
+      every node in dependencies.direct[last] {
+        if dependencies.includes(node, step) and is_behind(log, at, step) {
+          leads_to(graph, nodes[at], nodes[last])
+        }
       }
     }
   } by {
-    leads_on(graph, nodes[at], nodes[step], nodes[last])
+    leads_to_itself(graph, nodes[at])
+    prove every middle in at + 1..step {
+      if conflict(log[at], log[middle]) and conflict(log[middle], log[step]) {
+        leads_to(graph, nodes[at], nodes[step])
+      }
+    } by {
+      leads_through(graph, nodes[at], nodes[middle], nodes[step])
+    }
+
+    if node != step { leads_on(graph, nodes[at], nodes[step], nodes[node]) }
+    leads_on(graph, nodes[at], nodes[node], nodes[last])
   }
 }

@@ -7,13 +7,16 @@
 part proofs/causes
 
 import graph { Graph }
-import ./agreement { agrees, are_merged, conflicts_are_paths, graph_agrees, has_edges_for }
-import ./dependencies { Dependencies, are_dependencies }
+import ./agreement {
+  agrees, are_merged, conflicts_are_paths, graph_agrees, has_edges_for, is_conflict,
+  stands_for_conflicts,
+}
+import ./dependencies { Dependencies, are_dependencies, is_behind }
 import ./divergences { Divergence }
 import ./events { Event, conflict }
 import ./influence { Logs }
 import ./knots { flag_knots }
-import ./reach { are_first_sources, first_sources, is_edge, leads_to }
+import ./reach { are_first_sources, first_sources, has_last_edge, is_edge, leads_on, leads_to }
 
 // `cause` is the index of the first of the earliest divergences that this one is downstream of.
 pub data Consequence { divergence: Divergence, cause: Size }
@@ -149,11 +152,13 @@ fn Merged.node_of(self, divergence: Divergence) -> Int {
 
 pub fn Merged.find_frontier(self, divergences: [Divergence], logs: ProofOnly<Logs>) -> Frontier {
   proved require @agrees_with(logs) and logs.is_summed_up_by(divergences)
+  claim result.is_of(logs)
 
   nodes = divergences.map(each => @node_of(each))
   sources = first_sources(@graph, nodes)
   in_first = @first.common_pasts(sources)
   in_second = @second.common_pasts(sources)
+  proof pasts_agree(self, divergences, nodes, sources, in_first, in_second, logs)
   Frontier {
     in_first: List.filled_by(
       in_first.size,
@@ -208,6 +213,13 @@ fn Run.common_pasts(self, sources: [Size?]) -> List<Bool> {
   @dependencies.direct[..@dependencies.size].map(
     direct => direct.all(earlier => sources[@nodes[earlier]] is none)
   )
+}
+
+pub spec fn Frontier.is_of(self, logs: Logs) -> Bool {
+  @in_first.size == logs.first.size
+    and @in_second.size == logs.second.size
+    and (every at, is_on in @in_first { is_on == logs.is_on_frontier(at) })
+    and every at, is_on in @in_second { is_on == logs.is_on_frontier(logs.first.size + at) }
 }
 
 // Its cause is the first of the earliest divergences that it's downstream of.

@@ -71,6 +71,7 @@ fn closest_order(
   if forward_count <= min(backward_count, own_count) { return forward }
   if backward_count <= own_count { return with_extras_early(backward, dependencies, in_first) }
   own = List<Size>.filled_by(in_first.size, at => at)
+  proof own_has_each_once(own)
   prove own.map(at => places[at]) == places
   with_extras_early(own, dependencies, in_first)
 }
@@ -125,10 +126,21 @@ fn mirrored(dependencies: Dependencies) -> Dependencies {
   size = dependencies.size
   var turned = List.filled(dependencies.direct.size, List<Size>())
   for node, direct in dependencies.direct {
-    for needed in direct { turned[opposite(needed, size)].push(opposite(node, size)) }
+    invariant are_opposites(turned, turned.size, dependencies.direct, size)
+    invariant are_opposites(dependencies.direct, node, turned, size)
+
+    for nth, needed in direct {
+      invariant are_opposites(turned, turned.size, dependencies.direct, size)
+      invariant are_opposites(dependencies.direct, node, turned, size)
+      invariant every done in direct[..nth] { has_opposite(turned, node, done, size) }
+
+      turned[opposite(needed, size)].push(opposite(node, size))
+    }
   }
 
-  Dependencies { size, direct: turned }
+  image = Dependencies { size, direct: turned }
+  proof opposites_are_turned(image, dependencies)
+  image
 }
 
 // A node's number in the mirror image of a log of this size. A group keeps its own.

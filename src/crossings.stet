@@ -47,20 +47,68 @@ fn find_passes(
   other_depths: [Size],
   rank_of: fn(Pair) -> Size,
 ) -> List<(Pair, Pair)> {
+  proved require partners.size == log.size
+  proved require every at in 0..log.size {
+    every later in at + 1..log.size {
+      if partners[at] is some(a)
+          and partners[later] is some(b)
+          and reads_update(log[at], log[later]) {
+        max(a, b) < other_depths.size
+          and if b < a {
+            other_depths[b] < other_depths[a]
+          } else {
+            other_depths[a] < other_depths[b]
+          }
+      }
+    }
+  }
+
+  claim every (reader, update) in result { is_reversal(reader, update, log, partners) }
+  claim has_passed_reads(result, log, partners, 0)
+
   var passes = List<(Pair, Pair)>()
 
   // For each resource, the first of the updates that are later in this log.
   var soonest = Map<Str, Update>()
   for at, event in reverse log {
+    invariant every (reader, update) in passes { is_reversal(reader, update, log, partners) }
+    invariant are_updates(soonest, log, partners, other_depths, at)
+    invariant every later in at..log.size {
+      if partners[later] is some(there) {
+        every resource in log[later].updates { is_bounded(soonest, resource, there, other_depths) }
+      }
+    }
+
+    invariant has_passed_reads(passes, log, partners, at)
+
     partner = partners[at] else continue
     pair = Pair { first: at, second: partner }
-    for resource in event.reads {
+    for nth, resource in event.reads {
+      invariant every (reader, update) in passes { is_reversal(reader, update, log, partners) }
+      invariant has_passed_reads(passes, log, partners, at + 1)
+      invariant every done in event.reads[..nth] {
+        if soonest.get(done) is some(update) and update.pair.second < partner {
+          any (reader, _) in passes { reader.first == at }
+        }
+      }
+
       if soonest.get(resource) is some(update) and update.pair.second < partner {
         passes.push((pair, update.pair))
       }
     }
 
-    for resource in event.updates {
+    prove has_passed_reads(passes, log, partners, at)
+    spec before = soonest
+    for nth, resource in event.updates {
+      invariant are_updates(soonest, log, partners, other_depths, at)
+      invariant every key, each in before {
+        soonest.get(key) is some(now) and now.depth <= each.depth
+      }
+
+      invariant every done in event.updates[..nth] {
+        is_bounded(soonest, done, partner, other_depths)
+      }
+
       update = Update { pair, depth: other_depths[partner], rank: rank_of(pair) }
       edit best = soonest.get_or_insert(resource, update)
       if (update.depth, update.rank) < (best.depth, best.rank) { best = update }
@@ -75,4 +123,44 @@ pub spec fn is_crossing(one: Pair, other: Pair, first: [Event]) -> Bool {
   max(one.first, other.first) < first.size
     and (reads_update(first[one.first], first[other.first])
       or reads_update(first[other.first], first[one.first]))
+}
+
+// Each read at or after `start` that an update passed is listed.
+spec fn has_passed_reads(
+  passes: [(Pair, Pair)],
+  log: [Event],
+  partners: [Size?],
+  start: Int,
+) -> Bool {
+  0 <= start and partners.size == log.size and every at in start..log.size {
+    every later in at + 1..log.size {
+      if partners[at] is some(a)
+          and partners[later] is some(b)
+          and b < a
+          and reads_update(log[at], log[later]) {
+        any (reader, _) in passes { reader.first == at }
+      }
+    }
+  }
+}
+
+spec fn are_updates(
+  soonest: Map<Str, Update>,
+  log: [Event],
+  partners: [Size?],
+  depths: [Size],
+  start: Int,
+) -> Bool {
+  every resource, update in soonest {
+    start <= update.pair.first
+      and is_pair(update.pair, log, partners)
+      and log[update.pair.first].updates.has(resource)
+      and update.pair.second < depths.size
+      and update.depth == depths[update.pair.second]
+  }
+}
+
+// The resource's first update is no deeper than the other log's event at `there`.
+spec fn is_bounded(soonest: Map<Str, Update>, resource: Str, there: Size, depths: [Size]) -> Bool {
+  there < depths.size and soonest.get(resource) is some(update) and update.depth <= depths[there]
 }

@@ -4,7 +4,11 @@
 // updates, and each of its events depends on all those of the turn before. To keep that from taking
 // a link for each pair, a turn of several events gets a node of its own, called a group.
 
-import ./events { Access, Event, access_to, clash, conflict }
+part proofs/dependencies
+
+import ./events {
+  Access, Event, access_of, access_to, clash, clash_is_conflict, conflict, conflict_is_clash,
+}
 
 // The first `size` nodes are the log's events, and the rest are groups. `direct` has, for an event,
 // the events and groups that it directly depends on, some perhaps twice. For a group, it has the
@@ -20,10 +24,24 @@ pub fn find_dependencies(log: [Event]) -> Dependencies {
   claim are_dependencies(result, log)
 
   var direct = List<List<Size>>(), groups = List<List<Size>>(), turns = Map<Str, Turn>()
-  for at in 0..log.size { direct.push(take_turns(log, at, edit turns, edit groups)) }
+  for at in 0..log.size {
+    invariant are_turns(turns, log, at, groups) and are_groups(groups, log.size)
+    invariant every _, turn in turns { not turn.ends_with(at) }
+    invariant direct.size == at
+      and every done in 0..at { are_direct(direct[done], log, done, groups) }
 
+    spec before = groups
+    direct.push(take_turns(log, at, edit turns, edit groups))
+    prove every done in 0..at { are_direct(direct[done], log, done, groups) } by {
+      stays_direct(direct[done], log, done, before, groups)
+    }
+  }
+
+  spec parts = (direct, groups)
   direct.append(groups)
-  Dependencies { size: log.size, direct }
+  dependencies = Dependencies { size: log.size, direct }
+  proof are_joined(dependencies, parts.0, parts.1, log)
+  dependencies
 }
 
 // Gives an event its turn at each of its resources, and returns the nodes that it has to follow.
@@ -35,20 +53,45 @@ fn take_turns(
 ) -> List<Size> {
   from log
 
+  proved require at < log.size
+    and are_turns(turns, log, at, groups)
+    and are_groups(groups, log.size)
+  proved require every _, turn in turns { not turn.ends_with(at) }
+  claim are_turns(turns, log, at + 1, groups)
+    and every _, turn in turns { not turn.ends_with(at + 1) }
+  claim are_groups(groups, log.size) and extends(groups, old groups)
+  claim are_direct(result, log, at, groups)
+
   event = log[at]
   var found = List<Size>()
-  for resource in event.writes {
+  for nth, resource in event.writes {
+    invariant are_turns(turns, log, at, groups) and are_previous(found, turns, at)
+    invariant are_groups(groups, log.size) and extends(groups, old groups)
+    invariant every done in event.writes[..nth] { has_had_turn(at, done, turns) }
+
     take_turn(log, at, resource, :exclusive, edit turns, edit groups, edit found)
   }
 
-  for resource in event.reads {
+  for nth, resource in event.reads {
+    invariant are_turns(turns, log, at, groups) and are_previous(found, turns, at)
+    invariant are_groups(groups, log.size) and extends(groups, old groups)
+    invariant every done in event.writes { has_had_turn(at, done, turns) }
+    invariant every done in event.reads[..nth] { has_had_turn(at, done, turns) }
+
     take_turn(log, at, resource, access_to(event, resource), edit turns, edit groups, edit found)
   }
 
-  for resource in event.updates {
+  for nth, resource in event.updates {
+    invariant are_turns(turns, log, at, groups) and are_previous(found, turns, at)
+    invariant are_groups(groups, log.size) and extends(groups, old groups)
+    invariant every done in event.writes { has_had_turn(at, done, turns) }
+    invariant every done in event.reads { has_had_turn(at, done, turns) }
+    invariant every done in event.updates[..nth] { has_had_turn(at, done, turns) }
+
     take_turn(log, at, resource, access_to(event, resource), edit turns, edit groups, edit found)
   }
 
+  proof turns_give_dependencies(found, turns, log, at, groups)
   found
 }
 
@@ -63,10 +106,21 @@ fn take_turn(
 ) {
   from resource
 
+  proved require at < log.size and access == access_of(log[at], resource) and access != :unused
+  proved require are_turns(turns, log, at, groups) and are_previous(found, turns, at)
+  proved require are_groups(groups, log.size)
+  claim are_turns(turns, log, at, groups) and are_previous(found, turns, at)
+  claim are_groups(groups, log.size) and extends(groups, old groups)
+  claim has_had_turn(at, resource, turns)
+  claim every other, turn in old turns {
+    if turn.ends_with(at) { has_had_turn(at, other, turns) }
+  }
+
   edit turn = turns.get_or_insert_by(resource, () => Turn { access, events: [at] })
 
   // An event takes one turn at a resource, however many of its sets list it.
   if turn.events.last() == at { return }
+  proof turn.follows_all(members(turn.previous, log.size, groups), log, resource, at)
   turn.add(at, access, log.size, edit groups)
   if turn.previous is some(node) { found.push(node) }
 }
@@ -91,12 +145,25 @@ fn Turn.add(edit self, at: Size, access: Access, log_size: Size, edit groups: Li
 // Returns, for each event, the length of the longest chain of dependencies before it. Unlike its
 // position, that doesn't change when independent events are swapped.
 pub fn find_depths(dependencies: Dependencies) -> List<Size> {
+  proved require dependencies.look_back()
+  claim result.size == dependencies.size and grow_along(result, dependencies)
+
   // A group is as deep as its deepest event, which is worked out when it's first needed.
   var depths = List<Size>()
   var group_depths = List<Size?>.filled(dependencies.direct.size - dependencies.size, none)
   for at in 0..dependencies.size {
+    invariant depths.size == at and grow_along(depths, dependencies)
+    invariant are_group_depths(group_depths, depths, dependencies)
+
     var depth = 0
-    for node in dependencies.direct[at] {
+    for nth, node in dependencies.direct[at] {
+      invariant are_group_depths(group_depths, depths, dependencies)
+      invariant every done in dependencies.direct[at][..nth] {
+        every earlier in 0..at {
+          if dependencies.includes(done, earlier) { depths[earlier] < depth }
+        }
+      }
+
       if node < dependencies.size {
         depth = max(depth, depths[node] + 1)
       } else {
@@ -114,9 +181,28 @@ pub fn find_depths(dependencies: Dependencies) -> List<Size> {
 }
 
 fn deepest_of(events: [Size], depths: [Size]) -> Size {
+  claim every at in events { at < depths.size and depths[at] <= result }
+
   var deepest: Size = 0
   for at in events { deepest = max(deepest, depths[at]) }
   deepest
+}
+
+// Each event that has a depth is deeper than those it needs.
+pub spec fn grow_along(depths: [Size], dependencies: Dependencies) -> Bool {
+  every at in 0..depths.size {
+    every earlier in 0..at {
+      if dependencies.needs(at, earlier) { depths[earlier] < depths[at] }
+    }
+  }
+}
+
+pub proof fn depths_grow(depths: [Size], dependencies: Dependencies, log: [Event]) {
+  require are_dependencies(dependencies, log)
+  require depths.size == log.size and grow_along(depths, dependencies)
+  claim are_depths(depths, log)
+
+  depths_grow_up_to(log.size, depths, dependencies, log)
 }
 
 // Of two events that conflict, the later is the deeper.

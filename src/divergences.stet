@@ -39,7 +39,13 @@ pub fn find_divergences(
 
   prove every at, partner in pairing.in_second { partner is not none or found.has(:missing(at)) }
   spec unpaired = found
-  spec is_all_paired = found.is_empty()
+  prove every at: Size {
+    if is_real(:missing(at), first, pairing) { unpaired.has(:missing(at)) }
+  }
+
+  prove every at: Size {
+    if is_real(:extra(at), first, pairing) { unpaired.has(:extra(at)) }
+  }
 
   // If one of two reversed events is a write, it overtakes the other in one of the directions.
   forward = find_overtakes(first, pairing.in_second)
@@ -59,14 +65,20 @@ pub fn find_divergences(
       found.has(:reversed(done.1.flipped(), done.0.flipped()))
     }
 
-    invariant found.is_empty() == (is_all_paired and forward.is_empty() and nth == 0)
-
     prove is_reversal(write.flipped(), event.flipped(), first, pairing.in_second)
     found.add(:reversed(write.flipped(), event.flipped()))
   }
 
   crossings = find_crossings(first, first_depths, second, second_depths, pairing)
-  for (before, after) in crossings { found.add(:reversed(before, after)) }
+  spec others = found
+  for nth, (before, after) in crossings {
+    invariant every each in unpaired { found.has(each) }
+    invariant every each in others { found.has(each) }
+    invariant every each in found { is_real(each, first, pairing) }
+    invariant every done in crossings[..nth] { found.has(:reversed(done.0, done.1)) }
+
+    found.add(:reversed(before, after))
+  }
 
   prove every before: Pair {
     every after: Pair {
@@ -75,11 +87,20 @@ pub fn find_divergences(
       }
     }
   } by {
-    overtakes_stand_for(before, after, forward, backward, first, second, pairing)
+    if not is_crossing(before, after, first) {
+      overtakes_stand_for(before, after, forward, backward, first, second, pairing)
+    }
   }
 
   prove every _ in found { not is_match(pairing, first) }
-  found.keys()
+  listed = found.keys()
+  prove every each in unpaired { listed.has(each) }
+  prove are_divergences(listed, first, pairing)
+  prove if listed.is_empty() { is_match(pairing, first) } by {
+    none_is_match(listed, first, second, pairing)
+  }
+
+  listed
 }
 
 // A write overtakes an event that uses its resource if it comes after that event in this log, and
@@ -116,7 +137,14 @@ fn find_overtakes(log: [Event], partners: [Size?]) -> List<(Pair, Pair)> {
       }
     }
 
-    for resource in event.updates {
+    for nth, resource in event.updates {
+      invariant every (one, write) in overtakes { is_reversal(one, write, log, partners) }
+      invariant has_first_overtakes(overtakes, log, partners, at + 1)
+      invariant every done in event.reads { is_checked(overtakes, log, pair, done, before) }
+      invariant every done in event.updates[..nth] {
+        is_checked(overtakes, log, pair, done, before)
+      }
+
       if soonest.get(resource) is some(write) and write.second < partner {
         overtakes.push((pair, write))
       }
@@ -129,6 +157,7 @@ fn find_overtakes(log: [Event], partners: [Size?]) -> List<(Pair, Pair)> {
 
       invariant has_first_overtakes(overtakes, log, partners, at + 1)
       invariant every done in event.reads { is_checked(overtakes, log, pair, done, before) }
+      invariant every done in event.updates { is_checked(overtakes, log, pair, done, before) }
       invariant every done in event.writes[..nth] { is_checked(overtakes, log, pair, done, before) }
 
       if soonest.get(resource) is some(write) and write.second < partner {
@@ -199,6 +228,7 @@ proof fn overtakes_stand_for(
     and is_reversal(before, after, first, pairing.in_second)
   require every (event, write) in forward { is_reversal(event, write, first, pairing.in_second) }
   require every (event, write) in backward { is_reversal(event, write, second, pairing.in_first) }
+  require not is_crossing(before, after, first)
   require has_first_overtakes(forward, first, pairing.in_second, 0)
   require has_first_overtakes(backward, second, pairing.in_first, 0)
   claim (any (event, write) in forward {
@@ -210,12 +240,40 @@ proof fn overtakes_stand_for(
 
   a = first[before.first]
   b = first[after.first]
-  if b.writes.first_where(resource => a.reads.has(resource) or a.writes.has(resource))
-      is some(resource) {
+  if b.writes.first_where(resource => is_used(resource, a)) is some(resource) {
     // The later event writes, so it overtakes in the first log.
     prove is_overtaken(forward, first, before.first, resource, after.second)
-  } else if a.writes.first_where(resource => b.reads.has(resource)) is some(resource) {
+  } else if a.writes.first_where(resource => is_used(resource, b)) is some(resource) {
     prove is_overtaken(backward, second, after.second, resource, before.first)
+  }
+}
+
+proof fn none_is_match(found: [Divergence], first: [Event], second: [Event], pairing: Pairing) {
+  require found.is_empty()
+    and are_divergences(found, first, pairing)
+    and is_pairing(pairing, first, second)
+  claim is_match(pairing, first)
+
+  prove every at, partner in pairing.in_second { partner is not none } by {
+    prove not is_real(:missing(at), first, pairing)
+  }
+
+  prove every at, partner in pairing.in_first { partner is not none } by {
+    prove not is_real(:extra(at), first, pairing)
+  }
+
+  prove every later in 0..first.size {
+    every at in 0..later {
+      if conflict(first[at], first[later])
+          and pairing.in_second[at] is some(a)
+          and pairing.in_second[later] is some(b) {
+        a < b
+      }
+    }
+  } by {
+    before = Pair { first: at, second: pairing.in_second[at] else 0 }
+    after = Pair { first: later, second: pairing.in_second[later] else 0 }
+    prove not is_reversal(before, after, first, pairing.in_second)
   }
 }
 

@@ -85,6 +85,8 @@ pub fn Event.contested_resources(self, other: Event) -> List<Text> {
 pub type Access = unused | reading | updating | exclusive
 
 pub fn access_to(event: Event, resource: Str) -> Access {
+  claim result == access_of(event, resource)
+
   if is_among(resource, event.writes) { return :exclusive }
   match (is_among(resource, event.reads), is_among(resource, event.updates)) {
     (true, true) => :exclusive
@@ -140,7 +142,7 @@ pub spec fn reads_update(reader: Event, updater: Event) -> Bool {
   any resource in reader.reads { updater.updates.has(resource) }
 }
 
-pub spec fn is_used(resource: Text, event: Event) -> Bool {
+pub spec fn is_used(resource: Str, event: Event) -> Bool {
   event.reads.has(resource) or event.writes.has(resource) or event.updates.has(resource)
 }
 
@@ -149,6 +151,27 @@ spec fn contest(a: Event, b: Event, resource: Text) -> Bool {
     or (b.writes.has(resource) and is_used(resource, a))
     or (a.updates.has(resource) and b.reads.has(resource))
     or (b.updates.has(resource) and a.reads.has(resource))
+}
+
+pub spec fn access_of(event: Event, resource: Str) -> Access {
+  opaque
+  is_read = event.reads.has(resource)
+  is_updated = event.updates.has(resource)
+  if event.writes.has(resource) or (is_read and is_updated) { return :exclusive }
+  if is_read { :reading } else if is_updated { :updating } else { :unused }
+}
+
+pub proof fn clash_is_conflict(a: Event, b: Event, resource: Str) {
+  claim if clash(access_of(a, resource), access_of(b, resource)) { conflict(a, b) }
+}
+
+pub proof fn conflict_is_clash(a: Event, b: Event) {
+  require conflict(a, b)
+  claim any resource: Text { clash(access_of(a, resource), access_of(b, resource)) }
+
+  prove every resource: Text {
+    if contest(a, b, resource) { clash(access_of(a, resource), access_of(b, resource)) }
+  }
 }
 
 spec fn is_increasing(resources: [Text]) -> Bool {

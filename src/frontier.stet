@@ -4,12 +4,14 @@
 // on. No event on it follows an affected one that it conflicts with. So if two events conflict, and
 // one is on each log's frontier, then each log has its own event ahead, and they're reversed.
 
-import ./causes { Merged }
+import ./causes { Frontier, Merged }
+import ./crossings { is_crossing }
 import ./divergences { Divergence }
 import ./events { Event, reads_update }
 import ./influence { Logs }
 import ./pairing { Pair }
 
+// `found` already has enough divergences to tell which events are affected.
 pub fn add_earliest_crossings(
   edit found: List<Divergence>,
   first: [Event],
@@ -17,30 +19,155 @@ pub fn add_earliest_crossings(
   merged: Merged,
   logs: ProofOnly<Logs>,
 ) {
+  proved require logs.first == first and logs.pairs == pairs and are_one_to_one(logs)
+  proved require merged.agrees_with(logs) and logs.is_summed_up_by(found)
+  proved require logs.lacks_only_crossings(found)
+    and every each in found { found.count_of(each) == 1 }
+  claim every each in old found { found.has(each) }
+  claim logs.is_summed_up_by(found) and every each in found { found.count_of(each) == 1 }
+  claim every each: Divergence {
+    if logs.is_difference(each) and logs.has_common_past(each) { found.has(each) }
+  }
+
   if first.all(event => event.updates.is_empty()) { return }
-  frontier = merged.find_frontier(found, logs)
+  crossings = cross_frontiers(merged.find_frontier(found, logs), first, pairs, logs)
+  add_once(edit found, crossings)
+}
+
+fn add_once(edit found: List<Divergence>, more: Set<Divergence>) {
+  proved require every each in found { found.count_of(each) == 1 }
+  claim every each in found { found.count_of(each) == 1 }
+  claim every each: Divergence { found.has(each) == ((old found).has(each) or more.has(each)) }
+
+  found.retain(each => not more.has(each))
+  prove every each: Divergence { found.count_of(each) <= Int(not more.has(each)) }
+  prove every each: Divergence { more.keys().count_of(each) == Int(more.has(each)) }
+  found.append(more.keys())
+}
+
+fn cross_frontiers(
+  frontier: Frontier,
+  first: [Event],
+  pairs: [Pair],
+  logs: ProofOnly<Logs>,
+) -> Set<Divergence> {
+  proved require logs.first == first and logs.pairs == pairs and are_one_to_one(logs)
+  proved require frontier.is_of(logs)
+  claim every each in result { logs.is_difference(each) }
+  claim every each: Divergence {
+    if logs.is_difference(each) and logs.has_common_past(each) and logs.is_crossing(each) {
+      result.has(each)
+    }
+  }
+
   befores = pairs.filter(pair => frontier.in_first[pair.first])
   afters = pairs.filter(pair => frontier.in_second[pair.second])
+  prove every before in befores {
+    every after in afters {
+      if before != after and is_crossing(before, after, first) {
+        logs.is_difference(:reversed(before, after))
+      }
+    }
+  } by {
+    frontiers_are_reversed(logs, before, after)
+  }
 
   var crossings = Set<Divergence>()
-  for (before, after) in join(befores, afters, first) { crossings.add(:reversed(before, after)) }
-  for (after, before) in join(afters, befores, first) { crossings.add(:reversed(before, after)) }
-  found.retain(each => not crossings.has(each))
-  found.append(crossings.keys())
+  read_first = join(befores, afters, first)
+  for nth, (reader, updater) in read_first {
+    invariant every each in crossings { logs.is_difference(each) }
+    invariant every done in read_first[..nth] { crossings.has(:reversed(done.0, done.1)) }
+
+    crossings.add(:reversed(reader, updater))
+  }
+
+  update_first = join(afters, befores, first)
+  for nth, (reader, updater) in update_first {
+    invariant every each in crossings { logs.is_difference(each) }
+    invariant every done in read_first { crossings.has(:reversed(done.0, done.1)) }
+    invariant every done in update_first[..nth] { crossings.has(:reversed(done.1, done.0)) }
+
+    crossings.add(:reversed(updater, reader))
+  }
+
+  prove every each: Divergence {
+    if logs.is_difference(each) and logs.has_common_past(each) and logs.is_crossing(each) {
+      crossings.has(each)
+    }
+  } by {
+    if each is :reversed(before, after) {
+      starts_are_affected(logs, before, after)
+      prove befores.has(before) and afters.has(after)
+      prove read_first.has((before, after)) or update_first.has((after, before))
+    }
+  }
+
+  crossings
 }
 
 // Returns each of the readers with each other event, among the updaters, that updates what it
 // reads.
 fn join(readers: [Pair], updaters: [Pair], first: [Event]) -> List<(Pair, Pair)> {
+  claim every (reader, updater) in result {
+    readers.has(reader) and updaters.has(updater) and sees(reader, updater, first)
+  }
+
+  claim every reader in readers {
+    every updater in updaters {
+      if sees(reader, updater, first) { result.has((reader, updater)) }
+    }
+  }
+
   by_resource = index_updaters(updaters, first)
   var joined = List<(Pair, Pair)>()
 
   // Two events may share many resources, but are only joined once.
   var last_reader = List.filled(updaters.size, -1)
   for nth, reader in readers {
-    for resource in first[reader.first].reads {
+    invariant last_reader.size == updaters.size and every last in last_reader { last < nth }
+    invariant every (one, other) in joined {
+      readers.has(one) and updaters.has(other) and sees(one, other, first)
+    }
+
+    invariant every done in readers[..nth] {
+      every updater in updaters {
+        if sees(done, updater, first) { joined.has((done, updater)) }
+      }
+    }
+
+    spec before = joined
+    for count, resource in first[reader.first].reads {
+      invariant every each in before { joined.has(each) }
+      invariant every (one, other) in joined {
+        readers.has(one) and updaters.has(other) and sees(one, other, first)
+      }
+
+      invariant last_reader.size == updaters.size and every at, last in last_reader {
+        last < nth or (last == nth and joined.has((reader, updaters[at])))
+      }
+
+      invariant every done in first[reader.first].reads[..count] {
+        every updater in updaters {
+          if updater != reader and updates(updater, done, first) { joined.has((reader, updater)) }
+        }
+      }
+
       rivals = by_resource.get(resource) else continue
-      for rival in rivals {
+      spec so_far = joined
+      for turn, rival in rivals {
+        invariant every each in so_far { joined.has(each) }
+        invariant every (one, other) in joined {
+          readers.has(one) and updaters.has(other) and sees(one, other, first)
+        }
+
+        invariant last_reader.size == updaters.size and every at, last in last_reader {
+          last < nth or (last == nth and joined.has((reader, updaters[at])))
+        }
+
+        invariant every at in rivals[..turn] {
+          updaters[at] == reader or joined.has((reader, updaters[at]))
+        }
+
         if last_reader[rival] == nth or updaters[rival] == reader { continue }
         last_reader[rival] = nth
         joined.push((reader, updaters[rival]))
@@ -55,12 +182,81 @@ fn join(readers: [Pair], updaters: [Pair], first: [Event]) -> List<(Pair, Pair)>
 fn index_updaters(updaters: [Pair], first: [Event]) -> Map<Str, List<Size>> {
   from first
 
+  claim every resource, rivals in result {
+    every nth in rivals {
+      nth < updaters.size and updates(updaters[nth], resource, first)
+    }
+  }
+
+  claim every nth, updater in updaters {
+    updater.first < first.size
+      and every resource in first[updater.first].updates { is_indexed(nth, resource, result) }
+  }
+
   var by_resource = Map<Str, List<Size>>()
   for nth, updater in updaters {
-    for resource in first[updater.first].updates {
+    invariant every at in 0..nth {
+      updaters[at].first < first.size
+        and every done in first[updaters[at].first].updates { is_indexed(at, done, by_resource) }
+    }
+
+    for count, resource in first[updater.first].updates {
+      invariant every at in 0..nth {
+        updaters[at].first < first.size
+          and every done in first[updaters[at].first].updates { is_indexed(at, done, by_resource) }
+      }
+
+      invariant every done in first[updater.first].updates[..count] {
+        is_indexed(nth, done, by_resource)
+      }
+
       by_resource.get_or_insert(resource, []).push(nth)
     }
   }
 
   by_resource
+}
+
+spec fn is_indexed(nth: Int, resource: Str, by_resource: Map<Str, List<Size>>) -> Bool {
+  by_resource.get(resource) is some(rivals) and any rival in rivals { rival == nth }
+}
+
+spec fn updates(pair: Pair, resource: Str, first: [Event]) -> Bool {
+  pair.first < first.size and first[pair.first].updates.has(resource)
+}
+
+// Whether one event reads what another updates.
+spec fn sees(reader: Pair, updater: Pair, first: [Event]) -> Bool {
+  updater != reader
+    and max(updater.first, reader.first) < first.size
+    and reads_update(first[reader.first], first[updater.first])
+}
+
+// The pairs join equal events, and no event is in two of them.
+pub spec fn are_one_to_one(logs: Logs) -> Bool {
+  every pair in logs.pairs {
+    pair.first < logs.first.size
+      and pair.second < logs.second.size
+      and logs.first[pair.first] == logs.second[pair.second]
+      and every other in logs.pairs { (other.first == pair.first) == (other.second == pair.second) }
+  }
+}
+
+proof fn frontiers_are_reversed(logs: Logs, before: Pair, after: Pair) {
+  require are_one_to_one(logs) and logs.pairs.has(before) and logs.pairs.has(after)
+  require before != after and is_crossing(before, after, logs.first)
+  require logs.is_on_frontier(before.first) and logs.is_on_frontier(logs.first.size + after.second)
+  claim logs.is_difference(:reversed(before, after))
+
+  logs.affects_what_follows(before.first, logs.first.size + before.second)
+  logs.affects_what_follows(logs.first.size + after.second, after.first)
+}
+
+proof fn starts_are_affected(logs: Logs, before: Pair, after: Pair) {
+  require logs.is_difference(:reversed(before, after))
+  claim logs.is_affected(before.first) and logs.is_affected(logs.first.size + after.second)
+
+  logs.leads_to_itself(logs.place_of(:reversed(before, after)))
+  logs.affects_what_follows(before.first, after.first)
+  logs.affects_what_follows(after.first, logs.first.size + after.second)
 }

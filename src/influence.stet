@@ -2,6 +2,7 @@
 // different before it. It's all in terms of the logs and their pairs, and not of how `compare`
 // works it out. Nothing here is compiled.
 
+import ./crossings { is_crossing }
 import ./divergences { Divergence, are_divergences, is_real, stands_for }
 import ./events { Event, conflict }
 import ./pairing { Pair, Pairing, are_pairs, has_more, is_pairing, leaves_only_surplus }
@@ -70,6 +71,10 @@ pub spec fn Logs.follows_no_difference(self, place: Int) -> Bool {
   every earlier in 0..place {
     if @precedes(earlier, place) { not @is_affected(earlier) }
   }
+}
+
+pub spec fn Logs.is_on_frontier(self, place: Int) -> Bool {
+  @is_affected(place) and @follows_no_difference(place)
 }
 
 pub spec fn Logs.is_affected(self, place: Int) -> Bool {
@@ -141,19 +146,30 @@ pub spec fn Logs.is_paired_by(self, pairing: Pairing) -> Bool {
     and leaves_only_surplus(pairing.in_first, @second, @first)
 }
 
-// A difference that isn't found is downstream of one that is, and has something different before
-// it.
+// Whether these include each difference with nothing different before it, apart from crossings.
+pub spec fn Logs.lacks_only_crossings(self, found: [Divergence]) -> Bool {
+  every each: Divergence {
+    if @is_difference(each) and @has_common_past(each) { found.has(each) or @is_crossing(each) }
+  }
+}
+
+pub spec fn Logs.is_crossing(self, divergence: Divergence) -> Bool {
+  divergence is :reversed(before, after) and is_crossing(before, after, @first)
+}
+
+// A difference that isn't found is downstream of one that is. Unless it's a crossing, it has
+// something different before it.
 pub proof fn nothing_is_hidden(logs: Logs, pairing: Pairing, found: [Divergence]) {
   require logs.is_paired_by(pairing) and are_divergences(found, logs.first, pairing)
   claim logs.is_summed_up_by(found)
-  claim every each: Divergence {
-    if logs.is_difference(each) and logs.has_common_past(each) { found.has(each) }
-  }
+  claim logs.lacks_only_crossings(found)
 
   prove every difference: Divergence {
     if logs.is_difference(difference) {
       (any each in found { logs.is_downstream(difference, each) })
-        and (found.has(difference) or not logs.has_common_past(difference))
+        and (found.has(difference)
+          or logs.is_crossing(difference)
+          or not logs.has_common_past(difference))
     }
   } by {
     logs.leads_to_itself(logs.place_of(difference))
@@ -161,7 +177,9 @@ pub proof fn nothing_is_hidden(logs: Logs, pairing: Pairing, found: [Divergence]
       prove every each in found {
         if stands_for(each, before, after, logs.first) {
           logs.is_downstream(difference, each)
-            and (each == difference or not logs.has_common_past(difference))
+            and (each == difference
+              or logs.is_crossing(difference)
+              or not logs.has_common_past(difference))
         }
       } by {
         stand_in_is_upstream(logs, pairing, each, before, after)
@@ -180,11 +198,22 @@ proof fn stand_in_is_upstream(
   require logs.is_paired_by(pairing) and logs.is_difference(:reversed(before, after))
   require logs.is_difference(stand_in) and stands_for(stand_in, before, after, logs.first)
   claim logs.is_downstream(:reversed(before, after), stand_in)
-  claim stand_in == :reversed(before, after) or not logs.has_common_past(:reversed(before, after))
+  claim stand_in == :reversed(before, after)
+    or is_crossing(before, after, logs.first)
+    or not logs.has_common_past(:reversed(before, after))
 
   :reversed(one, other) = stand_in else return
   logs.leads_to_itself(one.first)
-  if one != before {
+  if is_crossing(before, after, logs.first) {
+    if one != before {
+      // They share their other event, which comes before this one's start in the second log.
+      shared_event = logs.first.size + after.second
+      logs.leads_on(one.first, one.first, after.first)
+      logs.leads_on(one.first, after.first, shared_event)
+      logs.leads_on(one.first, shared_event, logs.first.size + before.second)
+      logs.leads_on(one.first, logs.first.size + before.second, before.first)
+    }
+  } else if one != before {
     // The stand-in's own event comes before this reversal's start in the first log.
     logs.leads_on(one.first, one.first, before.first)
   } else if other != after {
@@ -236,7 +265,7 @@ pub proof fn Logs.is_summed_up_by_causes(self, divergences: [Divergence], causes
 }
 
 pub proof fn Logs.affects_what_follows(self, earlier: Int, place: Int) {
-  require @is_affected(earlier) and @precedes(earlier, place)
+  require @is_affected(earlier) and @is_link(earlier, place)
   claim @is_affected(place)
 
   prove every each: Divergence {

@@ -32,7 +32,7 @@ pub fn reorder(dependencies: Dependencies, in_first: [Size?]) -> List<Size> {
     candidates.push(at, (a, b) => is_sooner(priorities, a, b))
   }
 
-  // The dependency that each event last had to wait for, or -1.
+  // The dependency that each node last had to wait for, or -1.
   spec var blockers = List<Int>.filled(size, -1)
   while candidates.pop((a, b) => is_sooner(priorities, a, b)) is some(at) {
     decreases (is_placed.count(each => not each), candidates.size)
@@ -96,8 +96,20 @@ pub fn reorder(dependencies: Dependencies, in_first: [Size?]) -> List<Size> {
     }
 
     prove every each in 0..size {
-      if is_ready(each, order, dependencies) { not is_sooner(priorities, each, at) }
+      if at < in_first.size and is_ready(each, order, dependencies) {
+        not is_sooner(priorities, each, at)
+      }
     } by {
+      // If it were waiting for a group, that would be a candidate, and would have come first.
+      group = blockers[each]
+      if group >= in_first.size and not is_placed[group] {
+        if blockers[group] >= 0 { prove dependencies.needs(each, blockers[group]) }
+        prove is_free(group, blockers, is_placed)
+        prove candidates.items().has(group)
+      } else if 0 <= group < in_first.size {
+        prove dependencies.needs(each, group)
+      }
+
       prove not is_placed[each] and is_free(each, blockers, is_placed)
       prove each == at or candidates.items().has(each)
     }
@@ -118,7 +130,10 @@ pub fn reorder(dependencies: Dependencies, in_first: [Size?]) -> List<Size> {
     }
   }
 
-  prove every each in 0..size { is_placed[each] } by { none_is_stuck(blockers, is_placed, size) }
+  prove every each in 0..in_first.size { is_placed[each] } by {
+    none_is_stuck(dependencies, blockers, is_placed, in_first.size)
+  }
+
   order
 }
 
@@ -207,16 +222,19 @@ spec fn is_free(at: Int, blockers: [Int], is_placed: [Bool]) -> Bool {
     and (blockers[at] < 0 or (blockers[at] < is_placed.size and is_placed[blockers[at]]))
 }
 
-// An event only waits for an earlier one, so they can't all be waiting.
-proof fn none_is_stuck(blockers: [Int], is_placed: [Bool], end: Int) {
-  require 0 <= end <= blockers.size and blockers.size == is_placed.size
-  require every at in 0..end {
-    blockers[at] < at and (is_placed[at] or not is_free(at, blockers, is_placed))
+// An event only waits for an earlier one, or a group of them, so they can't all be waiting.
+proof fn none_is_stuck(dependencies: Dependencies, blockers: [Int], is_placed: [Bool], end: Int) {
+  require dependencies.look_back() and 0 <= end <= dependencies.size
+  require blockers.size == dependencies.direct.size and blockers.size == is_placed.size
+  require every node in 0..blockers.size {
+    is_placed[node]
+      or (not is_free(node, blockers, is_placed)
+        and any each in dependencies.direct[node] { each == blockers[node] })
   }
 
   claim every at in 0..end { is_placed[at] }
 
-  if end > 0 { none_is_stuck(blockers, is_placed, end - 1) }
+  if end > 0 { none_is_stuck(dependencies, blockers, is_placed, end - 1) }
 }
 
 pub spec fn swaps_no_conflict(order: [Size], log: [Event]) -> Bool {

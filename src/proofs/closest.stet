@@ -12,6 +12,39 @@ spec fn are_turned(turned: Dependencies, dependencies: Dependencies) -> Bool {
   }
 }
 
+// Each link of the nodes before `end` is in `other`, the other way round.
+spec fn are_opposites(links: [List<Size>], end: Int, other: [List<Size>], size: Size) -> Bool {
+  links.size == other.size and end <= links.size and every node: Size {
+    if node < end {
+      every needed in links[node] { has_opposite(other, node, needed, size) }
+    }
+  }
+}
+
+spec fn has_opposite(links: [List<Size>], node: Size, needed: Size, size: Size) -> Bool {
+  size <= links.size
+    and needed < links.size
+    and links[opposite(needed, size)].has(opposite(node, size))
+}
+
+proof fn opposites_are_turned(turned: Dependencies, dependencies: Dependencies) {
+  spec size = dependencies.size
+
+  require dependencies.look_back() and turned.size == size
+  require are_opposites(turned.direct, turned.direct.size, dependencies.direct, size)
+  require are_opposites(dependencies.direct, turned.direct.size, turned.direct, size)
+
+  claim turned.look_back() and are_turned(turned, dependencies)
+}
+
+proof fn own_has_each_once(order: [Size]) {
+  require every nth, at in order { at == nth }
+  decreases order.size
+  claim has_each_once(order, order.size)
+
+  if not order.is_empty() { own_has_each_once(order[..order.size - 1]) }
+}
+
 spec fn is_mirror(order: [Size], image: [Size], size: Int) -> Bool {
   order.size == image.size
     and every nth, at in order { at == size - 1 - image[image.size - 1 - nth] }
