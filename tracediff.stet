@@ -7,7 +7,7 @@ import printf
 import ./src/causes { find_causes, merge, names_first_cause }
 import ./src/closest { find_reordering }
 import ./src/dependencies { depths_grow, find_dependencies, find_depths }
-import ./src/divergences { find_divergences, is_real }
+import ./src/divergences { find_divergences }
 import ./src/events
 import ./src/frontier { add_earliest_crossings }
 import ./src/influence { Logs, nothing_is_hidden }
@@ -117,7 +117,6 @@ pub fn compare(first: [Event], second: [Event]) -> Comparison {
   prove chosen.is_empty() or found.has(chosen[0])
   prove if are_equivalent(first, second) { found.is_empty() } by {
     equivalent_is_match(paired, first, second)
-    if not found.is_empty() { prove is_real(found[0], first, paired) }
   }
 
   sort_divergences(edit found, first, first_depths, second, second_depths)

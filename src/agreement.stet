@@ -193,7 +193,6 @@ pub proof fn conflicts_are_paths(
       }
     }
   } by {
-    leads_to_itself(graph, nodes[at])
     prove every middle in at + 1..step {
       if conflict(log[at], log[middle]) and conflict(log[middle], log[step]) {
         leads_to(graph, nodes[at], nodes[step])
@@ -203,6 +202,5 @@ pub proof fn conflicts_are_paths(
     }
 
     if node != step { leads_on(graph, nodes[at], nodes[step], nodes[node]) }
-    leads_on(graph, nodes[at], nodes[node], nodes[last])
   }
 }

@@ -16,7 +16,7 @@ import ./divergences { Divergence }
 import ./events { Event, conflict }
 import ./influence { Logs }
 import ./knots { flag_knots }
-import ./reach { are_first_sources, first_sources, has_last_edge, is_edge, leads_on, leads_to }
+import ./reach { are_first_sources, first_sources, is_edge, leads_on, leads_to }
 
 // `cause` is the index of the first of the earliest divergences that this one is downstream of.
 pub data Consequence { divergence: Divergence, cause: Size }

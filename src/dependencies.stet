@@ -6,9 +6,7 @@
 
 part proofs/dependencies
 
-import ./events {
-  Access, Event, access_of, access_to, clash, clash_is_conflict, conflict, conflict_is_clash,
-}
+import ./events { Access, Event, access_of, access_to, clash, conflict, conflict_is_clash }
 
 // The first `size` nodes are the log's events, and the rest are groups. `direct` has, for an event,
 // the events and groups that it directly depends on, some perhaps twice. For a group, it has the
@@ -25,16 +23,10 @@ pub fn find_dependencies(log: [Event]) -> Dependencies {
 
   var direct = List<List<Size>>(), groups = List<List<Size>>(), turns = Map<Str, Turn>()
   for at in 0..log.size {
-    invariant are_turns(turns, log, at, groups) and are_groups(groups, log.size)
-    invariant every _, turn in turns { not turn.ends_with(at) }
     invariant direct.size == at
       and every done in 0..at { are_direct(direct[done], log, done, groups) }
 
-    spec before = groups
     direct.push(take_turns(log, at, edit turns, edit groups))
-    prove every done in 0..at { are_direct(direct[done], log, done, groups) } by {
-      stays_direct(direct[done], log, done, before, groups)
-    }
   }
 
   spec parts = (direct, groups)
@@ -65,28 +57,20 @@ fn take_turns(
   event = log[at]
   var found = List<Size>()
   for nth, resource in event.writes {
-    invariant are_turns(turns, log, at, groups) and are_previous(found, turns, at)
-    invariant are_groups(groups, log.size) and extends(groups, old groups)
     invariant every done in event.writes[..nth] { has_had_turn(at, done, turns) }
 
     take_turn(log, at, resource, :exclusive, edit turns, edit groups, edit found)
   }
 
   for nth, resource in event.reads {
-    invariant are_turns(turns, log, at, groups) and are_previous(found, turns, at)
-    invariant are_groups(groups, log.size) and extends(groups, old groups)
     invariant every done in event.writes { has_had_turn(at, done, turns) }
     invariant every done in event.reads[..nth] { has_had_turn(at, done, turns) }
 
     take_turn(log, at, resource, access_to(event, resource), edit turns, edit groups, edit found)
   }
 
-  for nth, resource in event.updates {
+  for resource in event.updates {
     invariant are_turns(turns, log, at, groups) and are_previous(found, turns, at)
-    invariant are_groups(groups, log.size) and extends(groups, old groups)
-    invariant every done in event.writes { has_had_turn(at, done, turns) }
-    invariant every done in event.reads { has_had_turn(at, done, turns) }
-    invariant every done in event.updates[..nth] { has_had_turn(at, done, turns) }
 
     take_turn(log, at, resource, access_to(event, resource), edit turns, edit groups, edit found)
   }

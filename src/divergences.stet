@@ -138,9 +138,6 @@ fn find_overtakes(log: [Event], partners: [Size?]) -> List<(Pair, Pair)> {
     }
 
     for nth, resource in event.updates {
-      invariant every (one, write) in overtakes { is_reversal(one, write, log, partners) }
-      invariant has_first_overtakes(overtakes, log, partners, at + 1)
-      invariant every done in event.reads { is_checked(overtakes, log, pair, done, before) }
       invariant every done in event.updates[..nth] {
         is_checked(overtakes, log, pair, done, before)
       }

@@ -161,17 +161,9 @@ pub spec fn access_of(event: Event, resource: Str) -> Access {
   if is_read { :reading } else if is_updated { :updating } else { :unused }
 }
 
-pub proof fn clash_is_conflict(a: Event, b: Event, resource: Str) {
-  claim if clash(access_of(a, resource), access_of(b, resource)) { conflict(a, b) }
-}
-
 pub proof fn conflict_is_clash(a: Event, b: Event) {
   require conflict(a, b)
   claim any resource: Text { clash(access_of(a, resource), access_of(b, resource)) }
-
-  prove every resource: Text {
-    if contest(a, b, resource) { clash(access_of(a, resource), access_of(b, resource)) }
-  }
 }
 
 spec fn is_increasing(resources: [Text]) -> Bool {

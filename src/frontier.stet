@@ -40,8 +40,6 @@ fn add_once(edit found: List<Divergence>, more: Set<Divergence>) {
   claim every each: Divergence { found.has(each) == ((old found).has(each) or more.has(each)) }
 
   found.retain(each => not more.has(each))
-  prove every each: Divergence { found.count_of(each) <= Int(not more.has(each)) }
-  prove every each: Divergence { more.keys().count_of(each) == Int(more.has(each)) }
   found.append(more.keys())
 }
 
@@ -83,7 +81,6 @@ fn cross_frontiers(
 
   update_first = join(afters, befores, first)
   for nth, (reader, updater) in update_first {
-    invariant every each in crossings { logs.is_difference(each) }
     invariant every done in read_first { crossings.has(:reversed(done.0, done.1)) }
     invariant every done in update_first[..nth] { crossings.has(:reversed(done.1, done.0)) }
 
@@ -129,22 +126,9 @@ fn join(readers: [Pair], updaters: [Pair], first: [Event]) -> List<(Pair, Pair)>
       readers.has(one) and updaters.has(other) and sees(one, other, first)
     }
 
-    invariant every done in readers[..nth] {
-      every updater in updaters {
-        if sees(done, updater, first) { joined.has((done, updater)) }
-      }
-    }
-
     spec before = joined
     for count, resource in first[reader.first].reads {
       invariant every each in before { joined.has(each) }
-      invariant every (one, other) in joined {
-        readers.has(one) and updaters.has(other) and sees(one, other, first)
-      }
-
-      invariant last_reader.size == updaters.size and every at, last in last_reader {
-        last < nth or (last == nth and joined.has((reader, updaters[at])))
-      }
 
       invariant every done in first[reader.first].reads[..count] {
         every updater in updaters {
@@ -156,9 +140,6 @@ fn join(readers: [Pair], updaters: [Pair], first: [Event]) -> List<(Pair, Pair)>
       spec so_far = joined
       for turn, rival in rivals {
         invariant every each in so_far { joined.has(each) }
-        invariant every (one, other) in joined {
-          readers.has(one) and updaters.has(other) and sees(one, other, first)
-        }
 
         invariant last_reader.size == updaters.size and every at, last in last_reader {
           last < nth or (last == nth and joined.has((reader, updaters[at])))
@@ -248,6 +229,7 @@ proof fn frontiers_are_reversed(logs: Logs, before: Pair, after: Pair) {
   require logs.is_on_frontier(before.first) and logs.is_on_frontier(logs.first.size + after.second)
   claim logs.is_difference(:reversed(before, after))
 
+  // Each is affected in the other's log too, so it can't come before the other there.
   logs.affects_what_follows(before.first, logs.first.size + before.second)
   logs.affects_what_follows(logs.first.size + after.second, after.first)
 }
@@ -256,7 +238,5 @@ proof fn starts_are_affected(logs: Logs, before: Pair, after: Pair) {
   require logs.is_difference(:reversed(before, after))
   claim logs.is_affected(before.first) and logs.is_affected(logs.first.size + after.second)
 
-  logs.leads_to_itself(logs.place_of(:reversed(before, after)))
   logs.affects_what_follows(before.first, after.first)
-  logs.affects_what_follows(after.first, logs.first.size + after.second)
 }

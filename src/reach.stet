@@ -133,23 +133,6 @@ pub proof fn leads_on(graph: Graph, from: Int, last: Int, to: Int) {
   }
 }
 
-pub proof fn has_last_edge(graph: Graph, from: Int, to: Int) {
-  require leads_to(graph, from, to) and from != to
-  claim any last in 0..graph.node_count { is_edge(graph, last, to) and leads_to(graph, from, last) }
-
-  prove every steps: Steps {
-    every last in 0..graph.node_count {
-      if is_within(graph, from, to, steps.count)
-          and is_edge(graph, last, to)
-          and is_within(graph, from, last, steps.count - 1) {
-        leads_to(graph, from, last)
-      }
-    }
-  } by {
-    has_steps(graph, from, last, Steps { count: steps.count - 1 })
-  }
-}
-
 pub proof fn leads_through(graph: Graph, from: Int, middle: Int, to: Int) {
   require leads_to(graph, from, middle) and leads_to(graph, middle, to)
   claim leads_to(graph, from, to)

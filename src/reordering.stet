@@ -316,7 +316,6 @@ proof fn restored_up_to(
     if dependencies.needs(next, needed) { order[..last].has(needed) }
   } by {
     there = pairing.in_first[needed] else 0
-    prove conflict(first[last], first[there])
     prove order[there] == needed
   }
 }

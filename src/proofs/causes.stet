@@ -72,9 +72,6 @@ proof fn Run.edge_is_conflict(
       if @dependencies.includes(node, earlier) {
         is_conflict(@nodes[earlier], @nodes[at], nodes, logs)
       }
-    } by {
-      prove @dependencies.needs(at, earlier)
-      prove logs.precedes(offset + earlier, offset + at)
     }
   }
 }
@@ -87,7 +84,6 @@ proof fn Run.group_has_source(self, graph: Graph, group: Int, starts: [Int], sou
   claim (sources[@nodes[group]] is none)
     == every at in @dependencies.direct[group] { sources[@nodes[at]] is none }
 
-  if sources[@nodes[group]] is some(nth) { has_last_edge(graph, starts[nth], @nodes[group]) }
   prove every at in @dependencies.direct[group] {
     if sources[@nodes[at]] is not none { sources[@nodes[group]] is not none }
   } by {
@@ -124,14 +120,7 @@ proof fn Run.past_agrees(
       if @dependencies.includes(node, step) { not logs.is_affected(offset + step) }
     }
   } by {
-    if node >= log.size {
-      @group_has_source(graph, node, starts, sources)
-      prove every step in @dependencies.direct[node] {
-        step < at and @dependencies.includes(node, step)
-      }
-    } else {
-      prove node < at and @dependencies.includes(node, node)
-    }
+    if node >= log.size { @group_has_source(graph, node, starts, sources) }
   }
 
   direct_past_is_enough(logs, offset, log, @dependencies, at)
@@ -306,10 +295,6 @@ proof fn direct_past_is_enough(
     if dependencies.needs(at, step) { not logs.is_affected(offset + step) }
   }
 
-  prove every step in 0..at {
-    if dependencies.needs(at, step) { logs.precedes(offset + step, offset + at) }
-  }
-
   prove every earlier in 0..offset + at {
     if logs.precedes(earlier, offset + at) and logs.is_affected(earlier) {
       any step in 0..at {
@@ -320,8 +305,6 @@ proof fn direct_past_is_enough(
     from = earlier - offset
     prove every middle in from + 1..at {
       if conflict(log[from], log[middle]) { logs.is_affected(offset + middle) }
-    } by {
-      logs.affects_what_follows(earlier, offset + middle)
     }
 
     prove every step in 0..at {

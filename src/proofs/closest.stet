@@ -90,8 +90,6 @@ proof fn mirror_follows(
     found = order.find(needed) else 0
     prove every before in 0..last - found {
       if image[before] == dependencies.size - 1 - at { found < nth }
-    } by {
-      prove order[last - before] == at
     }
   }
 }

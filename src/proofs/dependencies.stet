@@ -103,16 +103,6 @@ proof fn Turn.follows_all(self, before: [Size], log: [Event], resource: Str, end
   claim end <= log.size and every at in 0..end {
     access_of(log[at], resource) == :unused or any step in @events { is_behind(log, at, step) }
   }
-
-  prove every at in 0..end {
-    every step in before {
-      if access_of(log[at], resource) != :unused and at <= step { is_behind(log, at, @events[0]) }
-    }
-  } by {
-    clash_is_conflict(log[at], log[@events[0]], resource)
-    clash_is_conflict(log[at], log[step], resource)
-    clash_is_conflict(log[step], log[@events[0]], resource)
-  }
 }
 
 // The previous turn is all that an event has to follow for this resource.
@@ -123,10 +113,6 @@ proof fn Turn.gives_dependencies(self, before: [Size], log: [Event], resource: S
     if clash(access_of(log[earlier], resource), access_of(log[at], resource)) {
       any step in before { is_behind(log, earlier, step) }
     }
-  }
-
-  prove every step in before { step < at and conflict(log[step], log[at]) } by {
-    clash_is_conflict(log[step], log[at], resource)
   }
 }
 
@@ -168,24 +154,7 @@ proof fn turns_give_dependencies(
       if clash(access_of(log[earlier], resource), access_of(log[at], resource)) {
         any step in members(turn.previous, log.size, groups) { is_behind(log, earlier, step) }
       }
-    } by {
-      turn.gives_dependencies(members(turn.previous, log.size, groups), log, resource, at)
     }
-  }
-}
-
-proof fn stays_direct(
-  direct: [Size],
-  log: [Event],
-  at: Int,
-  before: [List<Size>],
-  groups: [List<Size>],
-) {
-  require are_direct(direct, log, at, before) and extends(groups, before)
-  claim are_direct(direct, log, at, groups)
-
-  prove every node in direct {
-    members(node, log.size, groups) == members(node, log.size, before)
   }
 }
 
@@ -201,12 +170,6 @@ proof fn are_joined(
   require are_groups(groups, log.size)
     and every at in 0..log.size { are_direct(direct[at], log, at, groups) }
   claim are_dependencies(dependencies, log)
-
-  prove every node: Size {
-    every at in 0..log.size {
-      dependencies.includes(node, at) == any step in members(node, log.size, groups) { step == at }
-    }
-  }
 }
 
 proof fn depths_grow_up_to(end: Int, depths: [Size], dependencies: Dependencies, log: [Event]) {
