@@ -70,6 +70,13 @@ pub fn compare(first: [Event], second: [Event]) -> Comparison {
   claim every each in result.divergences() { logs.is_difference(each) }
   claim every each in result.divergences() { result.divergences().count_of(each) == 1 }
 
+  // Of any two events that are reversed, at least one is in a listed reversal.
+  claim every each: Divergence {
+    if logs.is_difference(each) and each is :reversed(_, _) {
+      any listed in result.divergences() { share_an_event(each, listed) }
+    }
+  }
+
   // Logs that differ have an earliest divergence, and each other divergence names its cause.
   claim result.earliest.is_empty() == are_equivalent(first, second)
   claim every each in result.downstream { names_first_cause(each, result.earliest, logs) }
@@ -111,6 +118,12 @@ pub fn compare(first: [Event], second: [Event]) -> Comparison {
   pairs = paired.pairs()
   spec compared = Logs { first, second, pairs }
   proof nothing_is_hidden(compared, paired, found)
+  prove every each: Divergence {
+    if compared.is_difference(each) and each is :reversed(_, _) {
+      any listed in found { share_an_event(each, listed) }
+    }
+  }
+
   merged = merge(first_dependencies, second_dependencies, paired.in_first, proof_only(compared))
   spec chosen = found
   add_earliest_crossings(edit found, first, pairs, merged, proof_only(compared))
@@ -184,4 +197,8 @@ spec fn Comparison.divergences(self) -> [Divergence] {
 
 spec fn joins_equal_events(pair: Pair, first: [Event], second: [Event]) -> Bool {
   pair.first < first.size and pair.second < second.size and first[pair.first] == second[pair.second]
+}
+
+spec fn share_an_event(one: Divergence, other: Divergence) -> Bool {
+  one is :reversed(a, b) and other is :reversed(c, d) and (a == c or b == d)
 }

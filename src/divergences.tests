@@ -1,5 +1,6 @@
 import ../tests/model { are_dependent, depths }
 import ../tests/samples { Edit, Sample, edited, jumbled_updates, log, sample_log }
+import ../tracediff { compare }
 import ./dependencies { find_dependencies, find_depths }
 import ./pairing { pair_events }
 
@@ -90,6 +91,11 @@ fn check_listed(first: [Event], second: [Event]) {
   }
 
   expect divergences(first, second) == expected
+
+  // A comparison has them all, and only adds earliest ones.
+  comparison = compare(first, second)
+  expect Set.of(comparison.downstream.map(each => each.divergence))
+    == expected.difference(Set.of(comparison.earliest))
 }
 
 test "the divergences are the unpaired events, and the first writes and updates to overtake" (
