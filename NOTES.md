@@ -1,7 +1,7 @@
 # Notes
 
 ## Open questions
-None.
+- Is it acceptable that one kind of old program needs an edit? You asked for both a readable `updates` and that programs build unchanged. But Stet makes a pattern name every field, even a private one, so `Event { label, reads, writes } = event` now needs `..` or `updates` at its end. Calls of `Event(…)` and reads of its fields are unaffected.
 
 ## Rules that must always hold
 1. Two logs are called equivalent exactly when swapping adjacent independent events can turn one into the other.

@@ -1,7 +1,7 @@
 # tracediff
 A Stet package that compares two event logs while ignoring the order of independent events, and points to the earliest differences that could matter.
 
-You say which resources each event reads and writes. Two events *conflict* if one writes a resource that the other reads or writes, and only the order of conflicting events matters.
+You say which resources each event reads, writes and updates. Two events *conflict* if one writes a resource that the other reads, writes or updates, or if one updates a resource that the other reads. Only the order of conflicting events matters.
 
 ## Using it
 Add this folder to your project with `stet add DIR traces/tracediff`.
@@ -25,7 +25,7 @@ reversed on file: "ann saves" (first[1], second[2]) and "bob loads" (first[2], s
   then extra: "bob crashes" (second[1]); writes bob
   then missing: "bob prints" (first[3]); writes bob
 ```
-Events correspond only if their labels, reads and writes are equal. So keep times and addresses out of them, and put in any value whose change you want to see. demo/main.stet is a longer example, which `stet run demo/main.stet` builds and runs.
+Events correspond only if their labels, reads, writes and updates are equal. So keep times and addresses out of them, and put in any value whose change you want to see. demo/main.stet is a longer example, which `stet run demo/main.stet` builds and runs.
 
 `compare(first, second)` returns a `Comparison`, which names events by their positions, from 0.
 
@@ -36,7 +36,7 @@ Events correspond only if their labels, reads and writes are equal. So keep time
 | `earliest` | The divergences to look at first. Each is `:missing(at)` from the second log, `:extra(at)` in it, or `:reversed(before, after)`. |
 | `downstream` | The other divergences, each with the index in `earliest` of its `cause`. |
 | `reordering` | The second log's positions, in an order that resembles the first. `reordering.map(at => second[at])` is that log, which suits an ordinary diff. |
-| `report(first, second)` | The divergences as text, with what each missing or extra event reads and writes. `describe(divergence, first, second)` gives one line of it. |
+| `report(first, second)` | The divergences as text, with what each missing or extra event reads, writes and updates. `describe(divergence, first, second)` gives one line of it. |
 
 A divergence is *downstream* of another if a chain of conflicts, in either log or both, leads to it from that one. It may be an effect of its cause, but needn't be. One is *earliest* if all that led up to it went the same way in both logs. Not every reversed pair is listed, since n events can have about n²/2. NOTES.md says which are, and has the other details.
 
@@ -48,16 +48,51 @@ The logs can't settle which repeats of an event correspond, so that's a guess, a
 
 To avoid that, put an id in the label that's the same in each run, such as the number of the job or the pass.
 
-`compare`'s time grows about in proportion to the logs. Two logs of a million events each took up to 7 seconds, when they raced throughout. `report` compares the resources of each reversal's events, so it's slower if many events each have hundreds. It took 4.5 seconds for 400,000 reversals of events with 630 resources each.
+`compare`'s time and memory grow about in proportion to the logs and the divergences listed. Two logs of a million events each took about 7 seconds, when they raced throughout. `report` compares the resources of each reversal's events, so it's slower if many events each have hundreds. It took 4.5 seconds for 400,000 reversals of events with 630 resources each.
+
+## Updates
+An *update* is a change that may swap places with any other update of the same resource, such as adding to a counter. It still matters which updates come before a read or a write. Here two workers add to a counter, under a lock that guards only that counter, so taking and releasing the lock are updates too. This is demo/counter.stet.
+
+```stet
+import tracediff { Event, compare }
+
+fn count_job(worker: Text) -> List<Event> {
+  [
+    Event("{worker} locks", writes: [worker], updates: ["mutex"]),
+    Event("{worker} adds one", writes: [worker], updates: ["done"]),
+    Event("{worker} unlocks", writes: [worker], updates: ["mutex"]),
+  ]
+}
+
+fn main() {
+  total = Event("total", reads: ["done"])
+  good = count_job("ann") + count_job("bob") + [total]
+  also_good = count_job("bob") + count_job("ann") + [total]
+  bad = count_job("bob") + [total] + count_job("ann")
+
+  Console.print(compare(good, also_good).report(good, also_good))
+  Console.print(compare(good, bad).report(good, bad))
+}
+```
+```text
+the logs are equivalent
+reversed on done: "ann adds one" (first[1], second[5]) and "total" (first[6], second[3])
+```
+**Calling something an update is your promise, which the package can't check.** If the order of two updates did matter, as with adding and doubling, that race won't be shown.
+
+An event may list a resource in several sets, and then conflicts wherever any of those uses would. So one that uses the counter's value, as in taking a ticket number, should both read and update it.
+
+**n updates and m reads can give n × m earliest divergences,** if they all cross and nothing else orders them, since every reversal with nothing different before it is listed. Each resource that two such events share adds a little time: 1,000 updates that crossed 1,000 reads, all of the same 1,000 resources, took 2 seconds. The number of other reversals listed is at most in proportion to the reads, writes and updates in the logs.
 
 ## What's proved
-For all logs, `compare` never runs forever, and whenever it returns:
+For all logs, with or without updates, `compare` never runs forever, and whenever it returns:
 - Two logs are called equivalent exactly when swapping adjacent independent events can turn one into the other.
 - The reordering has every event of the second log once, and never swaps two that conflict. If the logs are equivalent, it gives the first log exactly.
 - The reordering never has more events out of place than the second log.
-- Two events conflict exactly when one writes a resource that the other uses, so two reads never do.
+- Two events conflict exactly when one writes a resource that the other uses, or updates one that the other reads. So two reads never do, and nor do two updates.
 - The pairs join equal events one to one, and the repeats of an event in order. As many events as possible are paired, and every other one is reported.
 - Every divergence is real, and is reported once. A missing or extra event is unpaired, and its log has it more often than the other does. A reversal is of two of the pairs, whose events conflict and come in opposite orders.
+- Of any two events that are reversed, at least one is in a listed reversal.
 - Logs that aren't equivalent have an earliest divergence. Each `cause` is a position in `earliest`, and is the first there that its divergence is downstream of.
 - No root cause is hidden. Every difference with nothing different before it is in `earliest`, and every other one is downstream of one that's there. That includes the reversals that aren't listed.
 - Anything else in `earliest` is the only one there from a *knot*, which is a group of divergences that are all downstream of each other, and no divergence outside that knot leads to it.
@@ -69,13 +104,13 @@ The proofs take the differences to be those that `pairs` gives. When an event re
 ## What's only tested
 These are checked on examples, and on generated logs against slow, plain models:
 - Which repeats are paired when one log has more of them, including on a tie.
-- Exactly which reversals are listed.
+- Exactly which reversals are listed, and so how many.
 - The order in which the divergences are listed, and that it's a knot's first that stands for it.
 - Exactly which reordering is given, if the logs aren't equivalent, and that moving one event leaves at most one out of place.
 
 These are checked on examples and generated logs too:
 - Shuffling independent events changes nothing in the pairs and divergences but the positions.
 - In a loop that stops a pass or more early, one swap of conflicting neighbors is the only reversal. One skipped event gives none, if two more passes follow it.
-- A report has a line for each divergence, under its cause. That of a missing or extra event gives its label, reads and writes.
+- A report has a line for each divergence, under its cause. That of a missing or extra event gives its label, reads, writes and updates.
 
-The wording of those lines, and speed on long logs (test/large.stet), are tested on examples alone. Nothing proves that a call never panics. `compare` panics if the logs have more than 2^30 events or dependencies between them, and `report` and `describe` may if they're given other logs than the ones that were compared.
+The wording of those lines, and speed on long logs (test/large.stet), are tested on examples alone. Nothing proves that a call never panics. `compare` panics if the logs have more than 2^30 events or dependencies between them, where a run of reads or updates may count as one more event, and `report` and `describe` may if they're given other logs than the ones that were compared.
