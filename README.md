@@ -48,7 +48,7 @@ The logs can't settle which repeats of an event correspond, so that's a guess, a
 
 To avoid that, put an id in the label that's the same in each run, such as the number of the job or the pass.
 
-`compare`'s time and memory grow about in proportion to the logs and the divergences listed. Two logs of a million events each took about 7 seconds, when they raced throughout. `report` compares the resources of each reversal's events, so it's slower if many events each have hundreds. It took 4.5 seconds for 400,000 reversals of events with 630 resources each.
+`compare`'s time and memory grow about in proportion to the logs and the divergences listed. Two logs of a million events each took 6 to 9 seconds, when they raced throughout. `report` compares the resources of each reversal's events, so it's slower if many events each have hundreds. It took 4.5 seconds for 400,000 reversals of events with 630 resources each.
 
 ## Updates
 An *update* is a change that may swap places with any other update of the same resource, such as adding to a counter. It still matters which updates come before a read or a write. Here two workers add to a counter, under a lock that guards only that counter, so taking and releasing the lock are updates too. This is demo/counter.stet.
