@@ -4,7 +4,7 @@
 pub module
 
 import printf
-import ./src/causes { find_causes, merge, names_first_cause }
+import ./src/causes { Causes, find_causes, merge, names_first_cause }
 import ./src/closest { find_reordering }
 import ./src/dependencies { depths_grow, find_dependencies, find_depths }
 import ./src/divergences { find_divergences }
@@ -21,6 +21,7 @@ pub type Event = events.Event
 pub type Pair = pairing.Pair
 pub type Divergence = divergences.Divergence
 pub type Consequence = causes.Consequence
+pub type Limit = Int where it >= 0
 
 // Events are named by their positions in the logs that were compared, counting from 0.
 pub data Comparison {
@@ -36,12 +37,18 @@ pub data Comparison {
   // pair. `reordering.map(at => second[at])` is the reordered log. It never has more events out of
   // place than the second log, but needn't have the fewest possible.
   reordering: List<Size>,
+
+  // How many more downstream divergences would have been listed with no limit. The default lets a
+  // comparison that was saved without this field be read.
+  left_out: Size = 0,
 }
 
 // Whether swapping adjacent independent events can turn one log into the other.
 pub fn Comparison.is_equivalent(self) -> Bool { @earliest.is_empty() and @downstream.is_empty() }
 
-pub fn compare(first: [Event], second: [Event]) -> Comparison {
+// With a limit, downstream divergences are listed only until the two lists have that many in all.
+// The earliest are always listed, even if they exceed it, so that no root cause is hidden.
+pub fn compare(first: [Event], second: [Event], limit: Limit? = none) -> Comparison {
   spec logs = Logs { first, second, pairs: result.pairs }
   spec places = places_in_first(result.pairs, second.size)
 
@@ -150,11 +157,20 @@ pub fn compare(first: [Event], second: [Event]) -> Comparison {
   order = find_reordering(second_dependencies, paired, proof_only(compared))
   proof pairs_give_places(pairs, paired, first, second)
 
-  Comparison { pairs, earliest: split.earliest, downstream: split.downstream, reordering: order }
+  Causes { earliest, downstream } = take split
+  var comparison = Comparison { pairs, earliest, downstream, reordering: order }
+  if limit is some(most) { comparison.shorten(most) }
+  comparison
 }
 
-// Lists each earliest divergence on a line, with those downstream of it indented below. The logs
-// have to be the ones that were compared.
+fn Comparison.shorten(edit self, limit: Limit) {
+  kept = (limit - @earliest.size).clamp(0, @downstream.size)
+  @left_out = @downstream.size - kept
+  @downstream.truncate(kept)
+}
+
+// Lists each earliest divergence on a line, with those downstream of it indented below, and then
+// how many were left out, if any. The logs have to be the ones that were compared.
 pub fn Comparison.report(self, first: [Event], second: [Event]) -> Text {
   if @is_equivalent() { return "the logs are equivalent" }
 
@@ -163,6 +179,7 @@ pub fn Comparison.report(self, first: [Event], second: [Event]) -> Text {
     groups[each.cause].add("\n  then {describe(each.divergence, first, second)}")
   }
 
+  if @left_out > 0 { groups.push("and {@left_out} more") }
   groups.join("\n")
 }
 

@@ -1,0 +1,123 @@
+import bytes { Bytes }
+import codec
+import json { Json }
+import ../tracediff { Comparison, Event, Limit, compare }
+import ./samples { Edit, Sample, edited, log, sample_log }
+
+// The logs of README.md's first example.
+fn good_and_bad() -> (List<Event>, List<Event>) {
+  tick = Event("clock ticks", writes: ["clock"])
+  save = Event("ann saves", writes: ["ann", "file"])
+  load = Event("bob loads", reads: ["file"], writes: ["bob"])
+  (
+    [tick, save, load, Event("bob prints", writes: ["bob"])],
+    [load, Event("bob crashes", writes: ["bob"]), save, tick],
+  )
+}
+
+fn two_threads() -> List<Event> {
+  List.filled_by(3, nth => Event("a{nth + 1}", writes: ["A"]))
+    + List.filled_by(3, nth => Event("b{nth + 1}", writes: ["B"]))
+}
+
+test "a report ends with how many divergences were left out" {
+  (good, bad) = good_and_bad()
+  comparison = compare(good, bad, limit: 2)
+  expect comparison.left_out == 1
+  expect comparison.report(good, bad) == """
+    reversed on file: "ann saves" (first[1], second[2]) and "bob loads" (first[2], second[0])
+      then extra: "bob crashes" (second[1]); writes bob
+    and 1 more
+    """
+
+  expect comparison.pairs == compare(good, bad).pairs
+  expect comparison.reordering == compare(good, bad).reordering
+}
+
+test "a limit that isn't exceeded changes nothing" {
+  (good, bad) = good_and_bad()
+  limit = each(3, 1_000_000, Int.max_value())
+  comparison = compare(good, bad, limit)
+  expect comparison == compare(good, bad)
+  expect comparison.left_out == 0
+  expect comparison.report(good, bad) == """
+    reversed on file: "ann saves" (first[1], second[2]) and "bob loads" (first[2], second[0])
+      then extra: "bob crashes" (second[1]); writes bob
+      then missing: "bob prints" (first[3]); writes bob
+    """
+}
+
+test "downstream divergences are kept in their list's order, and not the report's" {
+  comparison = compare(two_threads(), [], limit: 4)
+  expect comparison.left_out == 2
+  expect comparison.report(two_threads(), []) == """
+    missing: "a1" (first[0]); writes A
+      then missing: "a2" (first[1]); writes A
+    missing: "b1" (first[3]); writes B
+      then missing: "b2" (first[4]); writes B
+    and 2 more
+    """
+}
+
+test "the earliest divergences are all kept, whether they fill the limit or exceed it" {
+  limit = each(2, 1, 0)
+  comparison = compare(two_threads(), [], limit)
+  expect not comparison.is_equivalent()
+  expect comparison.downstream.is_empty()
+  expect comparison.report(two_threads(), []) == """
+    missing: "a1" (first[0]); writes A
+    missing: "b1" (first[3]); writes B
+    and 4 more
+    """
+}
+
+test "equivalent logs have nothing to leave out" {
+  first = log("a1:A b1:B")
+  second = log("b1:B a1:A")
+  comparison = compare(first, second, limit: 0)
+  expect comparison.is_equivalent()
+  expect comparison.left_out == 0
+  expect comparison.report(first, second) == "the logs are equivalent"
+}
+
+test "any limit drops the last downstream divergences that don't fit, and counts them" (
+  samples: List<Sample>,
+  edits: List<Edit>,
+  choice: u8,
+) {
+  first = sample_log(samples)
+  second = edited(first, edits)
+  var expected = compare(first, second), dropped = 0
+  expect expected.left_out == 0
+
+  limit = Int(choice) % (expected.earliest.size + expected.downstream.size + 2)
+  while expected.earliest.size + expected.downstream.size > limit {
+    if expected.downstream.pop() is none { break }
+    dropped += 1
+  }
+
+  comparison = compare(first, second, limit)
+  ending = if dropped == 0 { "" } else { "\nand {dropped} more" }
+  expect comparison == Comparison { ..expected, left_out: dropped }
+  expect comparison.report(first, second) == expected.report(first, second) + ending
+}
+
+data Night is Json, Bytes { comparison: Comparison }
+
+test "a comparison that was saved before there were limits still opens" {
+  night = Night { comparison: compare(log("a:X b:X c:X"), log("a:X")) }
+  old_json = """
+    \{"comparison":\{"pairs":[\{"first":0,"second":0}],"earliest":[\{"missing":1}],
+    "downstream":[\{"divergence":\{"missing":2},"cause":0}],"reordering":[0]}}
+    """
+
+  old_hex = "81b2c2847c26137fe1a1fcbe4100a1028e1a594b00c1f3b40261c1f3b401a102257fc0900000"
+  expect json.try_decode<Night>(old_json) == night
+  expect bytes.try_decode<Night>(codec.from_hex(old_hex) else panic("it's hex")) == night
+}
+
+test "a saved comparison keeps how many were left out" {
+  night = Night { comparison: compare(two_threads(), [], limit: 4) }
+  expect json.try_decode<Night>(json.encode(night)) == night
+  expect bytes.try_decode<Night>(bytes.encode(night)) == night
+}
