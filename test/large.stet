@@ -104,6 +104,22 @@ fn check_updates(size: Size) {
   })
 }
 
+// This always has a million events, whatever size was asked for.
+fn check_limit() {
+  shape = "a run that stops at once, with a limit"
+  first = List.filled_by(1_000_000, nth => Event("e{nth + 1}", writes: ["t"]))
+  start = Clock.monotonic()
+  report = compare(first, first[..1], limit: 2).report(first, first[..1])
+  Console.print("{shape}: compared and reported in {Clock.monotonic() - start}")
+  expected = """
+    missing: "e2" (first[1]); writes t
+      then missing: "e3" (first[2]); writes t
+    and 999997 more
+    """
+
+  if report != expected { fail WrongAnswer { shape } }
+}
+
 fn main() {
   size = match Env.args() {
     [argument] => argument.to_int() else panic("the size has to be a number")
@@ -164,4 +180,5 @@ fn main() {
   })
 
   check_updates(size)
+  check_limit()
 }

@@ -1,7 +1,7 @@
 import bytes { Bytes }
 import codec
 import json { Json }
-import ../tracediff { Comparison, Event, Limit, compare }
+import ../tracediff { Comparison, Event, compare }
 import ./samples { Edit, Sample, edited, log, sample_log }
 
 // The logs of README.md's first example.
