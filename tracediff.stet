@@ -4,7 +4,7 @@
 pub module
 
 import printf
-import ./src/causes { Causes, find_causes, merge, names_first_cause }
+import ./src/causes { find_causes, merge, names_first_cause }
 import ./src/closest { find_reordering }
 import ./src/dependencies { depths_grow, find_dependencies, find_depths }
 import ./src/divergences { find_divergences }
@@ -65,20 +65,25 @@ pub fn compare(first: [Event], second: [Event], limit: Limit? = none) -> Compari
     }
   }
 
-  // Every event that's left over is reported, and only real differences are.
-  claim every at in 0..first.size {
+  // Nothing is left out unless a limit is reached, and only the earliest can exceed it.
+  claim result.left_out == 0 or (limit is some(most) and result.divergences().size >= most)
+  claim if limit is some(most) { result.divergences().size <= max(most, result.earliest.size) }
+
+  // Every event that's left over is reported, unless some are left out. Only real differences are.
+  claim result.left_out > 0 or every at in 0..first.size {
     (any pair in result.pairs { pair.first == at }) or result.divergences().has(:missing(at))
   }
 
-  claim every at in 0..second.size {
+  claim result.left_out > 0 or every at in 0..second.size {
     (any pair in result.pairs { pair.second == at }) or result.divergences().has(:extra(at))
   }
 
   claim every each in result.divergences() { logs.is_difference(each) }
   claim every each in result.divergences() { result.divergences().count_of(each) == 1 }
 
-  // Of any two events that are reversed, at least one is in a listed reversal.
-  claim every each: Divergence {
+  // Of any two events that are reversed, at least one is in a listed reversal, unless some are left
+  // out.
+  claim result.left_out > 0 or every each: Divergence {
     if logs.is_difference(each) and each is :reversed(_, _) {
       any listed in result.divergences() { share_an_event(each, listed) }
     }
@@ -151,22 +156,58 @@ pub fn compare(first: [Event], second: [Event], limit: Limit? = none) -> Compari
     (any pair in pairs { pair.second == at }) or found.has(:extra(at))
   }
 
-  split = find_causes(found, merged, proof_only(compared))
+  prove every each: Divergence {
+    if compared.is_difference(each) and each is :reversed(_, _) {
+      any listed in found { share_an_event(each, listed) }
+    }
+  }
+
+  var split = find_causes(found, merged, proof_only(compared))
   proof compared.is_summed_up_by_causes(found, split.earliest)
 
   order = find_reordering(second_dependencies, paired, proof_only(compared))
   proof pairs_give_places(pairs, paired, first, second)
 
-  Causes { earliest, downstream } = take split
-  var comparison = Comparison { pairs, earliest, downstream, reordering: order }
-  if limit is some(most) { comparison.shorten(most) }
-  comparison
+  spec all = split.earliest + split.downstream.map(each => each.divergence)
+  prove every each in all { all.count_of(each) == 1 }
+  prove every each in all { found.has(each) }
+  prove every each in found { all.has(each) }
+  left_out = apply_limit(edit split.downstream, split.earliest.size, limit)
+  spec kept = split.earliest + split.downstream.map(each => each.divergence)
+  prove kept.size + left_out == all.size
+  prove kept == all[..kept.size]
+  prove all == kept + all[kept.size..]
+  prove every each in kept { kept.count_of(each) == 1 }
+  prove every each in kept { found.has(each) }
+  prove left_out > 0 or kept == all
+  prove left_out > 0 or every each in found { kept.has(each) }
+
+  Comparison {
+    pairs,
+    earliest: split.earliest,
+    downstream: split.downstream,
+    reordering: order,
+    left_out,
+  }
 }
 
-fn Comparison.shorten(edit self, limit: Limit) {
-  kept = (limit - @earliest.size).clamp(0, @downstream.size)
-  @left_out = @downstream.size - kept
-  @downstream.truncate(kept)
+// Drops those that the limit has no room for after the earliest, and returns how many there were.
+fn apply_limit(edit downstream: List<Consequence>, earliest_count: Size, limit: Limit?) -> Size {
+  most = limit else return 0
+  before = downstream.size
+  downstream.truncate(max(most - earliest_count, 0))
+  before - downstream.size
+}
+
+// A limit only drops the last of the downstream divergences, and each of those is counted.
+pub proof fn limit_only_shortens(first: [Event], second: [Event], limit: Limit) {
+  claim if compare(first, second) returns full and compare(first, second, limit) returns limited {
+    limited.pairs == full.pairs
+      and limited.reordering == full.reordering
+      and limited.earliest == full.earliest
+      and limited.divergences().size + limited.left_out == full.divergences().size
+      and limited.downstream == full.downstream[..limited.downstream.size]
+  }
 }
 
 // Lists each earliest divergence on a line, with those downstream of it indented below, and then
