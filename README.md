@@ -35,6 +35,7 @@ Events correspond only if their labels, reads, writes and updates are equal. So 
 | `pairs` | Where each event that both logs have is in each. |
 | `earliest` | The divergences to look at first. Each is `:missing(at)` from the second log, `:extra(at)` in it, or `:reversed(before, after)`. |
 | `downstream` | The other divergences, each with the index in `earliest` of its `cause`. |
+| `left_out` | How many more divergences would have been listed with no limit (see below). |
 | `reordering` | The second log's positions, in an order that resembles the first. `reordering.map(at => second[at])` is that log, which suits an ordinary diff. |
 | `report(first, second)` | The divergences as text, with what each missing or extra event reads, writes and updates. `describe(divergence, first, second)` gives one line of it. |
 
@@ -49,6 +50,21 @@ The logs can't settle which repeats of an event correspond, so that's a guess, a
 To avoid that, put an id in the label that's the same in each run, such as the number of the job or the pass.
 
 `compare`'s time and memory grow about in proportion to the logs and the divergences listed. Two logs of a million events each took 6 to 9 seconds, when they raced throughout. `report` compares the resources of each reversal's events, so it's slower if many events each have hundreds. It took 4.5 seconds for 400,000 reversals of events with 630 resources each.
+
+## Limiting how many are listed
+To get just a screenful, give a `limit`, which is a whole number from 0 up. With the logs above:
+
+```stet
+Console.print(compare(good, bad, limit: 2).report(good, bad))
+```
+```text
+reversed on file: "ann saves" (first[1], second[2]) and "bob loads" (first[2], second[0])
+  then extra: "bob crashes" (second[1]); writes bob
+and 1 more
+```
+The comparison lists the earliest divergences, and then the downstream ones in their usual order, until it has that many in all. `left_out` counts the rest, and if there are any, the report's last line says how many. A limit doesn't change `pairs`, `reordering` or `is_equivalent()`, and doesn't make comparing faster.
+
+**The earliest divergences are all listed, even if there are more of them than the limit,** so that no root cause is hidden. None is then listed as downstream, so a limit of 0 gives just the earliest. A report can therefore still be long: if a run lacks 500,000 events that are independent of all others, each is listed.
 
 ## Updates
 An *update* is a change that may swap places with any other update of the same resource, such as adding to a counter. It still matters which updates come before a read or a write. Here two workers add to a counter, under a lock that guards only that counter, so taking and releasing the lock are updates too. This is demo/counter.stet.
@@ -85,19 +101,21 @@ An event may list a resource in several sets, and then conflicts wherever any of
 **n updates and m reads can give n × m earliest divergences,** if they all cross and nothing else orders them, since every reversal with nothing different before it is listed. Each resource that two such events share adds a little time: 1,000 updates that crossed 1,000 reads, all of the same 1,000 resources, took 2 seconds. The number of other reversals listed is at most in proportion to the reads, writes and updates in the logs.
 
 ## What's proved
-For all logs, with or without updates, `compare` never runs forever, and whenever it returns:
+For all logs, with or without updates or a limit, `compare` never runs forever, and whenever it returns:
 - Two logs are called equivalent exactly when swapping adjacent independent events can turn one into the other.
 - The reordering has every event of the second log once, and never swaps two that conflict. If the logs are equivalent, it gives the first log exactly.
 - The reordering never has more events out of place than the second log.
 - Two events conflict exactly when one writes a resource that the other uses, or updates one that the other reads. So two reads never do, and nor do two updates.
-- The pairs join equal events one to one, and the repeats of an event in order. As many events as possible are paired, and every other one is reported.
+- The pairs join equal events one to one, and the repeats of an event in order. As many events as possible are paired, and every other one is reported, unless a limit leaves some divergences out.
 - Every divergence is real, and is reported once. A missing or extra event is unpaired, and its log has it more often than the other does. A reversal is of two of the pairs, whose events conflict and come in opposite orders.
-- Of any two events that are reversed, at least one is in a listed reversal.
+- Of any two events that are reversed, at least one is in a listed reversal, unless a limit leaves some divergences out.
 - Logs that aren't equivalent have an earliest divergence. Each `cause` is a position in `earliest`, and is the first there that its divergence is downstream of.
 - No root cause is hidden. Every difference with nothing different before it is in `earliest`, and every other one is downstream of one that's there. That includes the reversals that aren't listed.
 - Anything else in `earliest` is the only one there from a *knot*, which is a group of divergences that are all downstream of each other, and no divergence outside that knot leads to it.
+- Nothing is left out unless a limit is reached. No more are listed than the limit, or than the earliest if those are more.
+- Under a limit, `pairs`, `reordering` and `earliest` are the same as with none, and `downstream` is the start of the same list, with the same causes. The number listed and `left_out` add up to the number listed with no limit.
 
-The claims are on `compare` in tracediff.stet and on `conflicts_with` in src/events.stet, and src/swaps.stet, src/influence.stet and src/resemblance.stet define their terms. They assume the claims of Stet's own std and graph packages.
+The claims are on `compare` and `limit_only_shortens` in tracediff.stet and on `conflicts_with` in src/events.stet, and src/swaps.stet, src/influence.stet and src/resemblance.stet define their terms. They assume the claims of Stet's own std and graph packages.
 
 The proofs take the differences to be those that `pairs` gives. When an event repeats, other pairs would give other differences, perhaps far fewer. So *real* doesn't mean that it's what happened in your program. The cases that are known to mislead are above.
 
@@ -111,6 +129,6 @@ These are checked on examples, and on generated logs against slow, plain models:
 These are checked on examples and generated logs too:
 - Shuffling independent events changes nothing in the pairs and divergences but the positions.
 - In a loop that stops a pass or more early, one swap of conflicting neighbors is the only reversal. One skipped event gives none, if two more passes follow it.
-- A report has a line for each divergence, under its cause. That of a missing or extra event gives its label, reads, writes and updates.
+- A report has a line for each listed divergence, under its cause, and a last one if any were left out. That of a missing or extra event gives its label, reads, writes and updates.
 
-The wording of those lines, and speed on long logs (test/large.stet), are tested on examples alone. Nothing proves that a call never panics. `compare` panics if the logs have more than 2^30 events or dependencies between them, where a run of reads or updates may count as one more event, and `report` and `describe` may if they're given other logs than the ones that were compared.
+The wording of those lines, speed on long logs (test/large.stet), and that a comparison saved as JSON or bytes without `left_out` still opens, are tested on examples alone. Nothing proves that a call never panics. `compare` panics if a limit is negative, or if the logs have more than 2^30 events or dependencies between them, where a run of reads or updates may count as one more event, and `report` and `describe` may if they're given other logs than the ones that were compared.
