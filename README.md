@@ -43,9 +43,12 @@ A divergence is *downstream* of another if a chain of conflicts, in either log o
 
 The number of events *out of place* in an order is the fewest paired events that must be struck from it to leave the other paired ones in the first log's order. The reordering never has more than the second log itself. It has at most one if moving one event of the first log, which has no repeats, gives a log that's equivalent to the second. Beyond that it needn't have the fewest possible. If some events ran early and others late, the paired ones may just keep the second log's order.
 
-The logs can't settle which repeats of an event correspond, so that's a guess, and it needn't give the shortest explanation. A wrong one shows a skipped event as a long run of reversals, or a race as a skipped event. In a thread that runs `lock work unlock` 1,000 times, two changes are known to give about 2,000 reversals, with one of them as the root cause:
+The logs can't settle which repeats of an event correspond, so that's a guess, and it needn't give the shortest explanation. A wrong one shows a skipped event as a long run of reversals, or a race as a skipped event. For example, in a thread that runs `lock work unlock` 1,000 times, each of these gives over 1,000 reversals, with one of them as the root cause:
 - The second run skips a `work` and its `unlock`, and stops a pass early.
 - It skips an early `lock`, and has one more at its end.
+- It skips a `lock`, a `work` and an `unlock`, hundreds of passes apart.
+
+A worker that skips one whole job can give as many. And if a thread reads too late and then dies while the others go on, that race can be shown as a skipped read.
 
 To avoid that, put an id in the label that's the same in each run, such as the number of the job or the pass.
 
@@ -101,23 +104,35 @@ An event may list a resource in several sets, and then conflicts wherever any of
 **n updates and m reads can give n × m earliest divergences,** if they all cross and nothing else orders them, since every reversal with nothing different before it is listed. Each resource that two such events share adds a little time: 1,000 updates that crossed 1,000 reads, all of the same 1,000 resources, took 2 seconds. The number of other reversals listed is at most in proportion to the reads, writes and updates in the logs.
 
 ## What's proved
-For all logs, with or without updates or a limit, `compare` never runs forever, and whenever it returns:
+For all logs, with or without updates or a limit, `compare` never runs forever, and these hold whenever it returns.
+
+Conflicts and order:
+- Two events conflict exactly when one writes a resource that the other uses, or updates one that the other reads. So two reads never do, and nor do two updates.
 - Two logs are called equivalent exactly when swapping adjacent independent events can turn one into the other.
 - The reordering has every event of the second log once, and never swaps two that conflict. If the logs are equivalent, it gives the first log exactly.
 - The reordering never has more events out of place than the second log.
-- Two events conflict exactly when one writes a resource that the other uses, or updates one that the other reads. So two reads never do, and nor do two updates.
-- The pairs join equal events one to one, and the repeats of an event in order. As many events as possible are paired, and every other one is reported, unless a limit leaves some divergences out.
-- Every divergence is real, and is reported once. A missing or extra event is unpaired, and its log has it more often than the other does. A reversal is of two of the pairs, whose events conflict and come in opposite orders.
-- Of any two events that are reversed, at least one is in a listed reversal, unless a limit leaves some divergences out.
-- Logs that aren't equivalent have an earliest divergence. Each `cause` is a position in `earliest`, and is the first there that its divergence is downstream of.
-- No root cause is hidden. Every difference with nothing different before it is in `earliest`, and every other one is downstream of one that's there. That includes the reversals that aren't listed.
-- Anything else in `earliest` is the only one there from a *knot*, which is a group of divergences that are all downstream of each other, and no divergence outside that knot leads to it.
-- Nothing is left out unless a limit is reached. No more are listed than the limit, or than the earliest if those are more.
-- Under a limit, `pairs`, `reordering` and `earliest` are the same as with none, and `downstream` is the start of the same list, with the same causes. The number listed and `left_out` add up to the number listed with no limit.
+
+Pairs and divergences:
+- The pairs join equal events one to one, and the repeats of an event in order. As many events as possible are paired.
+- Every listed divergence is real, and none is listed twice. A missing or extra event is unpaired, and its log has it more often than the other does. A reversal is of two paired events that conflict and come in opposite orders.
+- If `left_out` is 0, every unpaired event is listed, and of any two events that are reversed, at least one is in a listed reversal.
+
+Causes:
+- Logs that aren't equivalent have an earliest divergence.
+- No root cause is hidden. A divergence is in `earliest` if all that led up to it went the same way in both logs. Every other one, listed or not, is downstream of one in `earliest`.
+- Anything else in `earliest` stands for a *knot*, which is a group of divergences that are all downstream of each other. It's the only one there from its knot, and it isn't downstream of any divergence outside the knot.
+- Each `cause` points to the first one in `earliest` that its divergence is downstream of.
+
+Limits:
+- A limit only cuts the end off `downstream`. It changes no `cause`, nor `pairs`, `reordering` or `earliest`.
+- Nothing is left out unless the limit is reached. The limit is exceeded only if `earliest` alone exceeds it, and then nothing else is listed.
+- The number listed and `left_out` add up to the number listed with no limit.
+
+**It isn't proved that the right repeats of an event are paired.** *Real*, *reversed*, *root cause* and *out of place* all go by `pairs`. After a wrong guess, a race that happened may not be shown, and one that didn't may be called the root cause. [Using it](#using-it) has examples, and the way to avoid them.
+
+The proofs cover the `Comparison`. The text of its report is only tested.
 
 The claims are on `compare` and `limit_only_shortens` in tracediff.stet and on `conflicts_with` in src/events.stet, and src/swaps.stet, src/influence.stet and src/resemblance.stet define their terms. They assume the claims of Stet's own std and graph packages.
-
-The proofs take the differences to be those that `pairs` gives. When an event repeats, other pairs would give other differences, perhaps far fewer. So *real* doesn't mean that it's what happened in your program. The cases that are known to mislead are above.
 
 ## What's only tested
 These are checked on examples, and on generated logs against slow, plain models:
@@ -128,7 +143,7 @@ These are checked on examples, and on generated logs against slow, plain models:
 
 These are checked on examples and generated logs too:
 - Shuffling independent events changes nothing in the pairs and divergences but the positions.
-- In a loop that stops a pass or more early, one swap of conflicting neighbors is the only reversal. One skipped event gives none, if two more passes follow it.
+- If a whole log is one loop, with the same order in each pass, and it stops a pass or more early, one swap of conflicting neighbors is the only reversal. One skipped event gives none, if two more passes follow it.
 - A report has a line for each listed divergence, under its cause, and a last one if any were left out. That of a missing or extra event gives its label, reads, writes and updates.
 
-The wording of those lines, speed on long logs (test/large.stet), and that a comparison saved as JSON or bytes without `left_out` still opens, are tested on examples alone. Nothing proves that a call never panics. `compare` panics if a limit is negative, or if the logs have more than 2^30 events or dependencies between them, where a run of reads or updates may count as one more event, and `report` and `describe` may if they're given other logs than the ones that were compared.
+The wording of those lines, speed on long logs (test/large.stet), and that a comparison saved as JSON or bytes without `left_out` still opens, are tested on examples alone. Nothing proves that a call never panics. `compare` panics if a limit is negative, or if the logs have more than 2^30 events or dependencies between them, where a run of reads or updates may count as one more event. Give `report` and `describe` the logs that were compared, in the same order, or they may panic or name the wrong events.
