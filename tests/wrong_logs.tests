@@ -57,3 +57,66 @@ test "a single divergence is described from whichever logs are given" {
   comparison = compare(log("prints"), log("crashes"))
   expect describe(comparison.earliest[0], [], log("other")) == `extra: "other" (second[0])`
 }
+
+// Two logs, spelled in one list of marks. Changing one mark gives logs that are as alike as they
+// can be, such as the same letters cut into other names, sets, events or logs.
+type Mark = a | b | read_name | write_name | update_name | next_event | second_log
+type Marks = List<Mark> where it.size <= 16
+
+fn spelled_logs(marks: [Mark]) -> (List<Event>, List<Event>) {
+  middle = marks.find(:second_log) else marks.size
+  (spelled_log(marks[..middle]), spelled_log(marks[middle..]))
+}
+
+fn spelled_log(marks: [Mark]) -> List<Event> {
+  // The label, reads, writes and updates of each event.
+  var events = List<[List<Text>; 4]>(), part = 0
+  for mark in marks {
+    if mark == :second_log { continue }
+    if events.is_empty() or mark == :next_event {
+      events.push([[""], [], [], []])
+      part = 0
+    }
+
+    edit parts = events[events.size - 1]
+    if [Mark.read_name, :write_name, :update_name].find(mark) is some(nth) {
+      part = nth + 1
+      parts[part].push("")
+    } else if mark is :a | :b {
+      parts[part][parts[part].size - 1].add(mark.name)
+    }
+  }
+
+  events.map(parts => Event(parts[0][0], parts[1], parts[2], parts[3]))
+}
+
+// Returns every way to add a mark, drop one, change one or swap two neighbors.
+fn neighbors(marks: [Mark]) -> List<List<Mark>> {
+  var all = List<List<Mark>>()
+  for at in 0..=marks.size {
+    for mark in Mark.all { all.push(marks[..at] + [mark] + marks[at..]) }
+    if at == marks.size { break }
+    all.push(marks[..at] + marks[at + 1..])
+    for mark in Mark.all { all.push(marks[..at] + [mark] + marks[at + 1..]) }
+    if at > 0 {
+      all.push(marks[..at - 1] + [marks[at], marks[at - 1]] + marks[at + 1..])
+    }
+  }
+
+  all
+}
+
+test "a report refuses exactly the logs that aren't equal to those compared" (
+  marks: Marks,
+  storage: Storage,
+  limit: u8?,
+) {
+  (first, second) = spelled_logs(marks)
+  comparison = compare(first, second, limit.map(most => Int(most)))
+  report = comparison.report(first, second)
+  opened = reopened(comparison, storage)
+  for given in neighbors(marks).map(spelled_logs) + [(first, second), (second, first)] {
+    expect outcome(opened, given.0, given.1)
+      == if given == (first, second) { report } else { refusal }
+  }
+}
