@@ -14,6 +14,7 @@
 8. Two updates of the same resource never count as a conflict, and an update always conflicts with another event's read or write of it.
 9. Each divergence that's listed under a limit is also listed with no limit, in the same list, in the same order and with the same cause.
 10. The number listed and the number left out add up to the number listed with no limit.
+11. A report never refuses the logs that were compared, and refuses any others, but for a remote chance and comparisons that were saved without a fingerprint.
 
 Each of these holds for logs with updates too, and under any limit.
 

@@ -36,8 +36,11 @@ Events correspond only if their labels, reads, writes and updates are equal. So 
 | `earliest` | The divergences to look at first. Each is `:missing(at)` from the second log, `:extra(at)` in it, or `:reversed(before, after)`. |
 | `downstream` | The other divergences, each with the index in `earliest` of its `cause`. |
 | `left_out` | How many more divergences would have been listed with no limit (see below). |
+| `fingerprint` | A hash of the two logs, by which `report` knows them. |
 | `reordering` | The second log's positions, in an order that resembles the first. `reordering.map(at => second[at])` is that log, which suits an ordinary diff. |
 | `report(first, second)` | The divergences as text, with what each missing or extra event reads, writes and updates. `describe(divergence, first, second)` gives one line of it. |
+
+**`report` refuses logs that aren't equal, event for event and in order, to the two that were compared.** It panics with `these aren't the logs that were compared`, even if no difference was found, and even in another run that opens a saved comparison. It goes by a 64-bit hash (XXH64), so there's a remote chance, about 1 in 2^64, that it misses wrong logs, and it's no defense against logs that are made to fool it. A comparison that was saved without a `fingerprint` isn't checked, and nor is `describe`. Given the wrong logs, those may panic or name the wrong events.
 
 A divergence is *downstream* of another if a chain of conflicts, in either log or both, leads to it from that one. It may be an effect of its cause, but needn't be. One is *earliest* if all that led up to it went the same way in both logs. Not every reversed pair is listed, since n events can have about n²/2. NOTES.md says which are, and has the other details.
 
@@ -145,5 +148,6 @@ These are checked on examples and generated logs too:
 - Shuffling independent events changes nothing in the pairs and divergences but the positions.
 - If a whole log is one loop, with the same order in each pass, and it stops a pass or more early, one swap of conflicting neighbors is the only reversal. One skipped event gives none, if two more passes follow it.
 - A report has a line for each listed divergence, under its cause, and a last one if any were left out. That of a missing or extra event gives its label, reads, writes and updates.
+- A report accepts the logs that were compared and refuses others, also after the comparison is saved as JSON or bytes and opened again.
 
-The wording of those lines, speed on long logs (test/large.stet), and that a comparison saved as JSON or bytes without `left_out` still opens, are tested on examples alone. Nothing proves that a call never panics. `compare` panics if a limit is negative, or if the logs have more than 2^30 events or dependencies between them, where a run of reads or updates may count as one more event. Give `report` and `describe` the logs that were compared, in the same order, or they may panic or name the wrong events.
+The wording of those lines, speed on long logs (test/large.stet), and that a comparison saved by an earlier version still opens, are tested on examples alone. Nothing proves that a call never panics. `compare` panics if a limit is negative, or if the logs have more than 2^30 events or dependencies between them, where a run of reads or updates may count as one more event.

@@ -9,6 +9,7 @@ import ./src/closest { find_reordering }
 import ./src/dependencies { depths_grow, find_dependencies, find_depths }
 import ./src/divergences { find_divergences }
 import ./src/events
+import ./src/fingerprint { fingerprint_of }
 import ./src/frontier { add_earliest_crossings }
 import ./src/influence { Logs, nothing_is_hidden }
 import ./src/pairing { pair_events }
@@ -41,6 +42,10 @@ pub data Comparison {
   // How many more downstream divergences would have been listed with no limit. The default lets a
   // comparison that was saved without this field be read.
   left_out: Size = 0,
+
+  // A hash of the two logs, by which `report` knows them. It's none in a comparison that was saved
+  // without one.
+  fingerprint: Text? = none,
 }
 
 // Whether swapping adjacent independent events can turn one log into the other.
@@ -183,6 +188,7 @@ pub fn compare(first: [Event], second: [Event], limit: Limit? = none) -> Compari
     downstream: split.downstream,
     reordering: order,
     left_out,
+    fingerprint: fingerprint_of(first, second),
   }
 }
 
@@ -206,8 +212,12 @@ pub proof fn limit_only_shortens(first: [Event], second: [Event], limit: Limit) 
 }
 
 // Lists each earliest divergence on a line, with those downstream of it indented below, and then
-// how many were left out, if any. The logs have to be the ones that were compared.
+// how many were left out, if any. It panics unless the logs equal the ones that were compared.
 pub fn Comparison.report(self, first: [Event], second: [Event]) -> Text {
+  if @fingerprint is some(compared) and compared != fingerprint_of(first, second) {
+    panic("these aren't the logs that were compared")
+  }
+
   if @is_equivalent() { return "the logs are equivalent" }
 
   var groups = @earliest.map(divergence => describe(divergence, first, second))
@@ -220,7 +230,7 @@ pub fn Comparison.report(self, first: [Event], second: [Event]) -> Text {
 }
 
 // Describes a divergence in one line, even if a label holds line breaks or terminal escapes. The
-// logs have to be the ones that were compared.
+// logs have to be the ones that were compared, which isn't checked.
 pub fn describe(divergence: Divergence, first: [Event], second: [Event]) -> Text {
   printf.replace_control_chars(match divergence {
     :missing(at) => "missing: \"{first[at].label}\" (first[{at}]){list_resources(first[at])}"

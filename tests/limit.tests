@@ -105,7 +105,8 @@ test "any limit drops the last downstream divergences that don't fit, and counts
 data Night is Json, Bytes { comparison: Comparison }
 
 test "a comparison that was saved before there were limits still opens" {
-  night = Night { comparison: compare(log("a:X b:X c:X"), log("a:X")) }
+  comparison = compare(log("a:X b:X c:X"), log("a:X"))
+  night = Night { comparison: Comparison { ..comparison, fingerprint: none } }
   old_json = """
     \{"comparison":\{"pairs":[\{"first":0,"second":0}],"earliest":[\{"missing":1}],
     "downstream":[\{"divergence":\{"missing":2},"cause":0}],"reordering":[0]}}

@@ -1,11 +1,12 @@
 // A report is only given for the logs that were compared.
 
 import bytes { Bytes }
+import codec
 import json { Json }
 import runtime
 import sim
 import tasks
-import ../tracediff { Comparison, Event, compare, describe }
+import ../tracediff { Comparison, Consequence, Divergence, Event, Pair, compare, describe }
 import ./samples { log }
 
 const refusal = "stopped: these aren't the logs that were compared"
@@ -51,6 +52,46 @@ test "a report refuses other logs even if the comparison found no difference" {
   comparison = compare(both, both)
   expect outcome(comparison, both, both) == "the logs are equivalent"
   expect outcome(comparison, both, log(each("tap:+n hit:+n", "hit:+n tap:+n crashes"))) == refusal
+}
+
+test "a comparison that was saved without a fingerprint opens, and reports on any logs" {
+  old_json = """
+    \{"comparison":\{"pairs":[],"earliest":[\{"extra":0},\{"missing":0}],"downstream":[],
+    "reordering":[0],"left_out":0}}
+    """
+
+  old_hex = "81b2c28555177c26137fe1a1fcbe0041006062c179b500c1f3b40060"
+  old_bytes = codec.from_hex(old_hex) else panic("it's hex")
+  saved = try each(json.try_decode<Saved>(old_json), bytes.try_decode<Saved>(old_bytes))
+  expect saved.comparison.report(log("prints"), log("crashes")) == prints_and_crashes
+  expect saved.comparison.report(log("prints"), log("other")) == """
+    extra: "other" (second[0])
+    missing: "prints" (first[0])
+    """
+}
+
+// If this fails, comparisons that users have saved will refuse their own logs.
+test "a fingerprint is the same in every run and every release" {
+  expect compare(log("a:xyZ+n b"), log("c:Y")).fingerprint == "8e23a300cccc532d"
+}
+
+// What a comparison held before it knew its logs.
+data Bare {
+  pairs: List<Pair>,
+  earliest: List<Divergence>,
+  downstream: List<Consequence>,
+  reordering: List<Size>,
+  left_out: Size,
+}
+
+data SavedBare is Json, Bytes { comparison: Bare }
+
+test "knowing its logs adds under 100 bytes to a saved comparison" (marks: Marks, limit: u8?) {
+  (first, second) = spelled_logs(marks)
+  saved = Saved { comparison: compare(first, second, limit.map(most => Int(most))) }
+  bare = json.decode<SavedBare>(json.encode(saved))
+  expect json.encode(saved).size < json.encode(bare).size + 100
+  expect bytes.encode(saved).size < bytes.encode(bare).size + 100
 }
 
 test "a single divergence is described from whichever logs are given" {
