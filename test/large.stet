@@ -104,20 +104,40 @@ fn check_updates(size: Size) {
   })
 }
 
-// This always has a million events, whatever size was asked for.
-fn check_limit() {
-  shape = "a run that stops at once, with a limit"
-  first = List.filled_by(1_000_000, nth => Event("e{nth + 1}", writes: ["t"]))
+fn check_report(shape: Str, first: [Event], second: [Event], limit: Size, expected: Str) {
   start = Clock.monotonic()
-  report = compare(first, first[..1], limit: 2).report(first, first[..1])
+  report = compare(first, second, limit).report(first, second)
   Console.print("{shape}: compared and reported in {Clock.monotonic() - start}")
-  expected = """
+  if report != expected { fail WrongAnswer { shape } }
+}
+
+// These always have a million events or divergences, whatever size was asked for.
+fn check_limits() {
+  chain = List.filled_by(1_000_000, nth => Event("e{nth + 1}", writes: ["t"]))
+  check_report("a run that stops at once, with a limit", chain, chain[..1], 2, """
     missing: "e2" (first[1]); writes t
       then missing: "e3" (first[2]); writes t
     and 999997 more
-    """
+    """)
 
-  if report != expected { fail WrongAnswer { shape } }
+  hits = List.filled(1_000_000, Event("hit", updates: ["n"]))
+  check_report(
+    "hits that stop halfway, with a limit",
+    hits,
+    hits[..500_000],
+    20,
+    `missing: "hit" (first[500000]); updates n; and 499999 more like it`,
+  )
+
+  peeks = List.filled(1000, Event("peek", reads: ["n"]))
+  check_report(
+    "hits that cross peeks, with a limit",
+    hits[..1000] + peeks,
+    peeks + hits[..1000],
+    20,
+    `reversed on n: "hit" (first[0], second[1000]) and "peek" (first[1000], second[0])`
+      + "; and 999999 more like it",
+  )
 }
 
 fn main() {
@@ -180,5 +200,5 @@ fn main() {
   })
 
   check_updates(size)
-  check_limit()
+  check_limits()
 }
