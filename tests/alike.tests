@@ -1,7 +1,7 @@
 // When the earliest divergences alone exceed the limit, those that are alike share a line.
 
-import ../tracediff { compare }
-import ./samples { log }
+import ../tracediff { Divergence, Event, compare, describe }
+import ./samples { Edit, edited, jumbled_updates, log }
 
 fn report(first: Str, second: Str, limit: Size?) -> Text {
   compare(log(first), log(second), limit).report(log(first), log(second))
@@ -42,4 +42,45 @@ test "events aren't alike just because their labels are equal, or are shown the 
     missing: "a" (first[0]); updates m
     missing: "a" (first[1]); updates n
     """
+}
+
+fn are_alike(one: Divergence, other: Divergence, first: [Event], second: [Event]) -> Bool {
+  match (one, other) {
+    (:missing(a), :missing(b)) => first[a] == first[b]
+    (:extra(a), :extra(b)) => second[a] == second[b]
+    (:reversed(a, b), :reversed(c, d)) => {
+      first[a.first] == first[c.first] and first[b.first] == first[d.first]
+    }
+    else => false
+  }
+}
+
+type Copies = Int where 1 <= it <= 3
+
+// Updates and reads give many earliest divergences, and several events here share a label.
+test "when the earliest exceed the limit, each has a line or is counted in the first alike one's" (
+  steps: List<(u8, u8, u8)>,
+  first_edits: List<Edit>,
+  second_edits: List<Edit>,
+  copies: (Copies, Copies),
+  choice: u8,
+) {
+  (one, other) = jumbled_updates(steps)
+  first = edited(one, first_edits).flat_map(event => List.filled(copies.0, event))
+  second = edited(other, second_edits).flat_map(event => List.filled(copies.1, event))
+  full = compare(first, second)
+  if full.is_equivalent() { return }
+
+  var expected = List<Text>()
+  for divergence in full.earliest {
+    alike = full.earliest.filter(each => are_alike(each, divergence, first, second))
+    if alike[0] != divergence { continue }
+    ending = if alike.size == 1 { "" } else { "; and {alike.size - 1} more like it" }
+    expected.push(describe(divergence, first, second) + ending)
+  }
+
+  if not full.downstream.is_empty() { expected.push("and {full.downstream.size} more") }
+  comparison = compare(first, second, limit: Int(choice) % full.earliest.size)
+  expect comparison.earliest == full.earliest
+  expect comparison.report(first, second) == expected.join("\n")
 }
