@@ -1,8 +1,5 @@
 # Notes
 
-## Open questions
-- May a limit leave out a root cause? You asked for at most that many divergences, but rule 5 says that no root cause is hidden, and the ticket doesn't lift it. They clash only when there are more earliest divergences than the limit, as in none of the ticket's cases. There the rule is kept, so the limit is exceeded: `a1 a2 a3 b1 b2 b3` against an empty log, with a limit of 0 or 1, lists `a1` and `b1`, and then `and 4 more`. The cost is that a run that lacks 500,000 independent events still has a report of 500,000 lines. If you'd rather have a strict limit, rule 5 has to apply only when nothing is left out.
-
 ## Rules that must always hold
 1. Two logs are called equivalent exactly when swapping adjacent independent events can turn one into the other.
 2. The reordered log keeps every event and never swaps a dependent pair.
@@ -15,6 +12,7 @@
 9. Each divergence that's listed under a limit is also listed with no limit, in the same list, in the same order and with the same cause.
 10. The number listed and the number left out add up to the number listed with no limit.
 11. A report never refuses the logs that were compared, and refuses any others, but for a remote chance and comparisons that were saved without a fingerprint.
+12. Every earliest divergence has a line in the report, or is counted in the line of one that's alike.
 
 Each of these holds for logs with updates too, and under any limit.
 
@@ -31,7 +29,7 @@ Each of these holds for logs with updates too, and under any limit.
 - Divergences can form a knot, in which each is downstream of the others. If none of them has a past that both logs share, and nothing outside leads to the knot, its first divergence is listed as earliest.
 - Divergences are listed by the event at which they begin: by the length of the longest chain of dependencies before it, and then by its label, reads, writes and updates. Only equal events go by position, with the first log's ahead. A reversal begins in each log at whichever of its events that log has first, and is listed by the sooner of those two and then by the other.
 - A divergence that's downstream of several earliest ones names the first as its cause.
-- A limit leaves out only downstream divergences. The earliest all count toward it, and any room that's left goes to the first of the downstream ones.
+- A limit leaves out only downstream divergences, and never an earliest one. The earliest all count toward it, and any room that's left goes to the first of the downstream ones.
 - In the reordering, an extra event goes as early as its dependencies allow. The paired ones take whichever of three orders has the fewest out of place, and on a tie the first of them. One is chosen for the whole log.
   - *Forward* always takes, of the events that could come next, the one that the first log has soonest.
   - *Backward* fills the order from its end, and always takes the one that the first log has latest.

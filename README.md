@@ -36,6 +36,7 @@ Events correspond only if their labels, reads, writes and updates are equal. So 
 | `earliest` | The divergences to look at first. Each is `:missing(at)` from the second log, `:extra(at)` in it, or `:reversed(before, after)`. |
 | `downstream` | The other divergences, each with the index in `earliest` of its `cause`. |
 | `left_out` | How many more divergences would have been listed with no limit (see below). |
+| `is_over_limit` | Whether `earliest` alone exceeds the limit. |
 | `fingerprint` | A hash of the two logs, by which `report` knows them. |
 | `reordering` | The second log's positions, in an order that resembles the first. `reordering.map(at => second[at])` is that log, which suits an ordinary diff. |
 | `report(first, second)` | The divergences as text, with what each missing or extra event reads, writes and updates. `describe(divergence, first, second)` gives one line of it. |
@@ -68,9 +69,15 @@ reversed on file: "ann saves" (first[1], second[2]) and "bob loads" (first[2], s
   then extra: "bob crashes" (second[1]); writes bob
 and 1 more
 ```
-The comparison lists the earliest divergences, and then the downstream ones in their usual order, until it has that many in all. `left_out` counts the rest, and if there are any, the report's last line says how many. A limit doesn't change `pairs`, `reordering` or `is_equivalent()`, and doesn't make comparing faster.
+The comparison lists the earliest divergences, and then the downstream ones in their usual order, until it has that many in all. `left_out` counts the rest, and if there are any, the report's last line says how many. A limit doesn't change `pairs`, `reordering` or `is_equivalent()`, and doesn't make comparing faster. **Nor does it bound memory,** since every divergence is found before any is left out.
 
-**The earliest divergences are all listed, even if there are more of them than the limit,** so that no root cause is hidden. None is then listed as downstream, so a limit of 0 gives just the earliest. A report can therefore still be long: if a run lacks 500,000 events that are independent of all others, each is listed.
+**The earliest divergences are all listed, even if there are more of them than the limit,** so that no root cause is hidden. None is then listed as downstream, so a limit of 0 gives just the earliest.
+
+When the earliest alone exceed the limit, those that are *alike* share one line of the report. Two are alike if both are missing, or both extra, and their events are equal, or if both are reversals of equal events in the same order. The line is that of the first of them, in its usual place, and says how many others there are. `earliest` still lists each one, and `left_out` doesn't count them. If a million `hit`s only update n, and the second run stops halfway, the report with a limit of 20 is:
+```text
+missing: "hit" (first[500000]); updates n; and 499999 more like it
+```
+A report can still be long: if a run lacks 500,000 different events that are independent of all others, each has a line.
 
 ## Updates
 An *update* is a change that may swap places with any other update of the same resource, such as adding to a counter. It still matters which updates come before a read or a write. Here two workers add to a counter, under a lock that guards only that counter, so taking and releasing the lock are updates too. This is demo/counter.stet.
@@ -147,7 +154,7 @@ These are checked on examples, and on generated logs against slow, plain models:
 These are checked on examples and generated logs too:
 - Shuffling independent events changes nothing in the pairs and divergences but the positions.
 - If a whole log is one loop, with the same order in each pass, and it stops a pass or more early, one swap of conflicting neighbors is the only reversal. One skipped event gives none, if two more passes follow it.
-- A report has a line for each listed divergence, under its cause, and a last one if any were left out. That of a missing or extra event gives its label, reads, writes and updates.
+- A report has a line for each listed divergence, under its cause, and a last one if any were left out. Over the limit, alike ones share a line that counts them. That of a missing or extra event gives its label, reads, writes and updates.
 - A report accepts the logs that were compared and refuses others, also after the comparison is saved as JSON or bytes and opened again.
 
 The wording of those lines, speed on long logs (test/large.stet), and that a comparison saved by an earlier version still opens, are tested on examples alone. Nothing proves that a call never panics. `compare` panics if a limit is negative, or if the logs have more than 2^30 events or dependencies between them, where a run of reads or updates may count as one more event.

@@ -4,6 +4,7 @@
 pub module
 
 import printf
+import ./src/alike { Group, group_alike }
 import ./src/causes { find_causes, merge, names_first_cause }
 import ./src/closest { find_reordering }
 import ./src/dependencies { depths_grow, find_dependencies, find_depths }
@@ -42,6 +43,10 @@ pub data Comparison {
   // How many more downstream divergences would have been listed with no limit. The default lets a
   // comparison that was saved without this field be read.
   left_out: Size = 0,
+
+  // Whether the earliest divergences alone exceed the limit, so that alike ones share a line of the
+  // report.
+  is_over_limit: Bool = false,
 
   // A hash of the two logs, by which `report` knows them. It's none in a comparison that was saved
   // without one.
@@ -182,12 +187,14 @@ pub fn compare(first: [Event], second: [Event], limit: Limit? = none) -> Compari
   prove kept == all[..kept.size]
   prove every each in kept { found.has(each) }
 
+  is_over_limit = limit is some(most) and split.earliest.size > most
   Comparison {
     pairs,
     earliest: split.earliest,
     downstream: split.downstream,
     reordering: order,
     left_out,
+    is_over_limit,
     fingerprint: fingerprint_of(first, second),
   }
 }
@@ -212,7 +219,8 @@ pub proof fn limit_only_shortens(first: [Event], second: [Event], limit: Limit) 
 }
 
 // Lists each earliest divergence on a line, with those downstream of it indented below, and then
-// how many were left out, if any. It panics unless the logs equal the ones that were compared.
+// how many were left out, if any. If the earliest exceed the limit, those that are alike share a
+// line. It panics unless the logs equal the ones that were compared.
 pub fn Comparison.report(self, first: [Event], second: [Event]) -> Text {
   if @fingerprint is some(compared) and compared != fingerprint_of(first, second) {
     panic("these aren't the logs that were compared")
@@ -220,7 +228,13 @@ pub fn Comparison.report(self, first: [Event], second: [Event]) -> Text {
 
   if @is_equivalent() { return "the logs are equivalent" }
 
-  var groups = @earliest.map(divergence => describe(divergence, first, second))
+  // Nothing is listed as downstream when lines are shared.
+  var groups = if @is_over_limit {
+    group_alike(@earliest, first, second).map(group => describe_group(group, first, second))
+  } else {
+    @earliest.map(divergence => describe(divergence, first, second))
+  }
+
   for each in @downstream {
     groups[each.cause].add("\n  then {describe(each.divergence, first, second)}")
   }
@@ -240,6 +254,11 @@ pub fn describe(divergence: Divergence, first: [Event], second: [Event]) -> Text
       "reversed on {resources}: {mention(before, first)} and {mention(after, first)}"
     }
   })
+}
+
+fn describe_group(group: Group, first: [Event], second: [Event]) -> Text {
+  line = describe(group.first, first, second)
+  if group.others == 0 { line } else { "{line}; and {group.others} more like it" }
 }
 
 fn list_resources(event: Event) -> Text {

@@ -96,6 +96,7 @@ test "any limit drops the last downstream divergences that don't fit, and counts
     dropped += 1
   }
 
+  expected.is_over_limit = expected.earliest.size > limit
   comparison = compare(first, second, limit)
   ending = if dropped == 0 { "" } else { "\nand {dropped} more" }
   expect comparison == Comparison { ..expected, left_out: dropped }
