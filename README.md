@@ -79,6 +79,8 @@ missing: "hit" (first[500000]); updates n; and 499999 more like it
 ```
 A report can still be long: if a run lacks 500,000 different events that are independent of all others, each has a line.
 
+**A harmless difference can be named as the cause of a real one, which a limit may then cut.** The logs can't settle whether a difference mattered. Say that a worker polls a queue before each of 100 jobs, and in the bad run it polls twice each time and job 70 fails. The first extra poll is the root cause, and with a limit of 20 the report has 20 extra polls and `and 82 more`, but not the job that failed. Ids in the labels don't help. **The way round is to leave out of both logs any events whose number varies between good runs,** such as polls and retries. Without the polls, the report has just that job.
+
 ## Updates
 An *update* is a change that may swap places with any other update of the same resource, such as adding to a counter. It still matters which updates come before a read or a write. Here two workers add to a counter, under a lock that guards only that counter, so taking and releasing the lock are updates too. This is demo/counter.stet.
 

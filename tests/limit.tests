@@ -103,6 +103,31 @@ test "any limit drops the last downstream divergences that don't fit, and counts
   expect comparison.report(first, second) == expected.report(first, second) + ending
 }
 
+fn polling_run(polls_per_job: Size, failed_job: Int?) -> List<Event> {
+  var events = List<Event>()
+  for job in 0..100 {
+    events.grow_by(polls_per_job, Event("poll {job}", reads: ["q"]))
+    events.push(Event("job {job} {if failed_job == job { "fails" } else { "ok" }}", writes: ["q"]))
+  }
+
+  events
+}
+
+test "harmless polls can be named as the cause of a failure, which a limit then cuts" {
+  (good, bad) = (polling_run(1, none), polling_run(2, 70))
+  polls = List.filled_by(20, job => "extra: \"poll {job}\" (second[{3 * job + 1}]); reads q")
+  expect compare(good, bad, limit: 20).report(good, bad)
+    == polls.join("\n  then ") + "\nand 82 more"
+}
+
+test "leaving the polls out of the logs shows the failure" {
+  (good, bad) = (polling_run(0, none), polling_run(0, 70))
+  expect compare(good, bad, limit: 20).report(good, bad) == """
+    extra: "job 70 fails" (second[70]); writes q
+    missing: "job 70 ok" (first[70]); writes q
+    """
+}
+
 data Night is Json, Bytes { comparison: Comparison }
 
 test "a comparison that was saved before there were limits still opens" {
