@@ -21,7 +21,7 @@ Each of these holds for logs with updates too, and under any limit.
 - A thread's events are kept in order only through a resource, such as one that they all write.
 - An event's reads, writes and updates are sets, so their order and repeats don't matter. An event that lists a resource in several conflicts wherever any of those uses would, and isn't equal to one that only writes it. Labels and resources are compared byte for byte.
 - Repeats of an event are paired in order, and as many as possible are. The logs can't settle which ones correspond, so there's no search for the shortest explanation. If one log has more of them, the ones left out are those that leave the rest best lined up with the conflicting events that both logs have equally often. That is, each repeat counts the earlier reads, writes and updates by such events that conflict with its own, and the pairs' counts differ as little as they can in total. On a tie, the last are left out.
-- The repeats are then lined up once more, counting all the other events that were just paired, since a loop that stops early has none that both logs have equally often. A pair whose counts differ is a misfit. An event's new pairs are taken only if the misfits that they replace are at least twice their cost, which is their own misfits plus the further repeats that they skip. So a skipped event is found if the loop goes on for two more passes, and a lone race isn't explained away.
+- The repeats are then lined up once more, counting all the other events that were just paired, since a loop that stops early has none that both logs have equally often. A pair whose counts differ is a misfit. An event's new pairs are taken only if the misfits that they replace are at least twice their cost, which is their own misfits plus the further repeats that they skip. It's still a guess: a skipped event can be shown as a race, however many passes follow it, and a lone race as a skipped event.
 - With no limit, these reversals are listed, and no others. So of any two events that are reversed, at least one is in a listed reversal.
   - Each that has nothing different before it.
   - For each paired event and each resource that it reads, writes or updates, the one with the first write that overtook it, in each direction.

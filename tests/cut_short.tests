@@ -64,6 +64,22 @@ test "skipping any event of any loop reverses nothing, wherever the run stops" (
   }
 }
 
+test "a race can be shown as a skipped event, if the reader dies and the writer goes on" {
+  pass = log("put:N get:nR")
+  good = passes(pass, 1000)
+  bad = passes(pass, 10) + log("put:N put:N get:nR") + passes(pass[..1], 988)
+  expect compare(good, bad).earliest == [:missing(21)]
+  expect reversals(good, bad).is_empty()
+}
+
+test "a skipped event can be shown as a race, if the passes differ in their order" {
+  (good, bad) = (log("a:N b:N b:N a:N a:N b:N a:N b:N"), log("a:N b:N a:N a:N b:N"))
+  comparison = compare(good, bad)
+  all = comparison.earliest + comparison.downstream.map(each => each.divergence)
+  expect reversals(good, bad).size == 2
+  expect all.size == 5 and all.count(each => each is :missing(_)) == 3
+}
+
 test "a race is the only reversal in a run that also skips an event and stops early" {
   good = passes(log("get:nA put:NA get:nB put:NB"), 15)
   var bad = copy good[..50]
