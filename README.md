@@ -56,7 +56,7 @@ A worker that skips one whole job can give as many. And if a thread reads too la
 
 To avoid that, put an id in the label that's the same in each run, such as the number of the job or the pass.
 
-`compare`'s time and memory grow about in proportion to the logs and the divergences listed. Two logs of a million events each took 6 to 9 seconds, when they raced throughout. `report` compares the resources of each reversal's events, so it's slower if many events each have hundreds. It took 4.5 seconds for 400,000 reversals of events with 630 resources each.
+`compare`'s time and memory grow about in proportion to the logs and the divergences listed. Two logs of a million events each took 6 to 9 seconds, when they raced throughout. `report`'s time usually grows with the logs and the text that it returns, however many resources the events have. It took 4 to 5 seconds for 4 million reversals of events with 2,000 resources each. It's slower if many such events also conflict with many that they aren't reversed with.
 
 ## Limiting how many are listed
 To get just a screenful, give a `limit`, which is a whole number from 0 up. With the logs above:
@@ -159,4 +159,4 @@ These are checked on examples and generated logs too:
 - A report has a line for each listed divergence, under its cause, and a last one if any were left out. Over the limit, alike ones share a line that counts them. That of a missing or extra event gives its label, reads, writes and updates.
 - A report accepts the logs that were compared and refuses others, also after the comparison is saved as JSON or bytes and opened again.
 
-The wording of those lines, speed on long logs (test/large.stet), and that a comparison saved by an earlier version still opens, are tested on examples alone. Nothing proves that a call never panics. `compare` panics if a limit is negative, or if the logs have more than 2^30 events or dependencies between them, where a run of reads or updates may count as one more event.
+The wording of those lines, speed on long logs and on events with many resources (the scripts in test/), and that a comparison saved by an earlier version still opens, are tested on examples alone. Nothing proves that a call never panics. `compare` panics if a limit is negative, or if the logs have more than 2^30 events or dependencies between them, where a run of reads or updates may count as one more event.

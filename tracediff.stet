@@ -4,9 +4,10 @@
 pub module
 
 import printf
-import ./src/alike { Group, group_alike }
+import ./src/alike { group_alike }
 import ./src/causes { find_causes, merge, names_first_cause }
 import ./src/closest { find_reordering }
+import ./src/contests { list_contested }
 import ./src/dependencies { depths_grow, find_dependencies, find_depths }
 import ./src/divergences { find_divergences }
 import ./src/events
@@ -230,13 +231,13 @@ pub fn Comparison.report(self, first: [Event], second: [Event]) -> Text {
 
   // Nothing is listed as downstream when lines are shared.
   var groups = if @is_over_limit {
-    group_alike(@earliest, first, second).map(group => describe_group(group, first, second))
+    describe_alike(@earliest, first, second)
   } else {
-    @earliest.map(divergence => describe(divergence, first, second))
+    describe_all(@earliest, first, second)
   }
 
-  for each in @downstream {
-    groups[each.cause].add("\n  then {describe(each.divergence, first, second)}")
+  for nth, line in describe_all(@downstream.map(each => each.divergence), first, second) {
+    groups[@downstream[nth].cause].add("\n  then {line}")
   }
 
   if @left_out > 0 { groups.push("and {@left_out} more") }
@@ -246,19 +247,40 @@ pub fn Comparison.report(self, first: [Event], second: [Event]) -> Text {
 // Describes a divergence in one line, even if a label holds line breaks or terminal escapes. The
 // logs have to be the ones that were compared, which isn't checked.
 pub fn describe(divergence: Divergence, first: [Event], second: [Event]) -> Text {
+  contested = match divergence {
+    :missing(_) | :extra(_) => List<Text>()
+    :reversed(before, after) => first[before.first].contested_resources(first[after.first])
+  }
+
+  line_for(divergence, contested.join(", "), first, second)
+}
+
+fn describe_all(divergences: [Divergence], first: [Event], second: [Event]) -> List<Text> {
+  // Each list gives way to its line, since the lists can be most of a long report.
+  var texts = list_contested(divergences, first)
+  for nth, edit text in texts { text = line_for(divergences[nth], text, first, second) }
+  texts
+}
+
+fn describe_alike(divergences: [Divergence], first: [Event], second: [Event]) -> List<Text> {
+  groups = group_alike(divergences, first, second)
+  var lines = describe_all(groups.map(group => group.first), first, second)
+  for nth, group in groups {
+    if group.others > 0 { lines[nth].add("; and {group.others} more like it") }
+  }
+
+  lines
+}
+
+// `contested` lists the resources that a reversal is on.
+fn line_for(divergence: Divergence, contested: Str, first: [Event], second: [Event]) -> Text {
   printf.replace_control_chars(match divergence {
     :missing(at) => "missing: \"{first[at].label}\" (first[{at}]){list_resources(first[at])}"
     :extra(at) => "extra: \"{second[at].label}\" (second[{at}]){list_resources(second[at])}"
     :reversed(before, after) => {
-      resources = first[before.first].contested_resources(first[after.first]).join(", ")
-      "reversed on {resources}: {mention(before, first)} and {mention(after, first)}"
+      "reversed on {contested}: {mention(before, first)} and {mention(after, first)}"
     }
   })
-}
-
-fn describe_group(group: Group, first: [Event], second: [Event]) -> Text {
-  line = describe(group.first, first, second)
-  if group.others == 0 { line } else { "{line}; and {group.others} more like it" }
 }
 
 fn list_resources(event: Event) -> Text {

@@ -80,6 +80,17 @@ pub fn Event.contested_resources(self, other: Event) -> List<Text> {
   )
 }
 
+// Returns each resource that an event uses, once and in byte order.
+pub fn Event.resources(self) -> List<Str> {
+  var all = List<Str>()
+  for resource in @reads { all.push(resource) }
+  for resource in @writes { all.push(resource) }
+  for resource in @updates { all.push(resource) }
+  all.sort()
+  all.dedup()
+  all
+}
+
 // What an event's uses of one resource amount to. To both read and update it conflicts with every
 // other use, as a write does.
 pub type Access = unused | reading | updating | exclusive
