@@ -137,14 +137,14 @@ Causes:
 
 Limits:
 - A limit only cuts the end off `downstream`. It changes no `cause`, nor `pairs`, `reordering` or `earliest`.
-- Nothing is left out unless the limit is reached. The limit is exceeded only if `earliest` alone exceeds it, and then nothing else is listed.
+- Nothing is left out unless the limit is reached. The limit is exceeded only if `earliest` alone exceeds it, and then nothing else is listed. `is_over_limit` is true exactly then.
 - The number listed and `left_out` add up to the number listed with no limit.
 
 **It isn't proved that the right repeats of an event are paired.** *Real*, *reversed*, *root cause* and *out of place* all go by `pairs`. After a wrong guess, a race that happened may not be shown, and one that didn't may be called the root cause. [Using it](#using-it) has examples, and the way to avoid them.
 
-The proofs cover the `Comparison`. The text of its report is only tested.
+The proofs cover the `Comparison`, and two of the steps in its report. A comparison's own logs pass the report's check. And when divergences are grouped to share lines, each is alike to just one group's, and each group's count is exact. The text of the report, and that it refuses other logs, are only tested.
 
-The claims are on `compare` and `limit_only_shortens` in tracediff.stet and on `conflicts_with` in src/events.stet, and src/swaps.stet, src/influence.stet and src/resemblance.stet define their terms. They assume the claims of Stet's own std and graph packages.
+The claims are on `compare` and `limit_only_shortens` in tracediff.stet, on `conflicts_with` in src/events.stet and on `group_alike` in src/alike.stet, and src/swaps.stet, src/influence.stet and src/resemblance.stet define their terms. They assume the claims of Stet's own std, graph and xxh packages.
 
 ## What's only tested
 These are checked on examples, and on generated logs against slow, plain models:

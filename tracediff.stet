@@ -79,6 +79,8 @@ pub fn compare(first: [Event], second: [Event], limit: Limit? = none) -> Compari
   // Nothing is left out unless a limit is reached, and only the earliest can exceed it.
   claim result.left_out == 0 or (limit is some(most) and result.divergences().size >= most)
   claim if limit is some(most) { result.divergences().size <= max(most, result.earliest.size) }
+  claim result.is_over_limit == (limit is some(most) and result.earliest.size > most)
+  claim not result.is_over_limit or result.downstream.is_empty()
 
   // Every event that's left over is reported, unless some are left out. Only real differences are.
   claim result.left_out > 0 or every at in 0..first.size {
@@ -125,6 +127,8 @@ pub fn compare(first: [Event], second: [Event], limit: Limit? = none) -> Compari
   claim swaps_no_conflict(result.reordering, second)
   claim if are_equivalent(first, second) { result.reordering.map(at => second[at]) == first }
   claim out_of_place(result.reordering.map(at => places[at])) <= out_of_place(places)
+
+  claim result.accepts(first, second) and result.fingerprint is not none
 
   paired = pair_events(first, second)
   first_dependencies = find_dependencies(first)
@@ -223,10 +227,7 @@ pub proof fn limit_only_shortens(first: [Event], second: [Event], limit: Limit) 
 // how many were left out, if any. If the earliest exceed the limit, those that are alike share a
 // line. It panics unless the logs equal the ones that were compared.
 pub fn Comparison.report(self, first: [Event], second: [Event]) -> Text {
-  if @fingerprint is some(compared) and compared != fingerprint_of(first, second) {
-    panic("these aren't the logs that were compared")
-  }
-
+  if not @accepts(first, second) { panic("these aren't the logs that were compared") }
   if @is_equivalent() { return "the logs are equivalent" }
 
   // Nothing is listed as downstream when lines are shared.
@@ -242,6 +243,11 @@ pub fn Comparison.report(self, first: [Event], second: [Event]) -> Text {
 
   if @left_out > 0 { groups.push("and {@left_out} more") }
   groups.join("\n")
+}
+
+fn Comparison.accepts(self, first: [Event], second: [Event]) -> Bool {
+  compared = @fingerprint else return true
+  compared == fingerprint_of(first, second)
 }
 
 // Describes a divergence in one line, even if a label holds line breaks or terminal escapes. The

@@ -12,8 +12,49 @@ type Likeness = missing(Size) | extra(Size) | reversed(Size, Size)
 // Two divergences are alike if they're of the same kind, and have equal events in the same order.
 // The groups are in the order of their first divergences.
 pub fn group_alike(divergences: [Divergence], first: [Event], second: [Event]) -> List<Group> {
+  claim every each in divergences {
+    any group in result { are_alike(each, group.first, first, second) }
+  }
+
+  claim every group in result {
+    group.others + 1 == divergences.count(each => are_alike(each, group.first, first, second))
+  }
+
+  claim every later, b in result {
+    every a in result[..later] { not are_alike(a.first, b.first, first, second) }
+  }
+
+  likenesses = find_likenesses(divergences, first, second)
+  var groups = Map<Likeness, Group>()
+  for nth, likeness in likenesses {
+    invariant every done in 0..nth { groups.has(likenesses[done]) }
+    invariant every key, group in groups {
+      group.others + 1 == likenesses[..nth].count_of(key)
+        and any done in 0..nth { likenesses[done] == key and divergences[done] == group.first }
+    }
+
+    if edit groups.get(likeness) is some(group) {
+      group.others += 1
+    } else {
+      groups[likeness] = Group { first: divergences[nth], others: 0 }
+    }
+  }
+
+  groups.values()
+}
+
+fn find_likenesses(divergences: [Divergence], first: [Event], second: [Event]) -> List<Likeness> {
+  claim result.size == divergences.size and every a in 0..result.size {
+    every b in 0..result.size {
+      (result[a] == result[b]) == are_alike(divergences[a], divergences[b], first, second)
+    }
+  }
+
   var is_in_first = List.filled(first.size, false), is_in_second = List.filled(second.size, false)
-  for divergence in divergences {
+  for nth, divergence in divergences {
+    invariant is_in_first.size == first.size and is_in_second.size == second.size
+    invariant every done in divergences[..nth] { has_marks(done, is_in_first, is_in_second) }
+
     match divergence {
       :missing(at) => is_in_first[at] = true
       :extra(at) => is_in_second[at] = true
@@ -26,31 +67,59 @@ pub fn group_alike(divergences: [Divergence], first: [Event], second: [Event]) -
 
   in_first = number_events(first, is_in_first)
   in_second = number_events(second, is_in_second)
-  var groups = Map<Likeness, Group>()
-  for divergence in divergences {
-    likeness: Likeness = match divergence {
-      :missing(at) => :missing(in_first[at])
-      :extra(at) => :extra(in_second[at])
-      :reversed(before, after) => :reversed(in_first[before.first], in_first[after.first])
-    }
-
-    if edit groups.get(likeness) is some(group) {
-      group.others += 1
-    } else {
-      groups[likeness] = Group { first: divergence, others: 0 }
-    }
-  }
-
-  groups.values()
+  divergences.map(divergence => match divergence {
+    :missing(at) => Likeness.missing(in_first[at])
+    :extra(at) => :extra(in_second[at])
+    :reversed(before, after) => :reversed(in_first[before.first], in_first[after.first])
+  })
 }
 
 // Gives the marked events equal numbers if they're equal. It's done once, since an event with many
 // resources is slow to compare, and may be in many divergences.
 fn number_events(log: [Event], is_marked: [Bool]) -> List<Size> {
+  proved require is_marked.size == log.size
+  claim are_numbers(result, log, is_marked)
+
   var numbers = List<Size>(), first_seen = Map<read Event, Size>()
   for at, event in log {
+    invariant every key, seen in first_seen { seen < at and log[seen] == key }
+    invariant numbers.size == at and every done in 0..at {
+      if is_marked[done] { first_seen.get(log[done]) == numbers[done] }
+    }
+
     numbers.push(if is_marked[at] { first_seen.get_or_insert(event, at) } else { at })
   }
 
   numbers
+}
+
+spec fn has_marks(divergence: Divergence, in_first: [Bool], in_second: [Bool]) -> Bool {
+  match divergence {
+    :missing(at) => in_first.get(at) == true
+    :extra(at) => in_second.get(at) == true
+    :reversed(a, b) => in_first.get(a.first) == true and in_first.get(b.first) == true
+  }
+}
+
+spec fn are_numbers(numbers: [Size], log: [Event], is_marked: [Bool]) -> Bool {
+  numbers.size == log.size and is_marked.size == log.size and every a in 0..log.size {
+    every b in 0..log.size {
+      if is_marked[a] and is_marked[b] { (numbers[a] == numbers[b]) == (log[a] == log[b]) }
+    }
+  }
+}
+
+spec fn are_alike(one: Divergence, other: Divergence, first: [Event], second: [Event]) -> Bool {
+  match (one, other) {
+    (:missing(a), :missing(b)) => are_equal(a, b, first)
+    (:extra(a), :extra(b)) => are_equal(a, b, second)
+    (:reversed(a, b), :reversed(c, d)) => {
+      are_equal(a.first, c.first, first) and are_equal(b.first, d.first, first)
+    }
+    else => false
+  }
+}
+
+spec fn are_equal(a: Size, b: Size, log: [Event]) -> Bool {
+  a < log.size and b < log.size and log[a] == log[b]
 }
