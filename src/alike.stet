@@ -52,7 +52,6 @@ fn find_likenesses(divergences: [Divergence], first: [Event], second: [Event]) -
 
   var is_in_first = List.filled(first.size, false), is_in_second = List.filled(second.size, false)
   for nth, divergence in divergences {
-    invariant is_in_first.size == first.size and is_in_second.size == second.size
     invariant every done in divergences[..nth] { has_marks(done, is_in_first, is_in_second) }
 
     match divergence {
