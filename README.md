@@ -156,7 +156,7 @@ These are checked on examples, and on generated logs against slow, plain models:
 These are checked on examples and generated logs too:
 - Shuffling independent events changes nothing in the pairs and divergences but the positions.
 - If a whole log is one loop, with the same order in each pass, and it stops a pass or more early, one swap of conflicting neighbors is the only reversal. One skipped event gives none, if two more passes follow it.
-- A report has a line for each listed divergence, under its cause, and a last one if any were left out. Over the limit, alike ones share a line that counts them. That of a missing or extra event gives its label, reads, writes and updates.
+- A report has a line for each listed divergence, under its cause, and a last one if any were left out. That of a missing or extra event gives its label, reads, writes and updates. Over the limit, alike ones share a line that counts them.
 - A report accepts the logs that were compared and refuses others, also after the comparison is saved as JSON or bytes and opened again.
 
 The wording of those lines, speed on long logs and on events with many resources (the scripts in test/), and that a comparison saved by an earlier version still opens, are tested on examples alone. Nothing proves that a call never panics. `compare` panics if a limit is negative, or if the logs have more than 2^30 events or dependencies between them, where a run of reads or updates may count as one more event.
