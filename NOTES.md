@@ -1,25 +1,20 @@
 # Notes
 
 ## Rules that must always hold
-1. Two logs are called equivalent exactly when swapping adjacent independent events can turn one into the other.
-2. The reordered log keeps every event and never swaps a dependent pair.
-3. Two reads of the same resource never count as a conflict.
-4. Every difference that I'm shown is real: one log has the event more often than the other, or two paired events conflict and ran in opposite orders.
-5. No root cause is hidden from me. A difference with nothing different before it is among the earliest, and every other one is downstream of one that is.
-6. The order of independent events never changes the pairs or the divergences, apart from their positions.
-7. The reordered log never has more events out of place than the second log had.
-8. Two updates of the same resource never count as a conflict, and an update always conflicts with another event's read or write of it.
-9. Each divergence that's listed under a limit is also listed with no limit, in the same list, in the same order and with the same cause.
-10. The number listed and the number left out add up to the number listed with no limit.
-11. A report never refuses the logs that were compared, and refuses any others, but for a remote chance and comparisons that were saved without a fingerprint.
-12. Every earliest divergence has a line in the report, or is counted in the line of one that's alike.
+These hold for all logs, under any limit.
 
-Each of these holds for logs with updates too, and under any limit.
+1. Two logs are called equivalent exactly when swapping adjacent independent events can turn one into the other.
+2. Two reads of the same resource never count as a conflict, and nor do two updates. An update always conflicts with another event's read or write of that resource.
+3. The reordered log keeps every event, never swaps a dependent pair, and never has more events out of place than the second log had.
+4. Every difference that I'm shown is real: one log has the event more often than the other, or two paired events conflict and ran in opposite orders.
+5. No root cause is hidden from me. A difference with nothing different before it is among the earliest, and every other one is downstream of one that is. Every earliest divergence has a line in the report, or is counted in the line of one that's alike.
+6. The order of independent events never changes the pairs or the divergences, apart from their positions.
+7. Each divergence that's listed under a limit is also listed with no limit, in the same list, in the same order and with the same cause. The number listed and the number left out add up to the number listed with no limit.
+8. A report never refuses the logs that were compared, and refuses any others, but for a remote chance and comparisons that were saved without a fingerprint.
 
 ## Other rules
-- Events correspond only if their labels, reads, writes and updates are equal. So an event whose resources changed is reported as one missing event and one extra one, with the same label.
 - A thread's events are kept in order only through a resource, such as one that they all write.
-- An event's reads, writes and updates are sets, so their order and repeats don't matter. An event that lists a resource in several conflicts wherever any of those uses would, and isn't equal to one that only writes it. Labels and resources are compared byte for byte.
+- An event's reads, writes and updates are sets, so their order and repeats don't matter. An event that lists a resource in several of them isn't equal to one that only writes it. Labels and resources are compared byte for byte.
 - Repeats of an event are paired in order, and as many as possible are. The logs can't settle which ones correspond, so there's no search for the shortest explanation. If one log has more of them, the ones left out are those that leave the rest best lined up with the conflicting events that both logs have equally often. That is, each repeat counts the earlier reads, writes and updates by such events that conflict with its own, and the pairs' counts differ as little as they can in total. On a tie, the last are left out.
 - The repeats are then lined up once more, counting all the other events that were just paired, since a loop that stops early has none that both logs have equally often. A pair whose counts differ is a misfit. An event's new pairs are taken only if the misfits that they replace are at least twice their cost, which is their own misfits plus the further repeats that they skip. It's still a guess: a skipped event can be shown as a race, however many passes follow it, and a lone race as a skipped event.
 - With no limit, these reversals are listed, and no others. So of any two events that are reversed, at least one is in a listed reversal.
@@ -28,8 +23,6 @@ Each of these holds for logs with updates too, and under any limit.
   - For each paired event and each resource that it reads, the one with the first update that overtook it, in each direction. Updates have no order among themselves, so the first is the one with the shortest chain of dependencies before it, in the log where it's ahead of the read. Ties go by label, reads, writes and updates, and only equal events go by position.
 - Divergences can form a knot, in which each is downstream of the others. If none of them has a past that both logs share, and nothing outside leads to the knot, its first divergence is listed as earliest.
 - Divergences are listed by the event at which they begin: by the length of the longest chain of dependencies before it, and then by its label, reads, writes and updates. Only equal events go by position, with the first log's ahead. A reversal begins in each log at whichever of its events that log has first, and is listed by the sooner of those two and then by the other.
-- A divergence that's downstream of several earliest ones names the first as its cause.
-- A limit leaves out only downstream divergences, and never an earliest one. The earliest all count toward it, and any room that's left goes to the first of the downstream ones.
 - In the reordering, an extra event goes as early as its dependencies allow. The paired ones take whichever of three orders has the fewest out of place, and on a tie the first of them. One is chosen for the whole log.
   - *Forward* always takes, of the events that could come next, the one that the first log has soonest.
   - *Backward* fills the order from its end, and always takes the one that the first log has latest.

@@ -25,7 +25,7 @@ reversed on file: "ann saves" (first[1], second[2]) and "bob loads" (first[2], s
   then extra: "bob crashes" (second[1]); writes bob
   then missing: "bob prints" (first[3]); writes bob
 ```
-Events correspond only if their labels, reads, writes and updates are equal. So keep times and addresses out of them, and put in any value whose change you want to see. demo/main.stet is a longer example, which `stet run demo/main.stet` builds and runs.
+Events correspond only if their labels, reads, writes and updates are equal, so an event whose resources changed is reported as one missing event and one extra one. Keep times and addresses out of them, and put in any value whose change you want to see. demo/main.stet is a longer example, which `stet run demo/main.stet` builds and runs.
 
 `compare(first, second)` returns a `Comparison`, which names events by their positions, from 0.
 
