@@ -25,6 +25,23 @@ test "no line is shared if there's no limit, or the earliest fit in it" {
     """
 }
 
+test "missing and extra events only share lines once they exceed the limit" {
+  (first, second) = ("tap:+n tap:+n", "hit:+n hit:+n hit:+n")
+  expect report(first, second, 5).lines().size == 5
+  expect report(first, second, 4) == """
+    extra: "hit" (second[0]); updates n; and 2 more like it
+    missing: "tap" (first[0]); updates n; and 1 more like it
+    """
+}
+
+test "describing a divergence doesn't count those that share its line" {
+  (first, second) = (log("hit:+n hit:+n peek:n set:N"), log("peek:n hit:+n hit:+n"))
+  comparison = compare(first, second, limit: 1)
+  line = `reversed on n: "hit" (first[0], second[1]) and "peek" (first[2], second[0])`
+  expect describe(comparison.earliest[0], first, second) == line
+  expect comparison.report(first, second) == "{line}; and 1 more like it\nand 1 more"
+}
+
 test "those that share a line aren't counted as left out" {
   expect report("hit:+n hit:+n tap:+n hit:+n peek:n", "", 1) == """
     missing: "hit" (first[0]); updates n; and 2 more like it

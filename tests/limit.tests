@@ -1,6 +1,8 @@
 import bytes { Bytes }
 import codec
 import json { Json }
+import sim
+import tasks
 import ../tracediff { Comparison, Event, compare }
 import ./samples { Edit, Sample, edited, log, sample_log }
 
@@ -78,6 +80,22 @@ test "equivalent logs have nothing to leave out" {
   expect comparison.is_equivalent()
   expect comparison.left_out == 0
   expect comparison.report(first, second) == "the logs are equivalent"
+}
+
+test "empty logs are equivalent under a limit of 0" {
+  comparison = compare([], [], limit: 0)
+  expect comparison.left_out == 0
+  expect comparison.report([], []) == "the logs are equivalent"
+}
+
+fn is_stopped_by(limit: Int) -> Bool {
+  sim.allow_panics(1)
+  _ = tasks.isolated(() => compare([], [], limit)) catch _ { return true }
+  false
+}
+
+test "a limit that works out to be negative stops the program" {
+  expect is_stopped_by(-1) and not is_stopped_by(0)
 }
 
 test "any limit drops the last downstream divergences that don't fit, and counts them" (

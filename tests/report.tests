@@ -32,6 +32,33 @@ test "what an event updates comes last" {
   expect report(log("a:xY+z"), []) == `missing: "a" (first[0]); reads x; writes y; updates z`
 }
 
+test "a resource that's in all of an event's sets is listed in each, but contested once" {
+  expect report(log("all:nN+n"), []) == `missing: "all" (first[0]); reads n; writes n; updates n`
+  expect report(log("all:nN+n peek:n"), log("peek:n all:nN+n"))
+    == `reversed on n: "all" (first[0], second[1]) and "peek" (first[1], second[0])`
+}
+
+test "an extra update is listed among the crossings, by where each begins" {
+  (first, second) = (log("peek:n tap:+n hit:+n"), log("hit:+n new:+n tap:+n peek:n"))
+  comparison = compare(first, second)
+  expect comparison.earliest.size == 3 and comparison.reordering == [1, 2, 0, 3]
+  expect comparison.report(first, second) == """
+    reversed on n: "peek" (first[0], second[3]) and "hit" (first[2], second[0])
+    extra: "new" (second[1]); updates n
+    reversed on n: "peek" (first[0], second[3]) and "tap" (first[1], second[2])
+    """
+}
+
+test "events that are in many reversals name just the resources of each" {
+  updates = log("u0:+mn u1:+n u2:+n u3:+n u4:+n u5:+n u6:+n u7:+n u8:+n")
+  reads = log("r0:n r1:n r2:n r3:n r4:n r5:n r6:n r7:n r8:mn")
+  text = report(updates + reads, reads + updates)
+  lines = text.lines()
+  expect lines.size == 81
+  expect lines[72] == `reversed on m, n: "u0" (first[0], second[9]) and "r8" (first[17], second[8])`
+  expect lines.count(line => line.starts_with("reversed on n: ")) == 80
+}
+
 test "an update doesn't correspond to a write with the same label" {
   expect report([Event("inc", writes: ["n"])], [Event("inc", updates: ["n", "m", "n"])]) == """
     extra: "inc" (second[0]); updates m, n

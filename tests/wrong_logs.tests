@@ -54,6 +54,13 @@ test "a report refuses other logs even if the comparison found no difference" {
   expect outcome(comparison, both, log(each("tap:+n hit:+n", "hit:+n tap:+n crashes"))) == refusal
 }
 
+test "a report accepts an event whose resources were listed in another order, or twice" {
+  comparison = compare([Event("copy", reads: ["src", "cfg"], writes: ["dst"])], [])
+  expect outcome(comparison, [Event("copy", reads: ["cfg", "src", "cfg"], writes: ["dst"])], [])
+    == `missing: "copy" (first[0]); reads cfg, src; writes dst`
+  expect outcome(comparison, [Event("copy", reads: ["cfg"], writes: ["dst"])], []) == refusal
+}
+
 test "a comparison that was saved without a fingerprint opens, and reports on any logs" {
   old_json = """
     \{"comparison":\{"pairs":[],"earliest":[\{"extra":0},\{"missing":0}],"downstream":[],
