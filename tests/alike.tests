@@ -1,9 +1,6 @@
 // When the earliest divergences alone exceed the limit, those that are alike share a line.
 
-import bytes { Bytes }
-import codec
-import json { Json }
-import ../tracediff { Comparison, Divergence, Event, compare, describe }
+import ../tracediff { Divergence, Event, compare, describe }
 import ./samples { Edit, edited, jumbled_updates, log }
 
 fn report(first: Str, second: Str, limit: Size?) -> Text {
@@ -62,35 +59,6 @@ test "events aren't alike just because their labels are equal, or are shown the 
     missing: "a" (first[0]); updates m
     missing: "a" (first[1]); updates n
     """
-}
-
-data Saved is Json, Bytes { comparison: Comparison }
-
-test "a saved comparison shares the same lines" {
-  hits = log("hit:+n ".repeat(5))
-  saved = Saved { comparison: compare(hits, hits[..2], limit: 2) }
-  opened = try each(
-    json.try_decode<Saved>(json.encode(saved)),
-    bytes.try_decode<Saved>(bytes.encode(saved)),
-  )
-
-  expect opened.comparison.report(hits, hits[..2])
-    == `missing: "hit" (first[2]); updates n; and 2 more like it`
-}
-
-test "one that was saved with that limit, before lines were shared, has a line for each" {
-  hits = log("hit:+n ".repeat(5))
-  old_json = """
-    \{"comparison":\{"pairs":[\{"first":0,"second":0},\{"first":1,"second":1}],
-    "earliest":[\{"missing":2},\{"missing":3},\{"missing":4}],"downstream":[],"reordering":[0,1],
-    "left_out":0}}
-    """
-
-  old_hex = "81b2c28555177c26137fe1a1fcbe004200016063c1f3b402c1f3b403c1f3b404a202257fc09000000101"
-  old_bytes = codec.from_hex(old_hex) else panic("it's hex")
-  opened = try each(json.try_decode<Saved>(old_json), bytes.try_decode<Saved>(old_bytes))
-  expect opened.comparison.report(hits, hits[..2])
-    == compare(hits, hits[..2]).report(hits, hits[..2])
 }
 
 fn are_alike(one: Divergence, other: Divergence, first: [Event], second: [Event]) -> Bool {

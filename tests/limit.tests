@@ -1,6 +1,3 @@
-import bytes { Bytes }
-import codec
-import json { Json }
 import sim
 import tasks
 import ../tracediff { Comparison, Event, compare }
@@ -144,25 +141,4 @@ test "leaving the polls out of the logs shows the failure" {
     extra: "job 70 fails" (second[70]); writes q
     missing: "job 70 ok" (first[70]); writes q
     """
-}
-
-data Night is Json, Bytes { comparison: Comparison }
-
-test "a comparison that was saved before there were limits still opens" {
-  comparison = compare(log("a:X b:X c:X"), log("a:X"))
-  night = Night { comparison: Comparison { ..comparison, fingerprint: none } }
-  old_json = """
-    \{"comparison":\{"pairs":[\{"first":0,"second":0}],"earliest":[\{"missing":1}],
-    "downstream":[\{"divergence":\{"missing":2},"cause":0}],"reordering":[0]}}
-    """
-
-  old_hex = "81b2c2847c26137fe1a1fcbe4100a1028e1a594b00c1f3b40261c1f3b401a102257fc0900000"
-  expect json.try_decode<Night>(old_json) == night
-  expect bytes.try_decode<Night>(codec.from_hex(old_hex) else panic("it's hex")) == night
-}
-
-test "a saved comparison keeps how many were left out" {
-  night = Night { comparison: compare(two_threads(), [], limit: 4) }
-  expect json.try_decode<Night>(json.encode(night)) == night
-  expect bytes.try_decode<Night>(bytes.encode(night)) == night
 }

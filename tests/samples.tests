@@ -82,3 +82,35 @@ pub fn jumbled_updates(steps: [(u8, u8, u8)]) -> (List<Event>, List<Event>) {
     steps.sorted_by(step => step.2).map(step => kinds[Int(step.0) % kinds.size]),
   )
 }
+
+// Two logs, spelled in one list of marks. Changing one mark gives logs that are as alike as they
+// can be, such as the same letters cut into other names, sets, events or logs.
+pub type Mark = a | b | read_name | write_name | update_name | next_event | second_log
+pub type Marks = List<Mark> where it.size <= 16
+
+pub fn spelled_logs(marks: [Mark]) -> (List<Event>, List<Event>) {
+  middle = marks.find(:second_log) else marks.size
+  (spelled_log(marks[..middle]), spelled_log(marks[middle..]))
+}
+
+fn spelled_log(marks: [Mark]) -> List<Event> {
+  // The label, reads, writes and updates of each event.
+  var events = List<[List<Text>; 4]>(), part = 0
+  for mark in marks {
+    if mark == :second_log { continue }
+    if events.is_empty() or mark == :next_event {
+      events.push([[""], [], [], []])
+      part = 0
+    }
+
+    edit parts = events[events.size - 1]
+    if [Mark.read_name, :write_name, :update_name].find(mark) is some(nth) {
+      part = nth + 1
+      parts[part].push("")
+    } else if mark is :a | :b {
+      parts[part][parts[part].size - 1].add(mark.name)
+    }
+  }
+
+  events.map(parts => Event(parts[0][0], parts[1], parts[2], parts[3]))
+}
