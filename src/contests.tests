@@ -1,10 +1,5 @@
+import ../tests/samples { Resource, names }
 import ./pairing { Pair }
-
-type Resource = unnamed | x | y | z
-
-fn names(resources: [Resource]) -> List<Text> {
-  resources.map(resource => if resource == :unnamed { "" } else { "{resource.name}" })
-}
 
 type Resources = List<Resource> where it.size <= 4
 

@@ -1,3 +1,5 @@
+import ../tests/samples { Resource, names }
+
 test "a write conflicts with a read or a write of the same resource" {
   write = Event("write", writes: ["x"])
   other = each(Event("read", reads: ["x"]), Event("overwrite", writes: ["x"]), write)
@@ -46,10 +48,6 @@ test "labels and resources are compared byte for byte" {
   expect Event(one) != Event(other)
   expect not Event("e", writes: [one]).conflicts_with(Event("e", writes: [other]))
 }
-
-type Resource = w | x | y | z
-
-fn names(resources: [Resource]) -> List<Text> { resources.map(resource => "{resource.name}") }
 
 test "the contested resources are those that both use, unless both only read or only update" (
   left_sets: [List<Resource>; 3],

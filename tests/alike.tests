@@ -1,21 +1,18 @@
 // When the earliest divergences alone exceed the limit, those that are alike share a line.
 
 import ../tracediff { Divergence, Event, compare, describe }
-import ./samples { Edit, edited, jumbled_updates, log }
-
-fn report(first: Str, second: Str, limit: Size?) -> Text {
-  compare(log(first), log(second), limit).report(log(first), log(second))
-}
+import ./samples { Edit, edited, jumbled_updates, log, report }
 
 test "alike divergences share a line, though the comparison lists each" {
-  (first, second) = ("hit:+n ".repeat(5), "hit:+n ".repeat(2))
-  comparison = compare(log(first), log(second), limit: 2)
+  (first, second) = (log("hit:+n ".repeat(5)), log("hit:+n ".repeat(2)))
+  comparison = compare(first, second, limit: 2)
   expect comparison.earliest == [:missing(2), :missing(3), :missing(4)] and comparison.left_out == 0
   expect report(first, second, 2) == `missing: "hit" (first[2]); updates n; and 2 more like it`
 }
 
 test "no line is shared if there's no limit, or the earliest fit in it" {
-  expect report("hit:+n ".repeat(5), "hit:+n ".repeat(2), each(some(3), none)) == """
+  hits = log("hit:+n ".repeat(5))
+  expect report(hits, hits[..2], each(some(3), none)) == """
     missing: "hit" (first[2]); updates n
     missing: "hit" (first[3]); updates n
     missing: "hit" (first[4]); updates n
@@ -23,7 +20,7 @@ test "no line is shared if there's no limit, or the earliest fit in it" {
 }
 
 test "missing and extra events only share lines once they exceed the limit" {
-  (first, second) = ("tap:+n tap:+n", "hit:+n hit:+n hit:+n")
+  (first, second) = (log("tap:+n tap:+n"), log("hit:+n hit:+n hit:+n"))
   expect report(first, second, 5).lines().size == 5
   expect report(first, second, 4) == """
     extra: "hit" (second[0]); updates n; and 2 more like it
@@ -40,7 +37,7 @@ test "describing a divergence doesn't count those that share its line" {
 }
 
 test "those that share a line aren't counted as left out" {
-  expect report("hit:+n hit:+n tap:+n hit:+n peek:n", "", 1) == """
+  expect report(log("hit:+n hit:+n tap:+n hit:+n peek:n"), [], 1) == """
     missing: "hit" (first[0]); updates n; and 2 more like it
     missing: "tap" (first[2]); updates n
     and 1 more
@@ -48,12 +45,12 @@ test "those that share a line aren't counted as left out" {
 }
 
 test "reversals of equal events share a line" {
-  expect report("u:+n u:+n r:n r:n", "r:n r:n u:+n u:+n", 0)
+  expect report(log("u:+n u:+n r:n r:n"), log("r:n r:n u:+n u:+n"), 0)
     == `reversed on n: "u" (first[0], second[2]) and "r" (first[2], second[0]); and 3 more like it`
 }
 
 test "events aren't alike just because their labels are equal, or are shown the same way" {
-  expect report("a:+m a:+n \u{1} \u{2}", "", 0) == """
+  expect report(log("a:+m a:+n \u{1} \u{2}"), [], 0) == """
     missing: "\u{fffd}" (first[2])
     missing: "\u{fffd}" (first[3])
     missing: "a" (first[0]); updates m

@@ -1,7 +1,5 @@
 import ../tracediff { Event, compare, describe }
-import ./samples { Edit, Sample, edited, log, sample_log }
-
-fn report(first: [Event], second: [Event]) -> Text { compare(first, second).report(first, second) }
+import ./samples { Edit, Sample, edited, log, report, sample_log }
 
 test "a report says so if the logs are equivalent" {
   expect report(log("a:X b:Y"), log("b:Y a:X")) == "the logs are equivalent"
@@ -142,7 +140,7 @@ fn resources_in(list: Str?) -> List<Text> {
   names.split_text(", ").map(name => "{name}")
 }
 
-fn names(numbers: [u8]) -> List<Text> { numbers.map(number => "{number}") }
+fn numerals(numbers: [u8]) -> List<Text> { numbers.map(number => "{number}") }
 
 test "the line for any missing or extra event says just which event it is" (
   label: u8,
@@ -150,7 +148,7 @@ test "the line for any missing or extra event says just which event it is" (
   writes: List<u8>,
   updates: List<u8>,
 ) {
-  event = Event("{label}", names(reads), names(writes), names(updates))
+  event = Event("{label}", numerals(reads), numerals(writes), numerals(updates))
   expect event_in(describe(:missing(0), [event], log("other:Xy"))) == event
   expect event_in(describe(:extra(0), log("other:Xy"), [event])) == event
 }

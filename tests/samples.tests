@@ -1,6 +1,6 @@
-// Logs for the tests to compare.
+// Logs for the tests to compare, and the helpers that several of them share.
 
-import ../src/events { Event }
+import ../tracediff { Event, compare }
 
 // Spells a log in a line. "a:Xy b:x" is an event a that writes x and reads y, and then an event b
 // that reads x. What an event updates comes after a plus sign, as in "c:y+x" or "d:+x".
@@ -16,6 +16,17 @@ pub fn log(line: Str) -> List<Event> {
 }
 
 fn resources(letters: [Char]) -> List<Text> { letters.map(letter => "{letter.lower_ascii()}") }
+
+pub fn report(first: [Event], second: [Event], limit: Size? = none) -> Text {
+  compare(first, second, limit).report(first, second)
+}
+
+// There are few enough of these that generated events often share one.
+pub type Resource = unnamed | x | y | z
+
+pub fn names(named: [Resource]) -> List<Text> {
+  named.map(resource => if resource == :unnamed { "" } else { "{resource.name}" })
+}
 
 // There are few enough of these that a generated log has many repeats and conflicts.
 pub table Sample | spelling: Str {

@@ -2,54 +2,37 @@
 
 import random
 import ../tracediff { Event, compare }
-
-fn event(label: Str) -> Event {
-  match label {
-    "a" => Event(label, writes: ["A"], updates: ["n"])
-    "b" => Event(label, writes: ["B"], updates: ["n"])
-    "c" => Event(label, reads: ["A"], updates: ["n"])
-    "u" => Event(label, updates: ["n"])
-    "f" => Event(label, reads: ["n"], updates: ["n"])
-    "r" | "s" => Event(label, reads: ["n"])
-    "z" => Event(label, writes: ["n"])
-    else => panic("there's no such event")
-  }
-}
-
-fn run(labels: Str) -> List<Event> { labels.words().map(label => event(label)) }
-
-fn report(first: Str, second: Str) -> Text {
-  compare(run(first), run(second)).report(run(first), run(second))
-}
+import ./samples { log, report }
 
 test "updates may come in any order, and so may the reads after them" {
-  comparison = compare(run("a b r s"), run("b a s r"))
+  comparison = compare(log("a:P+n b:Q+n r:n s:n"), log("b:Q+n a:P+n s:n r:n"))
   expect comparison.is_equivalent() and comparison.reordering == [1, 0, 3, 2]
 }
 
 test "it matters which updates a read sees" {
-  expect report("a b r", "b r a")
+  expect report(log("a:P+n b:Q+n r:n"), log("b:Q+n r:n a:P+n"))
     == `reversed on n: "a" (first[0], second[2]) and "r" (first[2], second[1])`
 }
 
 test "an update may not pass a write" {
-  expect report("z a b", "b z a")
+  expect report(log("z:N a:P+n b:Q+n"), log("b:Q+n z:N a:P+n"))
     == `reversed on n: "z" (first[0], second[1]) and "b" (first[2], second[0])`
 }
 
 test "an update may not pass one that also reads" {
-  expect report("a f", "f a")
+  expect report(log("a:P+n f:n+n"), log("f:n+n a:P+n"))
     == `reversed on n: "a" (first[0], second[1]) and "f" (first[1], second[0])`
 }
 
 test "a reversal doesn't name a resource that both events only update" {
-  expect report("a c", "c a")
-    == `reversed on A: "a" (first[0], second[1]) and "c" (first[1], second[0])`
+  expect report(log("a:P+n c:p+n"), log("c:p+n a:P+n"))
+    == `reversed on p: "a" (first[0], second[1]) and "c" (first[1], second[0])`
 }
 
 test "every crossing with nothing different before it is listed" {
-  expect compare(run("a b r s"), run("s r b a")).reordering == [1, 0, 3, 2]
-  expect report("a b r s", "s r b a") == """
+  (first, second) = (log("a:P+n b:Q+n r:n s:n"), log("s:n r:n b:Q+n a:P+n"))
+  expect compare(first, second).reordering == [1, 0, 3, 2]
+  expect report(first, second) == """
     reversed on n: "a" (first[0], second[3]) and "r" (first[2], second[1])
     reversed on n: "a" (first[0], second[3]) and "s" (first[3], second[0])
     reversed on n: "b" (first[1], second[2]) and "r" (first[2], second[1])
@@ -58,7 +41,7 @@ test "every crossing with nothing different before it is listed" {
 }
 
 test "after a difference, each read is only listed with the first update that it crossed" {
-  expect report("z b a r s", "s r b a") == """
+  expect report(log("z:N b:Q+n a:P+n r:n s:n"), log("s:n r:n b:Q+n a:P+n")) == """
     missing: "z" (first[0]); writes n
       then reversed on n: "a" (first[2], second[3]) and "r" (first[3], second[1])
       then reversed on n: "a" (first[2], second[3]) and "s" (first[4], second[0])
@@ -66,16 +49,16 @@ test "after a difference, each read is only listed with the first update that it
 }
 
 test "a divergence spreads from an update to a read, but not to another update" {
-  expect report("a b r", "") == """
-    missing: "a" (first[0]); writes A; updates n
+  expect report(log("a:P+n b:Q+n r:n"), []) == """
+    missing: "a" (first[0]); writes p; updates n
       then missing: "r" (first[2]); reads n
-    missing: "b" (first[1]); writes B; updates n
+    missing: "b" (first[1]); writes q; updates n
     """
 }
 
 test "repeats of an update are lined up by the reads, and the other way round" {
-  expect report("u r u", "r u") == `missing: "u" (first[0]); updates n`
-  expect report("r u r", "u r") == `missing: "r" (first[0]); reads n`
+  expect report(log("u:+n r:n u:+n"), log("r:n u:+n")) == `missing: "u" (first[0]); updates n`
+  expect report(log("r:n u:+n r:n"), log("u:+n r:n")) == `missing: "r" (first[0]); reads n`
 }
 
 // Four workers each run 100 jobs and count them, interleaved as the seed decides.
