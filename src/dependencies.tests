@@ -44,7 +44,7 @@ test "an event's depth is that of its longest chain of dependencies" {
   expect find_depths(find_dependencies(log("a:X b:X c:Y d:xy e:x f"))) == [0, 1, 0, 2, 2, 0]
 }
 
-test "a group adds nothing to a chain's length" (samples: List<Sample>) {
+test "a group of reads or updates adds nothing to an event's depth" (samples: List<Sample>) {
   events = sample_log(samples)
   expect find_depths(find_dependencies(events)).map(depth => Int(depth)) == depths(events)
 }

@@ -130,7 +130,9 @@ test "every reversal is real, and every real one has an event in one that's foun
   check_coverage(first, edited(first, edits))
 }
 
-test "both of those hold for jumbled reads and updates" (steps: [(u8, u8, u8); 12]) {
+test "jumbled reads and updates list the first to overtake, and an event of every reversal" (
+  steps: [(u8, u8, u8); 12],
+) {
   (first, second) = jumbled_updates(steps)
   check_listed(first, second)
   check_coverage(first, second)

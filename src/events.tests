@@ -33,7 +33,7 @@ test "an event that reads what it writes isn't one that only writes it" {
   expect Event("e", ["a"], ["a"]) != Event("e", writes: ["a"])
 }
 
-test "updates come after reads and writes, are a set, and are empty if they're left out" {
+test "an event's updates are its last argument, are a set, and are empty if they're left out" {
   expect Event("e", ["a"], ["b"], ["n", "m", "n"]).updates == ["m", "n"]
   expect Event("e", ["a"], ["b"]).updates.is_empty()
 }

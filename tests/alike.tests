@@ -36,7 +36,7 @@ test "describing a divergence doesn't count those that share its line" {
   expect comparison.report(first, second) == "{line}; and 1 more like it\nand 1 more"
 }
 
-test "those that share a line aren't counted as left out" {
+test "divergences that share a line aren't counted as left out" {
   expect report(log("hit:+n hit:+n tap:+n hit:+n peek:n"), [], 1) == """
     missing: "hit" (first[0]); updates n; and 2 more like it
     missing: "tap" (first[2]); updates n
@@ -72,7 +72,7 @@ fn are_alike(one: Divergence, other: Divergence, first: [Event], second: [Event]
 type Copies = Int where 1 <= it <= 3
 
 // Updates and reads give many earliest divergences, and several events here share a label.
-test "when the earliest exceed the limit, each has a line or is counted in the first alike one's" (
+test "over the limit, each earliest divergence has a line or is counted in an alike one's" (
   steps: List<(u8, u8, u8)>,
   first_edits: List<Edit>,
   second_edits: List<Edit>,

@@ -52,7 +52,7 @@ test "a knot isn't earliest if something outside it comes before" {
   expect outline("new:P a:XP b:YP c:YQ d:XQ", "c:YQ d:XQ a:XP b:YP") == ["-new b/c a/d"]
 }
 
-test "missing and extra events can form a knot too" {
+test "missing and extra events can form a knot" {
   expect outline("a:P old:PQ b:Q", "b:Q new:PQ a:P") == ["+new -old"]
 }
 

@@ -16,7 +16,7 @@ test "reads may pass each other, but not a write" {
   expect not is_equivalent("w:X a:x b:x v:X", each("a:x w:X b:x v:X", "w:X a:x v:X b:x"))
 }
 
-test "each log needs each event equally often" {
+test "logs are only equivalent if they have each event equally often" {
   expect not is_equivalent("a a", each("", "a", "a a a", "a b"))
 }
 

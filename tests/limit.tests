@@ -135,7 +135,7 @@ test "harmless polls can be named as the cause of a failure, which a limit then 
     == polls.join("\n  then ") + "\nand 82 more"
 }
 
-test "leaving the polls out of the logs shows the failure" {
+test "leaving harmless polls out of the logs shows a failure that they hid" {
   (good, bad) = (polling_run(0, none), polling_run(0, 70))
   expect compare(good, bad, limit: 20).report(good, bad) == """
     extra: "job 70 fails" (second[70]); writes q

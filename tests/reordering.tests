@@ -94,7 +94,7 @@ test "an event that ran early is the only one out of place" {
   expect compare(log("w:X") + middle + log("r:x"), second).reordering == own_order(second)
 }
 
-test "the noise around an event that ran early is still removed" {
+test "a reordering removes the noise around an event that ran early" {
   first = log("w:X a1:xA b1:B a2:xA b2:B r:x")
   expect compare(first, log("b1:B r:x w:X b2:B a1:xA a2:xA")).reordering == [1, 2, 4, 0, 5, 3]
 }
@@ -161,7 +161,7 @@ test "moving one event that has no repeats leaves at most one out of place" (
   expect left_out_of_place(first, shuffled(second, swaps)) <= 1
 }
 
-test "so does every such move in a short log, however the result is shuffled" {
+test "moving one event of any short log, and then shuffling, leaves at most one out of place" {
   event = log(each("m:x", "m:X", "m:Xy", "m:XY", "m:+x"))[0]
   for others in all_logs(log(each("a:X b:x c:xY d:y", "a:+x b:x c:Y+x")), 4) {
     for to in 0..=others.size {

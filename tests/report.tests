@@ -21,12 +21,12 @@ test "a report shows how two events with the same label differ" {
     """
 }
 
-test "an event's reads come before its writes, and each are in byte order" {
+test "a report gives an event's reads before its writes, and each in byte order" {
   expect report([Event("copy", reads: ["src", "cfg"], writes: ["t1", "dst"])], [])
     == `missing: "copy" (first[0]); reads cfg, src; writes dst, t1`
 }
 
-test "what an event updates comes last" {
+test "a report gives an event's updates after its reads and writes" {
   expect report(log("a:xY+z"), []) == `missing: "a" (first[0]); reads x; writes y; updates z`
 }
 
@@ -71,7 +71,7 @@ test "events that differ only in their updates are listed by those" {
     """
 }
 
-test "reads and writes are only mentioned if there are any" {
+test "a report only mentions reads and writes if there are any" {
   expect report([], log("note peek:x")) == """
     extra: "note" (second[0])
     extra: "peek" (second[1]); reads x
@@ -82,7 +82,7 @@ test "a label can't add a line to a report" {
   expect report([Event("a\nb")], []) == "missing: \"a\u{fffd}b\" (first[0])"
 }
 
-test "nor can a resource" {
+test "a resource can't add a line to a report" {
   a = Event("a", writes: ["x\n\u{1b}"])
   b = Event("b", reads: ["x\n\u{1b}"])
   expect report([a, b], [b, a])

@@ -99,7 +99,10 @@ data Bare {
 
 data SavedBare is Json, Bytes { comparison: Bare }
 
-test "knowing its logs adds under 100 bytes to a saved comparison" (marks: Marks, limit: u8?) {
+test "the fingerprint and the flag for the limit add under 100 bytes to a saved comparison" (
+  marks: Marks,
+  limit: u8?,
+) {
   (first, second) = spelled_logs(marks)
   saved = Saved { comparison: compare(first, second, limit.map(most => Int(most))) }
   bare = json.decode<SavedBare>(json.encode(saved))
