@@ -13,12 +13,12 @@ import ./src/divergences { find_divergences }
 import ./src/events
 import ./src/fingerprint { fingerprint_of }
 import ./src/frontier { add_earliest_crossings }
-import ./src/influence { Logs, nothing_is_hidden }
+import ./src/proofs/influence { Logs, nothing_is_hidden }
 import ./src/pairing { pair_events }
 import ./src/ranking { sort_divergences }
 import ./src/reordering { has_each_once, swaps_no_conflict }
 import ./src/resemblance { out_of_place, pairs_give_places, places_in_first }
-import ./src/swaps { are_equivalent, equivalent_is_match, match_is_equivalent }
+import ./src/proofs/swaps { are_equivalent, equivalent_is_match, match_is_equivalent }
 
 pub type Event = events.Event
 pub type Pair = pairing.Pair

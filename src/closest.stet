@@ -4,7 +4,7 @@ part proofs/closest
 
 import ./dependencies { Dependencies, are_dependencies }
 import ./divergences { is_match }
-import ./influence { Logs }
+import ./proofs/influence { Logs }
 import ./pairing { Pairing, is_pairing }
 import ./reordering {
   conflicts_follow, follows, has_each_once, has_no_repeats, is_distinct, is_ready,

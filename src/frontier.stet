@@ -8,7 +8,7 @@ import ./causes { Frontier, Merged }
 import ./crossings { is_crossing }
 import ./divergences { Divergence }
 import ./events { Event, reads_update }
-import ./influence { Logs }
+import ./proofs/influence { Logs }
 import ./pairing { Pair }
 
 // `found` already has enough divergences to tell which events are affected.

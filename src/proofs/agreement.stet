@@ -2,10 +2,10 @@
 // Nothing here is compiled.
 
 import graph { Graph }
-import ./dependencies { Dependencies, are_dependencies, is_behind }
-import ./events { Event, conflict }
+import ../dependencies { Dependencies, are_dependencies, is_behind }
+import ../events { Event, conflict }
 import ./influence { Logs }
-import ./reach {
+import ../reach {
   Steps, are_nodes, is_edge, is_within, leads_on, leads_through, leads_to, leads_to_itself,
 }
 

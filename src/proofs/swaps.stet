@@ -1,9 +1,9 @@
 // What it means for two logs to be equivalent, and why comparing them by a pairing decides that.
 // Nothing here is compiled.
 
-import ./divergences { is_match }
-import ./events { Event, conflict }
-import ./pairing { Pairing, have_same_events, is_pairing, pairs_by_repeat, repeat_number }
+import ../divergences { is_match }
+import ../events { Event, conflict }
+import ../pairing { Pairing, have_same_events, is_pairing, pairs_by_repeat, repeat_number }
 
 // Whether swapping adjacent independent events can turn one log into the other.
 pub spec fn are_equivalent(first: [Event], second: [Event]) -> Bool {
