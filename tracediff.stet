@@ -16,7 +16,7 @@ import ./src/frontier { add_earliest_crossings }
 import ./src/proofs/influence { Logs, nothing_is_hidden }
 import ./src/pairing { pair_events }
 import ./src/ranking { sort_divergences }
-import ./src/reordering { has_each_once, swaps_no_conflict }
+import ./src/forward { has_each_once, swaps_no_conflict }
 import ./src/resemblance { out_of_place, pairs_give_places, places_in_first }
 import ./src/proofs/swaps { are_equivalent, equivalent_is_match, match_is_equivalent }
 

@@ -6,9 +6,9 @@ import ./dependencies { Dependencies, are_dependencies }
 import ./divergences { is_match }
 import ./proofs/influence { Logs }
 import ./pairing { Pairing, is_pairing }
-import ./reordering {
+import ./forward as reordering {
   conflicts_follow, follows, has_each_once, has_no_repeats, is_distinct, is_ready,
-  match_is_restored, reorder, swaps_no_conflict, takes_soonest,
+  match_is_restored, reorder_forward, swaps_no_conflict, takes_soonest,
 }
 import ./resemblance { count_out_of_place, fewest_struck, none_is_struck, out_of_place }
 
@@ -25,7 +25,7 @@ pub fn find_reordering(
   claim out_of_place(result.map(at => pairing.in_first[at])) <= out_of_place(pairing.in_first)
   claim if is_match(pairing, logs.first) { result.map(at => logs.second[at]) == logs.first }
 
-  forward = reorder(dependencies, pairing.in_first)
+  forward = reorder_forward(dependencies, pairing.in_first)
   spec tried = forward
   order = closest_order(forward, dependencies, pairing)
   proof conflicts_follow(order, dependencies, logs.second)
@@ -40,9 +40,9 @@ pub fn find_reordering(
   order
 }
 
-// `forward` is the order that `reorder` gives. That suits an event that ran late, but one that ran
-// early holds up all that depend on it. Reordering backward does the opposite. If a log has both
-// kinds, its own order may be closer than either.
+// `forward` is the order that `reorder_forward` gives. That suits an event that ran late, but one
+// that ran early holds up all that depend on it. Reordering backward does the opposite. If a log
+// has both kinds, its own order may be closer than either.
 fn closest_order(
   take forward: List<Size>,
   dependencies: Dependencies,
@@ -85,7 +85,7 @@ fn with_extras_early(guide: [Size], dependencies: Dependencies, in_first: [Size?
   claim out_of_place(result.map(at => in_first[at])) == out_of_place(guide.map(at => in_first[at]))
 
   in_guide = places_in_guide(guide, in_first)
-  order = reorder(dependencies, in_guide)
+  order = reorder_forward(dependencies, in_guide)
   proof guide_is_followed(order, guide, dependencies, in_guide, in_first)
   order
 }
@@ -111,7 +111,7 @@ fn reorder_backward(dependencies: Dependencies, pairing: Pairing) -> List<Size> 
   first_last = pairing.in_second.size - 1
   places: List<Size?> = pairing.in_first.reversed().map(place => Size(first_last - try place))
   turned = mirrored(dependencies)
-  image = reorder(turned, places)
+  image = reorder_forward(turned, places)
   order = image.reversed().map(at => Size(dependencies.size - 1 - at))
   proof mirror_has_each_once(order, image, dependencies.size)
   proof mirror_follows(order, image, dependencies, turned)

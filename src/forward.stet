@@ -1,4 +1,5 @@
-// Reorders the second log to resemble the first.
+// Builds the forward order, which is one of those that `find_reordering` chooses from. It also uses
+// this for the others, by giving it a mirror image of the logs or other places to aim for.
 
 import ./dependencies { Dependencies, are_dependencies }
 import ./divergences { is_match }
@@ -8,7 +9,7 @@ import ./pairing { Pairing, is_pairing }
 // Returns the second log's positions in their new order. Of the events whose dependencies have all
 // been placed, the next is always the one that the first log has soonest. An extra event goes as
 // early as it can, so that it holds up no other.
-pub fn reorder(dependencies: Dependencies, in_first: [Size?]) -> List<Size> {
+pub fn reorder_forward(dependencies: Dependencies, in_first: [Size?]) -> List<Size> {
   require in_first.size == dependencies.size
   proved require dependencies.look_back()
   claim terminates
