@@ -6,7 +6,7 @@ pub module
 import printf
 import ./src/alike { group_alike }
 import ./src/causes { find_causes, merge, names_first_cause }
-import ./src/closest { find_reordering }
+import ./src/reordering { find_reordering }
 import ./src/contests { list_contested }
 import ./src/dependencies { depths_grow, find_dependencies, find_depths }
 import ./src/divergences { find_divergences }

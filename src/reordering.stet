@@ -1,6 +1,6 @@
 // Chooses the reordering that's most like the first log, from three that each suit other logs.
 
-part proofs/closest
+part proofs/reordering
 
 import ./dependencies { Dependencies, are_dependencies }
 import ./divergences { is_match }

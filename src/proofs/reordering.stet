@@ -1,6 +1,6 @@
-// The lemmas behind closest.stet's claims, and the terms that only they and its helpers use.
+// The lemmas behind reordering.stet's claims, and the terms that only they and its helpers use.
 
-part of closest
+part of reordering
 
 // Each dependency is in `turned`, the other way round.
 spec fn are_turned(turned: Dependencies, dependencies: Dependencies) -> Bool {
