@@ -1,5 +1,7 @@
 // Finds the knots that nothing explains. A knot is a group of nodes that all lead to each other.
 
+part proofs/knots
+
 import graph { Graph }
 import ./reach {
   are_first_sources, are_nodes, first_sources, leads_through, leads_to, leads_to_itself,
@@ -97,129 +99,5 @@ pub spec fn stands_for_knot(at: Int, graph: Graph, nodes: [Int], is_flagged: [Bo
     if other != at and leads_to(graph, nodes[other], nodes[at]) {
       leads_to(graph, nodes[at], nodes[other]) and at < other and not is_flagged[other]
     }
-  }
-}
-
-spec fn is_leader(at: Int, nodes: [Int], sources: [Size?]) -> Bool {
-  0 <= at < nodes.size and 0 <= nodes[at] < sources.size and (sources[nodes[at]] else -1) == at
-}
-
-spec fn are_candidates(
-  candidates: [Size],
-  nodes: [Int],
-  sources: [Size?],
-  is_flagged: [Bool],
-) -> Bool {
-  is_flagged.size == nodes.size
-    and (every at in candidates {
-      at < nodes.size and (is_flagged[at] or is_leader(at, nodes, sources))
-    })
-    and (every at in 0..nodes.size {
-      if is_flagged[at] or is_leader(at, nodes, sources) {
-        any each in candidates { each == at }
-      }
-    })
-    and are_in_turn(candidates, is_flagged)
-}
-
-// The flagged candidates come first, and the rest decrease.
-spec fn are_in_turn(candidates: [Size], is_flagged: [Bool]) -> Bool {
-  (every at in candidates { at < is_flagged.size }) and every later in 0..candidates.size {
-    every nth in 0..later {
-      is_flagged[candidates[nth]]
-        or (not is_flagged[candidates[later]] and candidates[later] < candidates[nth])
-    }
-  }
-}
-
-// This node is a candidate, and no earlier one leads to it.
-spec fn wins(at: Int, nodes: [Int], candidates: [Size], winners: [Size?]) -> Bool {
-  0 <= at < nodes.size
-    and 0 <= nodes[at] < winners.size
-    and winners[nodes[at]] is some(nth)
-    and nth < candidates.size
-    and candidates[nth] == at
-}
-
-// All that `flag_knots` has worked out by its end, for the lemmas below.
-spec data Search {
-  graph: Graph,
-  nodes: List<Int>,
-  sources: List<Size?>,
-  was_flagged: List<Bool>,
-  candidates: List<Size>,
-  winners: List<Size?>,
-  is_flagged: List<Bool>,
-}
-
-spec fn Search.is_done(self) -> Bool {
-  are_nodes(@graph, @nodes)
-    and are_first_sources(@sources, @graph, @nodes, @nodes.size)
-    and are_candidates(@candidates, @nodes, @sources, @was_flagged)
-    and are_first_sources(@winners, @graph, @candidates.map(at => @nodes[at]), @candidates.size)
-    and @is_flagged.size == @nodes.size
-    and every at in 0..@nodes.size {
-      @is_flagged[at] == (@was_flagged[at] or wins(at, @nodes, @candidates, @winners))
-    }
-}
-
-// The first source that leads to a node is also the first that leads to itself.
-proof fn first_is_its_own(found: [Size?], graph: Graph, sources: [Int], source: Int, node: Int) {
-  require are_nodes(graph, sources) and are_first_sources(found, graph, sources, sources.size)
-  require 0 <= source < sources.size
-    and 0 <= node < graph.node_count
-    and leads_to(graph, sources[source], node)
-  claim found[node] is some(nth)
-    and nth <= source
-    and is_leader(nth, sources, found)
-    and leads_to(graph, sources[nth], node)
-
-  nth = found[node] else 0
-  leads_to_itself(graph, sources[nth])
-  leads_through(graph, sources[found[sources[nth]] else 0], sources[nth], node)
-}
-
-// A leader leads to each node, and a winner leads to that leader.
-proof fn covers(search: Search, at: Int) {
-  require search.is_done() and 0 <= at < search.nodes.size
-  claim is_covered(at, search.graph, search.nodes, search.is_flagged)
-
-  Search { graph, nodes, sources, candidates, winners, is_flagged, .. } = search
-  leads_to_itself(graph, nodes[at])
-  first_is_its_own(sources, graph, nodes, at, nodes[at])
-  leader = sources[nodes[at]] else 0
-  turn = candidates.find(leader) else 0
-  prove candidates[turn] == leader
-  first_is_its_own(winners, graph, candidates.map(each => nodes[each]), turn, nodes[at])
-  root = candidates[winners[nodes[at]] else 0]
-  prove is_flagged[root] and leads_to(graph, nodes[root], nodes[at])
-}
-
-// If a node leads to a winner then so does its leader, which can only be that winner.
-proof fn flags_only_knots(search: Search, at: Int) {
-  require search.is_done() and 0 <= at < search.nodes.size
-  require search.is_flagged[at] and not search.was_flagged[at]
-  claim stands_for_knot(at, search.graph, search.nodes, search.is_flagged)
-
-  Search { graph, nodes, sources, was_flagged, candidates, winners, is_flagged } = search
-
-  // The candidates ahead of a winner don't lead to it, and nor do those behind, as it's a leader.
-  prove every turn, rival in candidates {
-    if leads_to(graph, nodes[rival], nodes[at]) { rival == at }
-  } by {
-    prove candidates.map(each => nodes[each])[turn] == nodes[rival]
-    prove (winners[nodes[at]] else 0) <= turn and at <= rival
-  }
-
-  prove every other in 0..nodes.size {
-    if other != at and leads_to(graph, nodes[other], nodes[at]) {
-      leads_to(graph, nodes[at], nodes[other]) and at < other and not is_flagged[other]
-    }
-  } by {
-    leads_to_itself(graph, nodes[other])
-    first_is_its_own(sources, graph, nodes, other, nodes[other])
-    leader = sources[nodes[other]] else 0
-    leads_through(graph, nodes[leader], nodes[other], nodes[at])
-    prove leader == at
   }
 }
