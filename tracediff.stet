@@ -6,19 +6,19 @@ pub module
 import printf
 import ./src/alike { group_alike }
 import ./src/causes { find_causes, merge, names_first_cause }
-import ./src/reordering { find_reordering }
 import ./src/contests { list_contested }
 import ./src/dependencies { depths_grow, find_dependencies, find_depths }
 import ./src/divergences { find_divergences }
 import ./src/events
 import ./src/fingerprint { fingerprint_of }
+import ./src/forward { has_each_once }
 import ./src/frontier { add_earliest_crossings }
-import ./src/proofs/influence { Logs, nothing_is_hidden }
 import ./src/pairing { pair_events }
-import ./src/ranking { sort_divergences }
-import ./src/forward { has_each_once, swaps_no_conflict }
-import ./src/resemblance { out_of_place, pairs_give_places, places_in_first }
+import ./src/proofs/influence { Logs, nothing_is_hidden }
 import ./src/proofs/swaps { are_equivalent, equivalent_is_match, match_is_equivalent }
+import ./src/ranking { sort_divergences }
+import ./src/reordering { find_reordering, swaps_no_conflict }
+import ./src/resemblance { out_of_place, pairs_give_places, places_in_first }
 
 pub type Event = events.Event
 pub type Pair = pairing.Pair

@@ -7,15 +7,15 @@
 part proofs/causes
 
 import graph { Graph }
+import ./dependencies { Dependencies, are_dependencies, is_behind }
+import ./divergences { Divergence }
+import ./events { Event, conflict }
+import ./knots { flag_knots }
 import ./proofs/agreement {
   agrees, are_merged, conflicts_are_paths, graph_agrees, has_edges_for, is_conflict,
   stands_for_conflicts,
 }
-import ./dependencies { Dependencies, are_dependencies, is_behind }
-import ./divergences { Divergence }
-import ./events { Event, conflict }
 import ./proofs/influence { Logs }
-import ./knots { flag_knots }
 import ./reach { are_first_sources, first_sources, is_edge, leads_on, leads_to }
 
 // `cause` is the index of the first of the earliest divergences that this one is downstream of.

@@ -1,5 +1,7 @@
 // Events, and what makes two of them depend on each other.
 
+part proofs/events
+
 // One entry in a log. The resources are sorted and have no repeats, so that `==` ignores how the
 // caller listed them.
 pub type Event {
@@ -170,11 +172,6 @@ pub spec fn access_of(event: Event, resource: Str) -> Access {
   is_updated = event.updates.has(resource)
   if event.writes.has(resource) or (is_read and is_updated) { return :exclusive }
   if is_read { :reading } else if is_updated { :updating } else { :unused }
-}
-
-pub proof fn conflict_is_clash(a: Event, b: Event) {
-  require conflict(a, b)
-  claim any resource: Text { clash(access_of(a, resource), access_of(b, resource)) }
 }
 
 spec fn is_increasing(resources: [Text]) -> Bool {

@@ -1,10 +1,9 @@
 // Builds the forward order, which is one of those that `find_reordering` chooses from. It also uses
 // this for the others, by giving it a mirror image of the logs or other places to aim for.
 
-import ./dependencies { Dependencies, are_dependencies }
-import ./divergences { is_match }
-import ./events { Event, conflict }
-import ./pairing { Pairing, is_pairing }
+part proofs/forward
+
+import ./dependencies { Dependencies }
 
 // Returns the second log's positions in their new order. Of the events whose dependencies have all
 // been placed, the next is always the one that the first log has soonest. An extra event goes as
@@ -147,12 +146,6 @@ fn priority(in_first: [Size?], node: Size) -> Int {
   if node < in_first.size { in_first[node] else -1 } else { -2 }
 }
 
-// A heap only works if its order is a valid one.
-proof fn is_valid_order(events: [Size], priorities: [Int]) {
-  require every at in events { at < priorities.size }
-  claim is_strict_weak_order(events, (a, b) => is_sooner(priorities, a, b))
-}
-
 // Drops the placed events that it passes, so that no dependency is looked at again once it's met.
 fn last_unplaced(edit dependencies: List<Size>, is_placed: [Bool]) -> Size? {
   proved require every each in dependencies { each < is_placed.size }
@@ -170,17 +163,6 @@ fn last_unplaced(edit dependencies: List<Size>, is_placed: [Bool]) -> Size? {
 
 pub spec fn has_each_once(order: [Size], size: Int) -> Bool {
   every at: Size { order.count_of(at) == Int(at < size) }
-}
-
-pub spec fn is_distinct(order: [Size], size: Int) -> Bool {
-  every later, at in order {
-    at < size and every nth in 0..later { order[nth] != at }
-  }
-}
-
-pub proof fn has_no_repeats(order: [Size], size: Int) {
-  require has_each_once(order, size)
-  claim is_distinct(order, size)
 }
 
 // Each event in the order comes after all of its direct dependencies.
@@ -215,108 +197,4 @@ pub spec fn is_ready(at: Int, placed: [Size], dependencies: Dependencies) -> Boo
         any each in placed { each == needed }
       }
     }
-}
-
-// Whether an event isn't waiting for a dependency.
-spec fn is_free(at: Int, blockers: [Int], is_placed: [Bool]) -> Bool {
-  0 <= at < blockers.size
-    and (blockers[at] < 0 or (blockers[at] < is_placed.size and is_placed[blockers[at]]))
-}
-
-// An event only waits for an earlier one, or a group of them, so they can't all be waiting.
-proof fn none_is_stuck(dependencies: Dependencies, blockers: [Int], is_placed: [Bool], end: Int) {
-  require dependencies.look_back() and 0 <= end <= dependencies.size
-  require blockers.size == dependencies.direct.size and blockers.size == is_placed.size
-  require every node in 0..blockers.size {
-    is_placed[node]
-      or (not is_free(node, blockers, is_placed)
-        and any each in dependencies.direct[node] { each == blockers[node] })
-  }
-
-  claim every at in 0..end { is_placed[at] }
-
-  if end > 0 { none_is_stuck(dependencies, blockers, is_placed, end - 1) }
-}
-
-pub spec fn swaps_no_conflict(order: [Size], log: [Event]) -> Bool {
-  every later in 0..order.size {
-    order[later] < log.size and every nth in 0..later {
-      order[nth] < log.size
-        and if order[later] < order[nth] { not conflict(log[order[later]], log[order[nth]]) }
-    }
-  }
-}
-
-// To keep the direct dependencies in order is to keep every conflict in order.
-pub proof fn conflicts_follow(order: [Size], dependencies: Dependencies, log: [Event]) {
-  require are_dependencies(dependencies, log) and has_each_once(order, log.size)
-  require follows(order, dependencies)
-  claim swaps_no_conflict(order, log)
-
-  has_no_repeats(order, log.size)
-  conflicts_come_sooner(order, dependencies, log, order.size)
-}
-
-proof fn conflicts_come_sooner(order: [Size], dependencies: Dependencies, log: [Event], end: Int) {
-  require are_dependencies(dependencies, log)
-    and follows(order, dependencies)
-    and 0 <= end <= order.size
-  claim every nth in 0..end {
-    every earlier in 0..order[nth] {
-      if conflict(log[earlier], log[order[nth]]) {
-        any sooner in 0..nth { order[sooner] == earlier }
-      }
-    }
-  }
-
-  if end > 0 { conflicts_come_sooner(order, dependencies, log, end - 1) }
-}
-
-// If the logs match, the first log's next event is always ready, so it's the one that's taken.
-pub proof fn match_is_restored(
-  order: [Size],
-  dependencies: Dependencies,
-  pairing: Pairing,
-  first: [Event],
-  second: [Event],
-) {
-  require is_pairing(pairing, first, second) and is_match(pairing, first)
-  require are_dependencies(dependencies, second) and has_each_once(order, second.size)
-  require takes_soonest(order, dependencies, pairing.in_first)
-  claim order.size == first.size
-  claim every nth, at in order { at < second.size and second[at] == first[nth] }
-  claim every nth, at in order { (pairing.in_first[at] else -1) == nth }
-
-  restored_up_to(order.size, order, dependencies, pairing, first, second)
-}
-
-proof fn restored_up_to(
-  end: Int,
-  order: [Size],
-  dependencies: Dependencies,
-  pairing: Pairing,
-  first: [Event],
-  second: [Event],
-) {
-  require is_pairing(pairing, first, second) and is_match(pairing, first)
-  require are_dependencies(dependencies, second) and has_each_once(order, second.size)
-  require takes_soonest(order, dependencies, pairing.in_first) and 0 <= end <= order.size
-  claim end <= first.size
-  claim every nth in 0..end { (pairing.in_first[order[nth]] else -1) == nth }
-
-  if end == 0 { return }
-  last = end - 1
-  restored_up_to(last, order, dependencies, pairing, first, second)
-
-  // No event is placed twice, so this one isn't among the first log's earlier ones.
-  taken = pairing.in_first[order[last]] else 0
-  if taken < last { prove order[taken] == order[last] }
-
-  next = pairing.in_second[last] else 0
-  prove every needed in 0..second.size {
-    if dependencies.needs(next, needed) { order[..last].has(needed) }
-  } by {
-    there = pairing.in_first[needed] else 0
-    prove order[there] == needed
-  }
 }

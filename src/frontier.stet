@@ -8,8 +8,8 @@ import ./causes { Frontier, Merged }
 import ./crossings { is_crossing }
 import ./divergences { Divergence }
 import ./events { Event, reads_update }
-import ./proofs/influence { Logs }
 import ./pairing { Pair }
+import ./proofs/influence { Logs }
 
 // `found` already has enough divergences to tell which events are affected.
 pub fn add_earliest_crossings(

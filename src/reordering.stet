@@ -4,12 +4,10 @@ part proofs/reordering
 
 import ./dependencies { Dependencies, are_dependencies }
 import ./divergences { is_match }
-import ./proofs/influence { Logs }
+import ./events { Event, conflict }
+import ./forward { follows, has_each_once, is_ready, reorder_forward, takes_soonest }
 import ./pairing { Pairing, is_pairing }
-import ./forward as reordering {
-  conflicts_follow, follows, has_each_once, has_no_repeats, is_distinct, is_ready,
-  match_is_restored, reorder_forward, swaps_no_conflict, takes_soonest,
-}
+import ./proofs/influence { Logs }
 import ./resemblance { count_out_of_place, fewest_struck, none_is_struck, out_of_place }
 
 // Returns the second log's positions in their new order. The dependencies are that log's.
@@ -146,4 +144,13 @@ fn mirrored(dependencies: Dependencies) -> Dependencies {
 // A node's number in the mirror image of a log of this size. A group keeps its own.
 fn opposite(node: Size, size: Size) -> Size {
   if node < size { size - 1 - node } else { node }
+}
+
+pub spec fn swaps_no_conflict(order: [Size], log: [Event]) -> Bool {
+  every later in 0..order.size {
+    order[later] < log.size and every nth in 0..later {
+      order[nth] < log.size
+        and if order[later] < order[nth] { not conflict(log[order[later]], log[order[nth]]) }
+    }
+  }
 }

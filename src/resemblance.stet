@@ -1,6 +1,8 @@
 // Measures how far an order of the second log's events is from the first log's. An order is given
 // by its events' places in the first log, where an extra event has none.
 
+part proofs/resemblance
+
 import ./events { Event }
 import ./pairing { Pair, Pairing, are_pairs, is_pairing }
 
@@ -64,20 +66,4 @@ pub spec fn places_in_first(pairs: [Pair], second_size: Int) -> [Size?] {
 
 spec fn place_in_first(pairs: [Pair], at: Int) -> Size? {
   pairs[try pairs.find_where(pair => pair.second == at)].first
-}
-
-pub proof fn pairs_give_places(pairs: [Pair], pairing: Pairing, first: [Event], second: [Event]) {
-  require is_pairing(pairing, first, second) and are_pairs(pairs, pairing.in_second)
-  claim places_in_first(pairs, second.size) == pairing.in_first
-}
-
-pub proof fn none_is_struck(places: [Size?], next: Size?) {
-  require every nth, place in places { (place else -1) == nth }
-  require if next is some(kept) { kept >= places.size }
-  decreases places.size
-  claim fewest_struck(places, next) == 0
-
-  if places.is_empty() { return }
-  none_is_struck(places[..places.size - 1], next)
-  none_is_struck(places[..places.size - 1], places[places.size - 1])
 }

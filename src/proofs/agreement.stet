@@ -4,10 +4,10 @@
 import graph { Graph }
 import ../dependencies { Dependencies, are_dependencies, is_behind }
 import ../events { Event, conflict }
-import ./influence { Logs }
 import ../reach {
   Steps, are_nodes, is_edge, is_within, leads_on, leads_through, leads_to, leads_to_itself,
 }
+import ./influence { Logs }
 
 // One event leads to another in the logs exactly when its node leads to the other's in the graph.
 pub spec fn agrees(graph: Graph, nodes: [Int], logs: Logs) -> Bool {

@@ -2,6 +2,91 @@
 
 part of reordering
 
+spec fn is_distinct(order: [Size], size: Int) -> Bool {
+  every later, at in order {
+    at < size and every nth in 0..later { order[nth] != at }
+  }
+}
+
+proof fn has_no_repeats(order: [Size], size: Int) {
+  require has_each_once(order, size)
+  claim is_distinct(order, size)
+}
+
+// To keep the direct dependencies in order is to keep every conflict in order.
+proof fn conflicts_follow(order: [Size], dependencies: Dependencies, log: [Event]) {
+  require are_dependencies(dependencies, log) and has_each_once(order, log.size)
+  require follows(order, dependencies)
+  claim swaps_no_conflict(order, log)
+
+  has_no_repeats(order, log.size)
+  conflicts_come_sooner(order, dependencies, log, order.size)
+}
+
+proof fn conflicts_come_sooner(order: [Size], dependencies: Dependencies, log: [Event], end: Int) {
+  require are_dependencies(dependencies, log)
+    and follows(order, dependencies)
+    and 0 <= end <= order.size
+  claim every nth in 0..end {
+    every earlier in 0..order[nth] {
+      if conflict(log[earlier], log[order[nth]]) {
+        any sooner in 0..nth { order[sooner] == earlier }
+      }
+    }
+  }
+
+  if end > 0 { conflicts_come_sooner(order, dependencies, log, end - 1) }
+}
+
+// If the logs match, the first log's next event is always ready, so it's the one that's taken.
+proof fn match_is_restored(
+  order: [Size],
+  dependencies: Dependencies,
+  pairing: Pairing,
+  first: [Event],
+  second: [Event],
+) {
+  require is_pairing(pairing, first, second) and is_match(pairing, first)
+  require are_dependencies(dependencies, second) and has_each_once(order, second.size)
+  require takes_soonest(order, dependencies, pairing.in_first)
+  claim order.size == first.size
+  claim every nth, at in order { at < second.size and second[at] == first[nth] }
+  claim every nth, at in order { (pairing.in_first[at] else -1) == nth }
+
+  restored_up_to(order.size, order, dependencies, pairing, first, second)
+}
+
+proof fn restored_up_to(
+  end: Int,
+  order: [Size],
+  dependencies: Dependencies,
+  pairing: Pairing,
+  first: [Event],
+  second: [Event],
+) {
+  require is_pairing(pairing, first, second) and is_match(pairing, first)
+  require are_dependencies(dependencies, second) and has_each_once(order, second.size)
+  require takes_soonest(order, dependencies, pairing.in_first) and 0 <= end <= order.size
+  claim end <= first.size
+  claim every nth in 0..end { (pairing.in_first[order[nth]] else -1) == nth }
+
+  if end == 0 { return }
+  last = end - 1
+  restored_up_to(last, order, dependencies, pairing, first, second)
+
+  // No event is placed twice, so this one isn't among the first log's earlier ones.
+  taken = pairing.in_first[order[last]] else 0
+  if taken < last { prove order[taken] == order[last] }
+
+  next = pairing.in_second[last] else 0
+  prove every needed in 0..second.size {
+    if dependencies.needs(next, needed) { order[..last].has(needed) }
+  } by {
+    there = pairing.in_first[needed] else 0
+    prove order[there] == needed
+  }
+}
+
 // Each dependency is in `turned`, the other way round.
 spec fn are_turned(turned: Dependencies, dependencies: Dependencies) -> Bool {
   last = dependencies.size - 1
