@@ -4,31 +4,22 @@
 // neighbor, and make it look reversed against everything around it. So each repeat gets a stamp,
 // which says how far its resources had got, and repeats are paired to bring their stamps together.
 
-import ./events { Event }
+import ./events { Access, Event, clash }
 
 data Tally { reads: Int = 0, writes: Int = 0, updates: Int = 0 }
 
 // An event's stamp counts the earlier uses of its resources that conflict with it. Only landmarks
-// are counted, which are events that have a counterpart in the other log.
+// are counted, which are events that have a counterpart in the other log. A resource that's in
+// several of an event's sets is a use for each, so this can't go by `access_to`, which merges them.
 pub fn find_stamps(log: [Event], is_landmark: [Bool]) -> List<Int> {
   var stamps = List<Int>(), tallies = Map<Str, Tally>()
   for at, event in log {
-    var stamp = 0
-    for resource in event.reads {
-      if tallies.get(resource) is some(tally) { stamp += tally.writes + tally.updates }
-    }
+    stamps.push(
+      count_clashes(event.reads, :reading, tallies)
+        + count_clashes(event.updates, :updating, tallies)
+        + count_clashes(event.writes, :exclusive, tallies)
+    )
 
-    for resource in event.writes {
-      if tallies.get(resource) is some(tally) {
-        stamp += tally.reads + tally.writes + tally.updates
-      }
-    }
-
-    for resource in event.updates {
-      if tallies.get(resource) is some(tally) { stamp += tally.reads + tally.writes }
-    }
-
-    stamps.push(stamp)
     if not is_landmark[at] { continue }
     for resource in event.reads { tallies.get_or_insert(resource, Tally {}).reads += 1 }
     for resource in event.writes { tallies.get_or_insert(resource, Tally {}).writes += 1 }
@@ -36,6 +27,20 @@ pub fn find_stamps(log: [Event], is_landmark: [Bool]) -> List<Int> {
   }
 
   stamps
+}
+
+// Counts the uses so far that clash with one of an event's sets. It's inline so that `clash` is
+// worked out when the package is built.
+inline fn count_clashes(resources: [Text], access: Access, tallies: Map<Str, Tally>) -> Int {
+  var count = 0
+  for resource in resources {
+    tally = tallies.get(resource) else continue
+    if clash(access, :reading) { count += tally.reads }
+    if clash(access, :updating) { count += tally.updates }
+    if clash(access, :exclusive) { count += tally.writes }
+  }
+
+  count
 }
 
 // Takes out of an event's stamps what its own repeats added. If they counted, the repeats would

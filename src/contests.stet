@@ -1,6 +1,8 @@
 // Finds the resources that each of many reversals is on. Asking `contested_resources` about each
 // goes through an event's resources once for every reversal that it's in, so where both events are
-// in many, the resources are looked up in an index instead.
+// in many, the resources are looked up in an index instead. Both ways go by `clash` and give the
+// same lists, which contests.tests checks. The first stays because the index costs more to build
+// than it saves for an event that's in few reversals.
 
 import ./divergences { Divergence }
 import ./events { Access, Event, access_to, clash }

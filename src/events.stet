@@ -1,4 +1,5 @@
-// Events, and what makes two of them depend on each other.
+// Events, and what makes two of them depend on each other. `clash` is the rule for that, which
+// the dependencies, the stamps of repeats and the contested resources all go by.
 
 part proofs/events
 
@@ -43,6 +44,32 @@ fn sorted_set(take resources: List<Text>) -> List<Text> {
   resources
 }
 
+// How an event uses a resource. A write is exclusive, since it conflicts with every other use.
+pub type Access = unused | reading | updating | exclusive
+
+// Whether two events conflict on a resource to which they have these kinds of access.
+pub table clash(a: Access, b: Access) -> Bool {
+  :unused   | _         => false
+  _         | :unused   => false
+  :reading  | :reading  => false
+  :updating | :updating => false
+  _         | _         => true
+}
+
+// What an event's uses of one resource amount to. To both read and update it conflicts with every
+// other use, as a write does.
+pub fn access_to(event: Event, resource: Str) -> Access {
+  claim result == access_of(event, resource)
+
+  if is_among(resource, event.writes) { return :exclusive }
+  match (is_among(resource, event.reads), is_among(resource, event.updates)) {
+    (true, true) => :exclusive
+    (true, false) => :reading
+    (false, true) => :updating
+    (false, false) => :unused
+  }
+}
+
 // Whether the order of two events matters: one of them writes a resource that the other uses, or
 // updates one that the other reads.
 pub fn Event.conflicts_with(self, other: Event) -> Bool {
@@ -64,22 +91,26 @@ pub fn Event.conflicts_with(self, other: Event) -> Bool {
   not @contested_resources(other).is_empty()
 }
 
-// Returns the resources that two events conflict over, in alphabetical order.
+// Returns the resources that two events conflict over, in byte order.
 pub fn Event.contested_resources(self, other: Event) -> List<Text> {
   claim every resource in result { contest(self, other, resource) }
   claim every resource in @writes + other.writes + @updates + other.updates {
     if contest(self, other, resource) { result.has(resource) }
   }
 
-  sorted_set(
-    common(@writes, other.writes)
-      + common(@writes, other.reads)
-      + common(@reads, other.writes)
-      + common(@writes, other.updates)
-      + common(@updates, other.writes)
-      + common(@reads, other.updates)
-      + common(@updates, other.reads)
-  )
+  // Whole sets are matched up, so that those which can't clash cost nothing, however large.
+  var contested = List<Text>()
+  for own in listed_accesses {
+    resources = listed_for(self, own)
+    if resources.is_empty() { continue }
+    for others in listed_accesses {
+      if clash(own, others) {
+        add_common(edit contested, resources, listed_for(other, others))
+      }
+    }
+  }
+
+  sorted_set(contested)
 }
 
 // Returns each resource that an event uses, once and in byte order.
@@ -93,46 +124,35 @@ pub fn Event.resources(self) -> List<Str> {
   all
 }
 
-// What an event's uses of one resource amount to. To both read and update it conflicts with every
-// other use, as a write does.
-pub type Access = unused | reading | updating | exclusive
+// The access that each of an event's three sets gives.
+const listed_accesses = [Access.reading, :updating, :exclusive]
 
-pub fn access_to(event: Event, resource: Str) -> Access {
-  claim result == access_of(event, resource)
-
-  if is_among(resource, event.writes) { return :exclusive }
-  match (is_among(resource, event.reads), is_among(resource, event.updates)) {
-    (true, true) => :exclusive
-    (true, false) => :reading
-    (false, true) => :updating
-    (false, false) => :unused
+// Returns the one of an event's sets that gives it this access. A resource may be in several.
+fn listed_for(event: Event, access: Access) -> [Text] {
+  match access {
+    :unused => []
+    :reading => event.reads
+    :updating => event.updates
+    :exclusive => event.writes
   }
-}
-
-// Whether two events conflict on a resource to which they have these kinds of access.
-pub fn clash(a: Access, b: Access) -> Bool {
-  a != :unused and b != :unused and (a != b or a == :exclusive)
 }
 
 // Searches the longer list, since an event such as a barrier may name every resource there is.
-fn common(left: [Text], right: [Text]) -> List<Text> {
+fn add_common(edit found: List<Text>, left: [Text], right: [Text]) {
   proved require is_increasing(left) and is_increasing(right)
-  claim every resource in result { left.has(resource) and right.has(resource) }
-  claim every resource in left {
-    if right.has(resource) { result.has(resource) }
+  claim every resource: Text {
+    found.has(resource)
+      == ((old found).has(resource) or (left.has(resource) and right.has(resource)))
   }
 
   (short, long) = if left.size <= right.size { (left, right) } else { (right, left) }
-  var found = List<Text>()
   for at, resource in short {
-    invariant every each in short[..at] {
-      if long.has(each) { found.has(each) }
+    invariant every each: Text {
+      found.has(each) == ((old found).has(each) or (short[..at].has(each) and long.has(each)))
     }
 
     if is_among(resource, long) { found.push(resource) }
   }
-
-  found
 }
 
 fn is_among(resource: Str, sorted: [Text]) -> Bool {
@@ -142,7 +162,8 @@ fn is_among(resource: Str, sorted: [Text]) -> Bool {
   sorted.get(sorted.partition_point(each => each < resource)) == resource
 }
 
-// The claims of the whole package are written in terms of these definitions.
+// The claims of the whole package are written in terms of these definitions. They state the rule
+// again without `clash`, so that a slip in it fails a proof.
 
 pub spec fn conflict(a: Event, b: Event) -> Bool {
   (any resource in a.writes { is_used(resource, b) })
