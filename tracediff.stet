@@ -5,7 +5,7 @@ pub module
 
 import printf
 import ./src/alike { group_alike }
-import ./src/causes { find_causes, merge, names_first_cause }
+import ./src/causes { find_causes, names_first_cause }
 import ./src/contests { list_contested }
 import ./src/dependencies { depths_grow, find_dependencies, find_depths }
 import ./src/divergences { find_divergences }
@@ -13,6 +13,7 @@ import ./src/events
 import ./src/fingerprint { fingerprint_of }
 import ./src/forward { has_each_once }
 import ./src/frontier { add_earliest_crossings }
+import ./src/merged { merge }
 import ./src/pairing { pair_events }
 import ./src/proofs/influence { Logs, nothing_is_hidden }
 import ./src/proofs/swaps { are_equivalent, equivalent_is_match, match_is_equivalent }

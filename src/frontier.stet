@@ -4,12 +4,15 @@
 // on. No event on it follows an affected one that it conflicts with. So if two events conflict, and
 // one is on each log's frontier, then each log has its own event ahead, and they're reversed.
 
-import ./causes { Frontier, Merged }
 import ./crossings { is_crossing }
 import ./divergences { Divergence }
 import ./events { Event, reads_update }
+import ./merged { Merged }
 import ./pairing { Pair }
 import ./proofs/influence { Logs }
+
+// For each event, whether a difference affects it, though none affects anything that it depends on.
+data Frontier { in_first: List<Bool>, in_second: List<Bool> }
 
 // `found` already has enough divergences to tell which events are affected.
 pub fn add_earliest_crossings(
@@ -30,7 +33,7 @@ pub fn add_earliest_crossings(
   }
 
   if first.all(event => event.updates.is_empty()) { return }
-  crossings = cross_frontiers(merged.find_frontier(found, logs), first, pairs, logs)
+  crossings = cross_frontiers(find_frontier(found, merged, logs), first, pairs, logs)
   add_once(edit found, crossings)
 }
 
@@ -41,6 +44,21 @@ fn add_once(edit found: List<Divergence>, more: Set<Divergence>) {
 
   found.retain(each => not more.has(each))
   found.append(more.keys())
+}
+
+fn find_frontier(divergences: [Divergence], merged: Merged, logs: ProofOnly<Logs>) -> Frontier {
+  proved require merged.agrees_with(logs) and logs.is_summed_up_by(divergences)
+  claim result.is_of(logs)
+
+  effects = merged.find_effects(divergences, logs)
+  Frontier {
+    in_first: List.filled_by(effects.common_in_first.size, at => {
+      effects.common_in_first[at] and effects.sources[merged.first.nodes[at]] is not none
+    }),
+    in_second: List.filled_by(effects.common_in_second.size, at => {
+      effects.common_in_second[at] and effects.sources[merged.second.nodes[at]] is not none
+    }),
+  }
 }
 
 fn cross_frontiers(
@@ -196,6 +214,13 @@ fn index_updaters(updaters: [Pair], first: [Event]) -> Map<Str, List<Size>> {
   }
 
   by_resource
+}
+
+spec fn Frontier.is_of(self, logs: Logs) -> Bool {
+  @in_first.size == logs.first.size
+    and @in_second.size == logs.second.size
+    and (every at, is_on in @in_first { is_on == logs.is_on_frontier(at) })
+    and every at, is_on in @in_second { is_on == logs.is_on_frontier(logs.first.size + at) }
 }
 
 spec fn is_indexed(nth: Int, resource: Str, by_resource: Map<Str, List<Size>>) -> Bool {

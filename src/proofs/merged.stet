@@ -1,14 +1,6 @@
-// The lemmas behind causes.stet's claims, and the terms that only they and its helpers use.
+// The lemmas behind merged.stet's claims, and the terms that only they and its helpers use.
 
-part of causes
-
-pub spec fn Merged.agrees_with(self, logs: Logs) -> Bool {
-  are_dependencies(@first.dependencies, logs.first)
-    and are_dependencies(@second.dependencies, logs.second)
-    and @first.has_groups_in(@graph, places_to_nodes(@first, @second))
-    and @second.has_groups_in(@graph, places_to_nodes(@first, @second))
-    and agrees(@graph, places_to_nodes(@first, @second), logs)
-}
+part of merged
 
 spec fn places_to_nodes(first: Run, second: Run) -> [Int] {
   (first.event_nodes() + second.event_nodes()).map(node => Int(node))
@@ -189,26 +181,6 @@ proof fn runs_agree(graph: Graph, first: Run, second: Run, logs: Logs) {
   conflicts_are_paths(graph, second.nodes, second.dependencies, logs.second, logs.second.size)
 
   graph_agrees(graph, nodes, logs)
-}
-
-spec fn Merged.node_at(self, place: Int) -> Int {
-  places_to_nodes(@first, @second).get(place) else -1
-}
-
-// Each divergence with a common past is flagged, and a flagged one leads to each of the others. Any
-// other that's flagged stands alone for a knot.
-spec fn are_earliest(is_earliest: [Bool], divergences: [Divergence], logs: Logs) -> Bool {
-  is_earliest.size == divergences.size and every at, each in divergences {
-    (is_earliest[at] or not logs.has_common_past(each))
-      and (any other, cause in divergences {
-        is_earliest[other] and logs.is_downstream(each, cause)
-      })
-      and (logs.has_common_past(each) or not is_earliest[at] or every other, cause in divergences {
-        if other != at and logs.is_downstream(each, cause) {
-          logs.is_downstream(cause, each) and not is_earliest[other]
-        }
-      })
-  }
 }
 
 // `flags` says which events have no direct dependency with a source.
