@@ -4,8 +4,7 @@
 // on. No event on it follows an affected one that it conflicts with. So if two events conflict, and
 // one is on each log's frontier, then each log has its own event ahead, and they're reversed.
 
-import ./crossings { is_crossing }
-import ./divergences { Divergence }
+import ./divergences { Divergence, is_crossing }
 import ./events { Event, reads_update }
 import ./merged { Merged }
 import ./pairing { Pair }

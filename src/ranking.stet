@@ -45,16 +45,6 @@ pub fn sort_divergences(
   })
 }
 
-// Ranks the events that update anything, by what they are and then by position. It's done once,
-// since an event with many resources is slow to compare, and may meet a rival at each of them.
-pub fn rank_updaters(log: [Event]) -> List<Size> {
-  var updaters = List<Size>.filled_by(log.size, at => at), ranks = List<Size>.filled(log.size, 0)
-  updaters.retain(at => not log[at].updates.is_empty())
-  updaters.sort_with((a, b) => log[a] < log[b])
-  for rank, at in updaters { ranks[at] = rank }
-  ranks
-}
-
 // A reversal begins in both logs. Any other divergence has one start, which is returned twice.
 fn starts_of(divergence: Divergence, first_size: Size) -> (Size, Size) {
   match divergence {

@@ -2,8 +2,7 @@
 // different before it. It's all in terms of the logs and their pairs, and not of how `compare`
 // works it out. Nothing here is compiled.
 
-import ../crossings { is_crossing }
-import ../divergences { Divergence, are_divergences, is_real, stands_for }
+import ../divergences { Divergence, are_divergences, is_crossing, is_real, stands_for }
 import ../events { Event, conflict }
 import ../pairing { Pair, Pairing, are_pairs, has_more, is_pairing, leaves_only_surplus }
 import ../reach { Steps }
