@@ -12,10 +12,9 @@ import ./src/divergences { find_divergences }
 import ./src/events
 import ./src/fingerprint { fingerprint_of }
 import ./src/forward { has_each_once }
-import ./src/frontier { add_earliest_crossings }
 import ./src/merged { merge }
 import ./src/pairing { pair_events }
-import ./src/proofs/influence { Logs, nothing_is_hidden }
+import ./src/proofs/influence { Logs }
 import ./src/proofs/swaps { are_equivalent, equivalent_is_match, match_is_equivalent }
 import ./src/ranking { sort_divergences }
 import ./src/reordering { find_reordering, swaps_no_conflict }
@@ -138,24 +137,24 @@ pub fn compare(first: [Event], second: [Event], limit: Limit? = none) -> Compari
   second_depths = find_depths(second_dependencies)
   proof depths_grow(first_depths, first_dependencies, first)
   proof depths_grow(second_depths, second_dependencies, second)
-  var found = find_divergences(first, first_depths, second, second_depths, paired)
+  pairs = paired.pairs()
+  spec compared = Logs { first, second, pairs }
+  merged = merge(first_dependencies, second_dependencies, paired.in_first, proof_only(compared))
+  var found = find_divergences(
+    first,
+    first_depths,
+    second,
+    second_depths,
+    paired,
+    pairs,
+    merged,
+    proof_only(compared),
+  )
+
   prove if found.is_empty() { are_equivalent(first, second) } by {
     match_is_equivalent(paired, first, second)
   }
 
-  pairs = paired.pairs()
-  spec compared = Logs { first, second, pairs }
-  proof nothing_is_hidden(compared, paired, found)
-  prove every each: Divergence {
-    if compared.is_difference(each) and each is :reversed(_, _) {
-      any listed in found { share_an_event(each, listed) }
-    }
-  }
-
-  merged = merge(first_dependencies, second_dependencies, paired.in_first, proof_only(compared))
-  spec chosen = found
-  add_earliest_crossings(edit found, first, pairs, merged, proof_only(compared))
-  prove chosen.is_empty() or found.has(chosen[0])
   prove if are_equivalent(first, second) { found.is_empty() } by {
     equivalent_is_match(paired, first, second)
   }

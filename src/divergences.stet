@@ -1,41 +1,68 @@
-// Finds the differences between two logs whose events have been paired.
+// Finds the differences between two logs whose events have been paired, and decides which to list.
+//
+// Every unpaired event is listed. A reversal is two paired events that conflict and come in
+// opposite orders, and there can be quadratically many, so only these are listed:
+// - Those with the first write or update to overtake an event, which src/overtakes.stet finds.
+// - The crossings with nothing different before them, which src/frontier.stet finds. A crossing is
+//   a reversal in which one event reads what the other updates. Any other reversal with nothing
+//   different before it is already among the overtakes.
 
 part proofs/divergences
 
 import ./dependencies { are_depths }
 import ./events { Event, conflict, reads_update }
+import ./frontier { find_earliest_crossings }
+import ./merged { Merged }
 import ./overtakes { find_update_overtakes, find_write_overtakes }
 import ./pairing { Pair, Pairing, is_pairing }
+import ./proofs/influence { Logs, nothing_is_hidden }
 
 pub type Divergence =
   | missing(at: Size)  // The first log's event at this position isn't in the second.
   | extra(at: Size)  // The second log's event at this position isn't in the first.
   | reversed(before: Pair, after: Pair)  // They conflict, and only the first log has this order.
 
-// Returns every unpaired event, and the reversals that src/overtakes.stet chooses.
+// Returns all that a comparison with no limit lists, in no particular order.
 pub fn find_divergences(
   first: [Event],
   first_depths: [Size],
   second: [Event],
   second_depths: [Size],
   pairing: Pairing,
+  pairs: [Pair],
+  merged: Merged,
+  logs: ProofOnly<Logs>,
 ) -> List<Divergence> {
   proved require are_depths(first_depths, first) and are_depths(second_depths, second)
-  proved require is_pairing(pairing, first, second)
+  proved require logs.first == first and logs.second == second and logs.pairs == pairs
+  proved require logs.is_paired_by(pairing) and merged.agrees_with(logs)
   claim are_divergences(result, first, pairing)
   claim result.is_empty() == is_match(pairing, first)
   claim every each in result { result.count_of(each) == 1 }
+  claim logs.is_summed_up_by(result)
+  claim every each: Divergence {
+    if logs.is_difference(each) and logs.has_common_past(each) { result.has(each) }
+  }
 
   var found = find_unpaired(pairing)
   found.extend(find_write_overtakes(first, second, pairing))
 
-  // Only paired events overtake, so if the first log has no updates there are none to look for.
+  // What's left to find is crossings, which takes a search of both logs. Each has an update that's
+  // paired, and so is in the first log. If that has none, the search is saved.
   if first.any(event => not event.updates.is_empty()) {
     found.extend(find_update_overtakes(first, first_depths, second, second_depths, pairing))
+    so_far = found.keys()
+    proof nothing_is_hidden(logs, pairing, so_far)
+    crossings = find_earliest_crossings(so_far, first, pairs, merged, logs)
+    prove every each in crossings { is_real(each, first, pairing) }
+    found.extend(crossings)
   }
 
   listed = found.keys()
+  prove every each in listed { is_real(each, first, pairing) }
+  prove every each in found { listed.has(each) }
   prove are_divergences(listed, first, pairing)
+  proof nothing_is_hidden(logs, pairing, listed)
   proof none_is_match(listed, first, second, pairing)
   listed
 }

@@ -5,15 +5,23 @@ import ./dependencies { find_dependencies, find_depths }
 import ./pairing { pair_events }
 
 fn listed(first: [Event], second: [Event]) -> List<Divergence> {
-  first_depths = find_depths(find_dependencies(first))
-  second_depths = find_depths(find_dependencies(second))
-  find_divergences(first, first_depths, second, second_depths, pair_events(first, second))
+  comparison = compare(first, second)
+  comparison.earliest + comparison.downstream.map(each => each.divergence)
 }
 
-fn divergences(first: [Event], second: [Event]) -> Set<Divergence> { Set.of(listed(first, second)) }
+// All that's listed but for the earliest crossings, which tests/causes.tests checks.
+fn unpaired_and_overtakes(first: [Event], second: [Event]) -> Set<Divergence> {
+  pairing = pair_events(first, second)
+  first_depths = find_depths(find_dependencies(first))
+  second_depths = find_depths(find_dependencies(second))
+  var found = find_unpaired(pairing)
+  found.extend(find_write_overtakes(first, second, pairing))
+  found.extend(find_update_overtakes(first, first_depths, second, second_depths, pairing))
+  found
+}
 
 test "an event that only one log has is missing or extra" {
-  expect divergences(log("a b"), log("c d a"))
+  expect Set.of(listed(log("a b"), log("c d a")))
     == Set<Divergence>.of([:missing(1), :extra(0), :extra(1)])
 }
 
@@ -25,7 +33,7 @@ test "a reversal over several resources is found once" {
 }
 
 test "a reversal is found across an event that only one log has" {
-  expect divergences(log("a:X b:X c:X"), log("c:X a:X"))
+  expect listed(log("a:X b:X c:X"), log("c:X a:X"))
     .has(:reversed(Pair { first: 0, second: 1 }, Pair { first: 2, second: 0 }))
 }
 
@@ -90,7 +98,7 @@ fn check_listed(first: [Event], second: [Event]) {
     }
   }
 
-  expect divergences(first, second) == expected
+  expect unpaired_and_overtakes(first, second) == expected
 
   // A comparison has them all, and only adds earliest ones.
   comparison = compare(first, second)
@@ -107,7 +115,7 @@ test "the divergences are the unpaired events, and the first writes and updates 
 }
 
 fn check_coverage(first: [Event], second: [Event]) {
-  found = divergences(first, second)
+  found = unpaired_and_overtakes(first, second)
   pairs = pair_events(first, second).pairs()
   for a in pairs {
     for b in pairs {

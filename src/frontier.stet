@@ -4,6 +4,8 @@
 // on. No event on it follows an affected one that it conflicts with. So if two events conflict, and
 // one is on each log's frontier, then each log has its own event ahead, and they're reversed.
 
+part proofs/frontier
+
 import ./divergences { Divergence, is_crossing }
 import ./events { Event, reads_update }
 import ./merged { Merged }
@@ -13,36 +15,55 @@ import ./proofs/influence { Logs }
 // For each event, whether a difference affects it, though none affects anything that it depends on.
 data Frontier { in_first: List<Bool>, in_second: List<Bool> }
 
-// `found` already has enough divergences to tell which events are affected.
-pub fn add_earliest_crossings(
-  edit found: List<Divergence>,
+// `found` has enough divergences to tell which events are affected. Some of them may be returned
+// again, and a crossing may be returned twice.
+pub fn find_earliest_crossings(
+  found: [Divergence],
   first: [Event],
   pairs: [Pair],
   merged: Merged,
   logs: ProofOnly<Logs>,
-) {
+) -> List<Divergence> {
   proved require logs.first == first and logs.pairs == pairs and are_one_to_one(logs)
   proved require merged.agrees_with(logs) and logs.is_summed_up_by(found)
-  proved require logs.lacks_only_crossings(found)
-    and every each in found { found.count_of(each) == 1 }
-  claim every each in old found { found.has(each) }
-  claim logs.is_summed_up_by(found) and every each in found { found.count_of(each) == 1 }
+  claim every each in result { logs.is_difference(each) }
   claim every each: Divergence {
-    if logs.is_difference(each) and logs.has_common_past(each) { found.has(each) }
+    if logs.is_difference(each) and logs.has_common_past(each) and logs.is_crossing(each) {
+      result.has(each)
+    }
   }
 
-  if first.all(event => event.updates.is_empty()) { return }
-  crossings = cross_frontiers(find_frontier(found, merged, logs), first, pairs, logs)
-  add_once(edit found, crossings)
-}
+  frontier = find_frontier(found, merged, logs)
+  befores = pairs.filter(pair => frontier.in_first[pair.first])
+  afters = pairs.filter(pair => frontier.in_second[pair.second])
+  prove every before in befores {
+    every after in afters {
+      if before != after and is_crossing(before, after, first) {
+        logs.is_difference(:reversed(before, after))
+      }
+    }
+  } by {
+    frontiers_are_reversed(logs, before, after)
+  }
 
-fn add_once(edit found: List<Divergence>, more: Set<Divergence>) {
-  proved require every each in found { found.count_of(each) == 1 }
-  claim every each in found { found.count_of(each) == 1 }
-  claim every each: Divergence { found.has(each) == ((old found).has(each) or more.has(each)) }
+  read_first = join(befores, afters, first)
+  update_first = join(afters, befores, first)
+  crossings = read_first.map(((reader, updater)) => Divergence.reversed(reader, updater))
+    + update_first.map(((reader, updater)) => Divergence.reversed(updater, reader))
 
-  found.retain(each => not more.has(each))
-  found.append(more.keys())
+  prove every each: Divergence {
+    if logs.is_difference(each) and logs.has_common_past(each) and logs.is_crossing(each) {
+      crossings.has(each)
+    }
+  } by {
+    if each is :reversed(before, after) {
+      starts_are_affected(logs, before, after)
+      prove befores.has(before) and afters.has(after)
+      prove read_first.has((before, after)) or update_first.has((after, before))
+    }
+  }
+
+  crossings
 }
 
 fn find_frontier(divergences: [Divergence], merged: Merged, logs: ProofOnly<Logs>) -> Frontier {
@@ -58,65 +79,6 @@ fn find_frontier(divergences: [Divergence], merged: Merged, logs: ProofOnly<Logs
       effects.common_in_second[at] and effects.sources[merged.second.nodes[at]] is not none
     }),
   }
-}
-
-fn cross_frontiers(
-  frontier: Frontier,
-  first: [Event],
-  pairs: [Pair],
-  logs: ProofOnly<Logs>,
-) -> Set<Divergence> {
-  proved require logs.first == first and logs.pairs == pairs and are_one_to_one(logs)
-  proved require frontier.is_of(logs)
-  claim every each in result { logs.is_difference(each) }
-  claim every each: Divergence {
-    if logs.is_difference(each) and logs.has_common_past(each) and logs.is_crossing(each) {
-      result.has(each)
-    }
-  }
-
-  befores = pairs.filter(pair => frontier.in_first[pair.first])
-  afters = pairs.filter(pair => frontier.in_second[pair.second])
-  prove every before in befores {
-    every after in afters {
-      if before != after and is_crossing(before, after, first) {
-        logs.is_difference(:reversed(before, after))
-      }
-    }
-  } by {
-    frontiers_are_reversed(logs, before, after)
-  }
-
-  var crossings = Set<Divergence>()
-  read_first = join(befores, afters, first)
-  for nth, (reader, updater) in read_first {
-    invariant every each in crossings { logs.is_difference(each) }
-    invariant every done in read_first[..nth] { crossings.has(:reversed(done.0, done.1)) }
-
-    crossings.add(:reversed(reader, updater))
-  }
-
-  update_first = join(afters, befores, first)
-  for nth, (reader, updater) in update_first {
-    invariant every done in read_first { crossings.has(:reversed(done.0, done.1)) }
-    invariant every done in update_first[..nth] { crossings.has(:reversed(done.1, done.0)) }
-
-    crossings.add(:reversed(updater, reader))
-  }
-
-  prove every each: Divergence {
-    if logs.is_difference(each) and logs.has_common_past(each) and logs.is_crossing(each) {
-      crossings.has(each)
-    }
-  } by {
-    if each is :reversed(before, after) {
-      starts_are_affected(logs, before, after)
-      prove befores.has(before) and afters.has(after)
-      prove read_first.has((before, after)) or update_first.has((after, before))
-    }
-  }
-
-  crossings
 }
 
 // Returns each of the readers with each other event, among the updaters, that updates what it
@@ -153,22 +115,22 @@ fn join(readers: [Pair], updaters: [Pair], first: [Event]) -> List<(Pair, Pair)>
         }
       }
 
-      rivals = by_resource.get(resource) else continue
+      indexes = by_resource.get(resource) else continue
       spec so_far = joined
-      for turn, rival in rivals {
+      for turn, index in indexes {
         invariant every each in so_far { joined.has(each) }
 
         invariant last_reader.size == updaters.size and every at, last in last_reader {
           last < nth or (last == nth and joined.has((reader, updaters[at])))
         }
 
-        invariant every at in rivals[..turn] {
+        invariant every at in indexes[..turn] {
           updaters[at] == reader or joined.has((reader, updaters[at]))
         }
 
-        if last_reader[rival] == nth or updaters[rival] == reader { continue }
-        last_reader[rival] = nth
-        joined.push((reader, updaters[rival]))
+        if last_reader[index] == nth or updaters[index] == reader { continue }
+        last_reader[index] = nth
+        joined.push((reader, updaters[index]))
       }
     }
   }
@@ -180,8 +142,8 @@ fn join(readers: [Pair], updaters: [Pair], first: [Event]) -> List<(Pair, Pair)>
 fn index_updaters(updaters: [Pair], first: [Event]) -> Map<Str, List<Size>> {
   from first
 
-  claim every resource, rivals in result {
-    every nth in rivals {
+  claim every resource, indexes in result {
+    every nth in indexes {
       nth < updaters.size and updates(updaters[nth], resource, first)
     }
   }
@@ -215,28 +177,6 @@ fn index_updaters(updaters: [Pair], first: [Event]) -> Map<Str, List<Size>> {
   by_resource
 }
 
-spec fn Frontier.is_of(self, logs: Logs) -> Bool {
-  @in_first.size == logs.first.size
-    and @in_second.size == logs.second.size
-    and (every at, is_on in @in_first { is_on == logs.is_on_frontier(at) })
-    and every at, is_on in @in_second { is_on == logs.is_on_frontier(logs.first.size + at) }
-}
-
-spec fn is_indexed(nth: Int, resource: Str, by_resource: Map<Str, List<Size>>) -> Bool {
-  by_resource.get(resource) is some(rivals) and any rival in rivals { rival == nth }
-}
-
-spec fn updates(pair: Pair, resource: Str, first: [Event]) -> Bool {
-  pair.first < first.size and first[pair.first].updates.has(resource)
-}
-
-// Whether one event reads what another updates.
-spec fn sees(reader: Pair, updater: Pair, first: [Event]) -> Bool {
-  updater != reader
-    and max(updater.first, reader.first) < first.size
-    and reads_update(first[reader.first], first[updater.first])
-}
-
 // The pairs join equal events, and no event is in two of them.
 pub spec fn are_one_to_one(logs: Logs) -> Bool {
   every pair in logs.pairs {
@@ -245,22 +185,4 @@ pub spec fn are_one_to_one(logs: Logs) -> Bool {
       and logs.first[pair.first] == logs.second[pair.second]
       and every other in logs.pairs { (other.first == pair.first) == (other.second == pair.second) }
   }
-}
-
-proof fn frontiers_are_reversed(logs: Logs, before: Pair, after: Pair) {
-  require are_one_to_one(logs) and logs.pairs.has(before) and logs.pairs.has(after)
-  require before != after and is_crossing(before, after, logs.first)
-  require logs.is_on_frontier(before.first) and logs.is_on_frontier(logs.first.size + after.second)
-  claim logs.is_difference(:reversed(before, after))
-
-  // Each is affected in the other's log too, so it can't come before the other there.
-  logs.affects_what_follows(before.first, logs.first.size + before.second)
-  logs.affects_what_follows(logs.first.size + after.second, after.first)
-}
-
-proof fn starts_are_affected(logs: Logs, before: Pair, after: Pair) {
-  require logs.is_difference(:reversed(before, after))
-  claim logs.is_affected(before.first) and logs.is_affected(logs.first.size + after.second)
-
-  logs.affects_what_follows(before.first, after.first)
 }
