@@ -144,7 +144,7 @@ Limits:
 
 The proofs cover the `Comparison`, and two of the steps in its report. A comparison's own logs pass the report's check. And when divergences are grouped to share lines, each is alike to just one group's, and each group's count is exact. The text of the report, and that it refuses other logs, are only tested.
 
-The claims are on `compare` and `limit_only_shortens` in tracediff.stet, on `conflicts_with` in src/events.stet and on `group_alike` in src/alike.stet, and src/proofs/swaps.stet, src/proofs/influence.stet and src/resemblance.stet define their terms. They assume the claims of Stet's own std, graph and xxh packages.
+The claims are on `compare` and `limit_only_shortens` in tracediff.stet, on `conflicts_with` in src/events.stet and on `gather_alike` in src/alike.stet, and src/proofs/swaps.stet, src/proofs/influence.stet and src/resemblance.stet define their terms. They assume the claims of Stet's own std, graph and xxh packages.
 
 ## What's only tested
 These are checked on examples, and on generated logs against slow, plain models:

@@ -3,10 +3,7 @@
 
 pub module
 
-import printf
-import ./src/alike { group_alike }
 import ./src/causes { find_causes, names_first_cause }
-import ./src/contests { list_contested }
 import ./src/dependencies { depths_grow, find_dependencies, find_depths }
 import ./src/divergences { find_divergences }
 import ./src/events
@@ -18,6 +15,7 @@ import ./src/proofs/influence { Logs }
 import ./src/proofs/swaps { are_equivalent, equivalent_is_match, match_is_equivalent }
 import ./src/ranking { sort_divergences }
 import ./src/reordering { find_reordering, swaps_no_conflict }
+import ./src/report { line_for_one, write_report }
 import ./src/resemblance { out_of_place, pairs_give_places, places_in_first }
 
 pub type Event = events.Event
@@ -228,21 +226,7 @@ pub proof fn limit_only_shortens(first: [Event], second: [Event], limit: Limit) 
 // line. It panics unless the logs equal the ones that were compared.
 pub fn Comparison.report(self, first: [Event], second: [Event]) -> Text {
   if not @accepts(first, second) { panic("these aren't the logs that were compared") }
-  if @is_equivalent() { return "the logs are equivalent" }
-
-  // Nothing is listed as downstream when lines are shared.
-  var groups = if @is_over_limit {
-    describe_alike(@earliest, first, second)
-  } else {
-    describe_all(@earliest, first, second)
-  }
-
-  for nth, line in describe_all(@downstream.map(each => each.divergence), first, second) {
-    groups[@downstream[nth].cause].add("\n  then {line}")
-  }
-
-  if @left_out > 0 { groups.push("and {@left_out} more") }
-  groups.join("\n")
+  write_report(self, first, second)
 }
 
 fn Comparison.accepts(self, first: [Event], second: [Event]) -> Bool {
@@ -253,52 +237,7 @@ fn Comparison.accepts(self, first: [Event], second: [Event]) -> Bool {
 // Describes a divergence in one line, even if a label holds line breaks or terminal escapes. The
 // logs have to be the ones that were compared, which isn't checked.
 pub fn describe(divergence: Divergence, first: [Event], second: [Event]) -> Text {
-  contested = match divergence {
-    :missing(_) | :extra(_) => List<Text>()
-    :reversed(before, after) => first[before.first].contested_resources(first[after.first])
-  }
-
-  line_for(divergence, contested.join(", "), first, second)
-}
-
-fn describe_all(divergences: [Divergence], first: [Event], second: [Event]) -> List<Text> {
-  // Each list gives way to its line, since the lists can be most of a long report.
-  var texts = list_contested(divergences, first)
-  for nth, edit text in texts { text = line_for(divergences[nth], text, first, second) }
-  texts
-}
-
-fn describe_alike(divergences: [Divergence], first: [Event], second: [Event]) -> List<Text> {
-  groups = group_alike(divergences, first, second)
-  var lines = describe_all(groups.map(group => group.first), first, second)
-  for nth, group in groups {
-    if group.others > 0 { lines[nth].add("; and {group.others} more like it") }
-  }
-
-  lines
-}
-
-// `contested` lists the resources that a reversal is on.
-fn line_for(divergence: Divergence, contested: Str, first: [Event], second: [Event]) -> Text {
-  printf.replace_control_chars(match divergence {
-    :missing(at) => "missing: \"{first[at].label}\" (first[{at}]){list_resources(first[at])}"
-    :extra(at) => "extra: \"{second[at].label}\" (second[{at}]){list_resources(second[at])}"
-    :reversed(before, after) => {
-      "reversed on {contested}: {mention(before, first)} and {mention(after, first)}"
-    }
-  })
-}
-
-fn list_resources(event: Event) -> Text {
-  var text = ""
-  if not event.reads.is_empty() { text.add("; reads {event.reads.join(", ")}") }
-  if not event.writes.is_empty() { text.add("; writes {event.writes.join(", ")}") }
-  if not event.updates.is_empty() { text.add("; updates {event.updates.join(", ")}") }
-  text
-}
-
-fn mention(pair: Pair, first: [Event]) -> Text {
-  "\"{first[pair.first].label}\" (first[{pair.first}], second[{pair.second}])"
+  line_for_one(divergence, first, second)
 }
 
 spec fn Comparison.divergences(self) -> [Divergence] {

@@ -1,23 +1,23 @@
-// Groups the divergences that are alike, so that a report can give each group one line.
+// Gathers the divergences that are alike, so that they can share a line of a report.
 
 import ./divergences { Divergence }
 import ./events { Event }
 
 // A divergence, and how many later ones are like it.
-pub data Group { first: Divergence, others: Size }
+pub data Alike { first: Divergence, others: Size }
 
 // A divergence with its events' numbers in place of their positions.
 type Likeness = missing(Size) | extra(Size) | reversed(Size, Size)
 
 // Two divergences are alike if they're of the same kind, and have equal events in the same order.
-// The groups are in the order of their first divergences.
-pub fn group_alike(divergences: [Divergence], first: [Event], second: [Event]) -> List<Group> {
+// Each `Alike` has the first of them, and the result keeps those in their order.
+pub fn gather_alike(divergences: [Divergence], first: [Event], second: [Event]) -> List<Alike> {
   claim every each in divergences {
-    any group in result { are_alike(each, group.first, first, second) }
+    any alike in result { are_alike(each, alike.first, first, second) }
   }
 
-  claim every group in result {
-    group.others + 1 == divergences.count(each => are_alike(each, group.first, first, second))
+  claim every alike in result {
+    alike.others + 1 == divergences.count(each => are_alike(each, alike.first, first, second))
   }
 
   claim every later, b in result {
@@ -25,22 +25,22 @@ pub fn group_alike(divergences: [Divergence], first: [Event], second: [Event]) -
   }
 
   likenesses = find_likenesses(divergences, first, second)
-  var groups = Map<Likeness, Group>()
+  var gathered = Map<Likeness, Alike>()
   for nth, likeness in likenesses {
-    invariant every done in 0..nth { groups.has(likenesses[done]) }
-    invariant every key, group in groups {
-      group.others + 1 == likenesses[..nth].count_of(key)
-        and any done in 0..nth { likenesses[done] == key and divergences[done] == group.first }
+    invariant every done in 0..nth { gathered.has(likenesses[done]) }
+    invariant every key, alike in gathered {
+      alike.others + 1 == likenesses[..nth].count_of(key)
+        and any done in 0..nth { likenesses[done] == key and divergences[done] == alike.first }
     }
 
-    if edit groups.get(likeness) is some(group) {
-      group.others += 1
+    if edit gathered.get(likeness) is some(alike) {
+      alike.others += 1
     } else {
-      groups[likeness] = Group { first: divergences[nth], others: 0 }
+      gathered[likeness] = Alike { first: divergences[nth], others: 0 }
     }
   }
 
-  groups.values()
+  gathered.values()
 }
 
 fn find_likenesses(divergences: [Divergence], first: [Event], second: [Event]) -> List<Likeness> {

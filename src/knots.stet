@@ -1,4 +1,4 @@
-// Finds the knots that nothing explains. A knot is a group of nodes that all lead to each other.
+// Finds the knots that nothing explains. A knot is a set of nodes that all lead to each other.
 
 part proofs/knots
 
