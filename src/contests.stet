@@ -10,7 +10,7 @@ import ./events { Access, Event, access_to, clash }
 // Indexing an event's resources costs about as much as going through them this many times.
 const few_reversals = 8
 
-// The position of a reversal's other event, and the reversal's index.
+// An event's rival is one that it's reversed with. This has its position, and the reversal's index.
 data Rival { at: Size, reversal: Size }
 
 // The positions of the events that have each kind of access to each resource.

@@ -158,8 +158,8 @@ fn drop_surplus(edit occurrences: Map<Event, Occurrences>, first: [Event], secon
 
     if found.is_even() { continue }
     guess = found.lined_up(rough)
-    rival = found.lined_up(fine)
-    found = if found.prefers(rival, guess, fine) { rival } else { guess }
+    revision = found.lined_up(fine)
+    found = if found.prefers(revision, guess, fine) { revision } else { guess }
   }
 }
 
@@ -209,20 +209,20 @@ fn Occurrences.lined_up(self, stamps: Stamps) -> Occurrences {
   kept
 }
 
-// Skipping repeats can explain away a real race. So the rival has to replace twice as many misfits
+// Skipping repeats can explain away a real race. So a revision has to replace twice as many misfits
 // as it costs, in misfits of its own and in further repeats that it skips.
-fn Occurrences.prefers(self, rival: Occurrences, guess: Occurrences, stamps: Stamps) -> Bool {
+fn Occurrences.prefers(self, revision: Occurrences, guess: Occurrences, stamps: Stamps) -> Bool {
   var replaced = 0, cost = 0
   for nth in 0..guess.first.size {
-    if rival.pair(nth) == guess.pair(nth) { continue }
+    if revision.pair(nth) == guess.pair(nth) { continue }
     if stamps.is_misfit(guess.pair(nth)) { replaced += 1 }
-    if stamps.is_misfit(rival.pair(nth)) { cost += 1 }
+    if stamps.is_misfit(revision.pair(nth)) { cost += 1 }
   }
 
   if replaced == 0 { return false }
   last = guess.first.size - 1
-  cost += @first.count(at => guess.first[last] < at <= rival.first[last])
-  cost += @second.count(at => guess.second[last] < at <= rival.second[last])
+  cost += @first.count(at => guess.first[last] < at <= revision.first[last])
+  cost += @second.count(at => guess.second[last] < at <= revision.second[last])
   replaced >= 2 * cost
 }
 

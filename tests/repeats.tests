@@ -103,11 +103,11 @@ fn expected_pairs(first: [Event], second: [Event]) -> List<Pair> {
   fine = Progress(first, second, all.flat_map(repeats => repeats.best_way(rough)))
   expected = all.flat_map(repeats => {
     guess = repeats.best_way(rough)
-    rival = repeats.best_way(fine)
-    replaced = guess.count(pair => not rival.has(pair) and fine.distance(pair) > 0)
-    added = rival.count(pair => not guess.has(pair) and fine.distance(pair) > 0)
-    skipped = max(repeats.skipped_by(rival) - repeats.skipped_by(guess), 0)
-    if replaced >= 2 * (added + skipped) { rival } else { guess }
+    revision = repeats.best_way(fine)
+    replaced = guess.count(pair => not revision.has(pair) and fine.distance(pair) > 0)
+    added = revision.count(pair => not guess.has(pair) and fine.distance(pair) > 0)
+    skipped = max(repeats.skipped_by(revision) - repeats.skipped_by(guess), 0)
+    if replaced >= 2 * (added + skipped) { revision } else { guess }
   })
 
   expected.sorted_by(pair => pair.first)

@@ -217,8 +217,8 @@ proof fn stand_in_is_upstream(
     logs.leads_on(one.first, one.first, before.first)
   } else if other != after {
     // Its other event comes before this reversal's start in the second log.
-    rival = logs.first.size + other.second
-    logs.leads_on(one.first, other.first, rival)
+    other_place = logs.first.size + other.second
+    logs.leads_on(one.first, other.first, other_place)
   }
 }
 

@@ -106,11 +106,11 @@ proof fn flags_only_knots(search: Search, at: Int) {
   Search { graph, nodes, sources, was_flagged, candidates, winners, is_flagged } = search
 
   // The candidates ahead of a winner don't lead to it, and nor do those behind, as it's a leader.
-  prove every turn, rival in candidates {
-    if leads_to(graph, nodes[rival], nodes[at]) { rival == at }
+  prove every turn, candidate in candidates {
+    if leads_to(graph, nodes[candidate], nodes[at]) { candidate == at }
   } by {
-    prove candidates.map(each => nodes[each])[turn] == nodes[rival]
-    prove (winners[nodes[at]] else 0) <= turn and at <= rival
+    prove candidates.map(each => nodes[each])[turn] == nodes[candidate]
+    prove (winners[nodes[at]] else 0) <= turn and at <= candidate
   }
 
   prove every other in 0..nodes.size {
