@@ -4,7 +4,7 @@
 pub module
 
 import ./src/causes { find_causes, names_first_cause }
-import ./src/dependencies { depths_grow, find_dependencies, find_depths }
+import ./src/dependencies { find_dependencies }
 import ./src/divergences { find_divergences }
 import ./src/events
 import ./src/fingerprint { fingerprint_of }
@@ -12,11 +12,11 @@ import ./src/forward { has_each_once }
 import ./src/merged { merge }
 import ./src/pairing { pair_events }
 import ./src/proofs/influence { Logs }
-import ./src/proofs/swaps { are_equivalent, equivalent_is_match, match_is_equivalent }
-import ./src/ranking { sort_divergences }
+import ./src/proofs/listing { has_event_of_every_reversal, has_every_unpaired, start_is_listed }
+import ./src/proofs/swaps { are_equivalent }
 import ./src/reordering { find_reordering, swaps_no_conflict }
 import ./src/report { line_for_one, write_report }
-import ./src/resemblance { out_of_place, pairs_give_places, places_in_first }
+import ./src/resemblance { out_of_place, places_in_first }
 
 pub type Event = events.Event
 pub type Pair = pairing.Pair
@@ -78,27 +78,15 @@ pub fn compare(first: [Event], second: [Event], limit: Limit? = none) -> Compari
   claim result.left_out == 0 or (limit is some(most) and result.divergences().size >= most)
   claim if limit is some(most) { result.divergences().size <= max(most, result.earliest.size) }
   claim result.is_over_limit == (limit is some(most) and result.earliest.size > most)
-  claim not result.is_over_limit or result.downstream.is_empty()
 
-  // Every event that's left over is reported, unless some are left out. Only real differences are.
-  claim result.left_out > 0 or every at in 0..first.size {
-    (any pair in result.pairs { pair.first == at }) or result.divergences().has(:missing(at))
-  }
-
-  claim result.left_out > 0 or every at in 0..second.size {
-    (any pair in result.pairs { pair.second == at }) or result.divergences().has(:extra(at))
-  }
-
+  // Only real differences are listed, and each once.
   claim every each in result.divergences() { logs.is_difference(each) }
   claim every each in result.divergences() { result.divergences().count_of(each) == 1 }
 
-  // Of any two events that are reversed, at least one is in a listed reversal, unless some are left
-  // out.
-  claim result.left_out > 0 or every each: Divergence {
-    if logs.is_difference(each) and each is :reversed(_, _) {
-      any listed in result.divergences() { share_an_event(each, listed) }
-    }
-  }
+  // Unless some are left out, every unpaired event is listed, and of any two events that are
+  // reversed, at least one is in a listed reversal.
+  claim result.left_out > 0 or has_every_unpaired(logs, result.divergences())
+  claim result.left_out > 0 or has_event_of_every_reversal(logs, result.divergences())
 
   // Logs that differ have an earliest divergence, and each other divergence names its cause.
   claim result.earliest.is_empty() == are_equivalent(first, second)
@@ -129,85 +117,34 @@ pub fn compare(first: [Event], second: [Event], limit: Limit? = none) -> Compari
   claim result.accepts(first, second) and result.fingerprint is not none
 
   paired = pair_events(first, second)
-  first_dependencies = find_dependencies(first)
-  second_dependencies = find_dependencies(second)
-  first_depths = find_depths(first_dependencies)
-  second_depths = find_depths(second_dependencies)
-  proof depths_grow(first_depths, first_dependencies, first)
-  proof depths_grow(second_depths, second_dependencies, second)
   pairs = paired.pairs()
   spec compared = Logs { first, second, pairs }
+  first_dependencies = find_dependencies(first)
+  second_dependencies = find_dependencies(second)
   merged = merge(first_dependencies, second_dependencies, paired.in_first, proof_only(compared))
-  var found = find_divergences(
-    first,
-    first_depths,
-    second,
-    second_depths,
-    paired,
+  found = find_divergences(first, second, paired, pairs, merged, proof_only(compared))
+  causes = find_causes(found, merged, proof_only(compared))
+  var comparison = Comparison {
     pairs,
-    merged,
-    proof_only(compared),
-  )
-
-  prove if found.is_empty() { are_equivalent(first, second) } by {
-    match_is_equivalent(paired, first, second)
-  }
-
-  prove if are_equivalent(first, second) { found.is_empty() } by {
-    equivalent_is_match(paired, first, second)
-  }
-
-  sort_divergences(edit found, first, first_depths, second, second_depths)
-
-  // Without this step, the claim about equivalence takes a long search.
-  prove found.is_empty() == are_equivalent(first, second)
-  prove every at in 0..first.size {
-    (any pair in pairs { pair.first == at }) or found.has(:missing(at))
-  }
-
-  prove every at in 0..second.size {
-    (any pair in pairs { pair.second == at }) or found.has(:extra(at))
-  }
-
-  prove every each: Divergence {
-    if compared.is_difference(each) and each is :reversed(_, _) {
-      any listed in found { share_an_event(each, listed) }
-    }
-  }
-
-  var split = find_causes(found, merged, proof_only(compared))
-  proof compared.is_summed_up_by_causes(found, split.earliest)
-
-  order = find_reordering(second_dependencies, paired, proof_only(compared))
-  proof pairs_give_places(pairs, paired, first, second)
-
-  // What's kept is the start of the whole list, so each is still real, and listed once.
-  spec all = split.earliest + split.downstream.map(each => each.divergence)
-  prove every each in all { all.count_of(each) == 1 }
-  prove every each in all { found.has(each) }
-  left_out = apply_limit(edit split.downstream, split.earliest.size, limit)
-  spec kept = split.earliest + split.downstream.map(each => each.divergence)
-  prove kept == all[..kept.size]
-  prove every each in kept { found.has(each) }
-
-  is_over_limit = limit is some(most) and split.earliest.size > most
-  Comparison {
-    pairs,
-    earliest: split.earliest,
-    downstream: split.downstream,
-    reordering: order,
-    left_out,
-    is_over_limit,
+    earliest: causes.earliest,
+    downstream: causes.downstream,
+    reordering: find_reordering(second_dependencies, paired, proof_only(compared)),
     fingerprint: fingerprint_of(first, second),
   }
+
+  spec full = comparison
+  if limit is some(most) { comparison.apply_limit(most) }
+  proof start_is_listed(compared, found, full.divergences(), comparison.divergences())
+  comparison
 }
 
-// Drops those that the limit has no room for after the earliest, and returns how many there were.
-fn apply_limit(edit downstream: List<Consequence>, earliest_count: Size, limit: Limit?) -> Size {
-  most = limit else return 0
-  before = downstream.size
-  downstream.truncate(max(most - earliest_count, 0))
-  before - downstream.size
+// The earliest all count toward the limit, and any room that's left goes to those downstream.
+fn Comparison.apply_limit(edit self, limit: Limit) {
+  room = limit - @earliest.size
+  kept = room.clamp(0, @downstream.size)
+  @is_over_limit = room < 0
+  @left_out = @downstream.size - kept
+  @downstream.truncate(kept)
 }
 
 // A limit only drops the last of the downstream divergences, and each of those is counted.
@@ -246,8 +183,4 @@ spec fn Comparison.divergences(self) -> [Divergence] {
 
 spec fn joins_equal_events(pair: Pair, first: [Event], second: [Event]) -> Bool {
   pair.first < first.size and pair.second < second.size and first[pair.first] == second[pair.second]
-}
-
-spec fn share_an_event(one: Divergence, other: Divergence) -> Bool {
-  one is :reversed(a, b) and other is :reversed(c, d) and (a == c or b == d)
 }

@@ -16,13 +16,16 @@ pub fn find_causes(divergences: [Divergence], merged: Merged, logs: ProofOnly<Lo
   proved require merged.agrees_with(logs)
   proved require logs.is_summed_up_by(divergences)
   claim result.earliest.size + result.downstream.size == divergences.size
+  claim result.earliest.is_empty() == divergences.is_empty()
   claim every each in result.downstream { names_first_cause(each, result.earliest, logs) }
   claim every each in divergences {
     if logs.has_common_past(each) { result.earliest.has(each) }
   }
 
-  claim every each in divergences {
-    any cause in result.earliest { logs.is_downstream(each, cause) }
+  claim every each: Divergence {
+    if logs.is_difference(each) {
+      any cause in result.earliest { logs.is_downstream(each, cause) }
+    }
   }
 
   claim every each in result.earliest {
@@ -57,6 +60,7 @@ pub fn find_causes(divergences: [Divergence], merged: Merged, logs: ProofOnly<Lo
     any cause in earliest { logs.is_downstream(each, cause) }
   }
 
+  proof logs.is_summed_up_by_causes(divergences, earliest)
   nodes = earliest.map(each => merged.node_of(each))
   prove every at, each in earliest { nodes[at] == merged.node_at(logs.place_of(each)) }
   causes = first_sources(merged.graph, nodes)

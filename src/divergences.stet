@@ -9,21 +9,48 @@
 
 part proofs/divergences
 
-import ./dependencies { are_depths }
+import ./dependencies { are_depths, depths_grow, find_depths }
 import ./events { Event, conflict, reads_update }
 import ./frontier { find_earliest_crossings }
 import ./merged { Merged }
 import ./overtakes { find_update_overtakes, find_write_overtakes }
-import ./pairing { Pair, Pairing, is_pairing }
+import ./pairing { Pair, Pairing, have_same_events, is_pairing, pairs_by_repeat }
 import ./proofs/influence { Logs, nothing_is_hidden }
+import ./proofs/listing { choice_is_full_listing, has_every_root_cause, is_full_listing }
+import ./ranking { sort_divergences }
 
 pub type Divergence =
   | missing(at: Size)  // The first log's event at this position isn't in the second.
   | extra(at: Size)  // The second log's event at this position isn't in the first.
   | reversed(before: Pair, after: Pair)  // They conflict, and only the first log has this order.
 
-// Returns all that a comparison with no limit lists, in no particular order.
+// Returns all that a comparison with no limit lists, beginning with those that start soonest.
 pub fn find_divergences(
+  first: [Event],
+  second: [Event],
+  pairing: Pairing,
+  pairs: [Pair],
+  merged: Merged,
+  logs: ProofOnly<Logs>,
+) -> List<Divergence> {
+  proved require logs.first == first and logs.second == second and logs.pairs == pairs
+  proved require logs.is_paired_by(pairing) and merged.agrees_with(logs)
+  proved require if have_same_events(first, second) { pairs_by_repeat(pairing, first, second) }
+  claim is_full_listing(logs, result) and result.is_empty() == is_match(pairing, first)
+
+  first_depths = find_depths(merged.first.dependencies)
+  second_depths = find_depths(merged.second.dependencies)
+  proof depths_grow(first_depths, merged.first.dependencies, first)
+  proof depths_grow(second_depths, merged.second.dependencies, second)
+  var found =
+    choose_divergences(first, first_depths, second, second_depths, pairing, pairs, merged, logs)
+  spec chosen = found
+  sort_divergences(edit found, first, first_depths, second, second_depths)
+  proof choice_is_full_listing(logs, pairing, chosen, found)
+  found
+}
+
+fn choose_divergences(
   first: [Event],
   first_depths: [Size],
   second: [Event],
@@ -39,10 +66,7 @@ pub fn find_divergences(
   claim are_divergences(result, first, pairing)
   claim result.is_empty() == is_match(pairing, first)
   claim every each in result { result.count_of(each) == 1 }
-  claim logs.is_summed_up_by(result)
-  claim every each: Divergence {
-    if logs.is_difference(each) and logs.has_common_past(each) { result.has(each) }
-  }
+  claim has_every_root_cause(logs, result)
 
   var found = find_unpaired(pairing)
   found.extend(find_write_overtakes(first, second, pairing))

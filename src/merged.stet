@@ -17,7 +17,7 @@ import ./proofs/influence { Logs }
 import ./reach { are_first_sources, first_sources, is_edge, leads_on }
 
 // One log's direct dependencies, and the graph's node for each of its events and groups.
-pub type Run { dependencies: read Dependencies, pub readonly nodes: List<Size> }
+pub type Run { pub readonly dependencies: read Dependencies, pub readonly nodes: List<Size> }
 
 pub type Merged { pub readonly first: Run, pub readonly second: Run, pub readonly graph: Graph }
 

@@ -8,7 +8,10 @@ import ./events { Event, conflict }
 import ./forward { follows, has_each_once, is_ready, reorder_forward, takes_soonest }
 import ./pairing { Pairing, is_pairing }
 import ./proofs/influence { Logs }
-import ./resemblance { count_out_of_place, fewest_struck, none_is_struck, out_of_place }
+import ./resemblance {
+  count_out_of_place, fewest_struck, none_is_struck, out_of_place, pairs_give_places,
+  places_in_first,
+}
 
 // Returns the second log's positions in their new order. The dependencies are that log's.
 pub fn find_reordering(
@@ -16,13 +19,15 @@ pub fn find_reordering(
   pairing: Pairing,
   logs: ProofOnly<Logs>,
 ) -> List<Size> {
-  proved require are_dependencies(dependencies, logs.second)
-  proved require is_pairing(pairing, logs.first, logs.second)
+  spec places = places_in_first(logs.pairs, logs.second.size)
+
+  proved require are_dependencies(dependencies, logs.second) and logs.is_paired_by(pairing)
   claim terminates
   claim has_each_once(result, logs.second.size) and swaps_no_conflict(result, logs.second)
-  claim out_of_place(result.map(at => pairing.in_first[at])) <= out_of_place(pairing.in_first)
+  claim out_of_place(result.map(at => places[at])) <= out_of_place(places)
   claim if is_match(pairing, logs.first) { result.map(at => logs.second[at]) == logs.first }
 
+  proof pairs_give_places(logs.pairs, pairing, logs.first, logs.second)
   forward = reorder_forward(dependencies, pairing.in_first)
   spec tried = forward
   order = closest_order(forward, dependencies, pairing)
