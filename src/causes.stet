@@ -4,7 +4,7 @@ import ./divergences { Divergence }
 import ./knots { flag_knots }
 import ./merged { Effects, Merged }
 import ./proofs/influence { Logs }
-import ./reach { first_sources, leads_to }
+import ./reach { first_sources }
 
 // `cause` is the index of the first of the earliest divergences that this one is downstream of.
 pub data Consequence { divergence: Divergence, cause: Size }
@@ -83,13 +83,6 @@ fn choose_earliest(divergences: [Divergence], merged: Merged, logs: ProofOnly<Lo
   claim are_earliest(result, divergences, logs)
 
   effects = merged.find_effects(divergences, logs)
-  prove every at, each in divergences {
-    every other, cause in divergences {
-      logs.is_downstream(each, cause)
-        == leads_to(merged.graph, effects.nodes[other], effects.nodes[at])
-    }
-  }
-
   var is_earliest = divergences.map(each => has_common_past(each, effects))
 
   // Reversals can form a knot, in which each is downstream of another and none has a common past.

@@ -136,12 +136,10 @@ pub fn find_depths(dependencies: Dependencies) -> List<Size> {
   var depths = List<Size>()
   var group_depths = List<Size?>.filled(dependencies.direct.size - dependencies.size, none)
   for at in 0..dependencies.size {
-    invariant depths.size == at and grow_along(depths, dependencies)
     invariant are_group_depths(group_depths, depths, dependencies)
 
     var depth = 0
     for nth, node in dependencies.direct[at] {
-      invariant are_group_depths(group_depths, depths, dependencies)
       invariant every done in dependencies.direct[at][..nth] {
         every earlier in 0..at {
           if dependencies.includes(done, earlier) { depths[earlier] < depth }

@@ -102,10 +102,6 @@ fn find_unpaired(pairing: Pairing) -> Set<Divergence> {
   }
 
   for at, partner in pairing.in_first {
-    invariant every done in 0..at {
-      pairing.in_first[done] is not none or found.has(:extra(done))
-    }
-
     if partner is none { found.add(:extra(at)) }
   }
 

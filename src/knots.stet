@@ -47,10 +47,8 @@ pub fn flag_knots(graph: Graph, nodes: [Int], sources: [Size?], edit is_flagged:
 
   prove search.is_done()
 
-  // These lemmas say why two searches are enough.
-  prove every at in 0..nodes.size { is_covered(at, graph, nodes, is_flagged) } by {
-    covers(search, at)
-  }
+  // Two searches are enough, since a leader leads to each node, and a winner leads to that leader.
+  prove every at in 0..nodes.size { is_covered(at, graph, nodes, is_flagged) }
 
   prove every at in 0..nodes.size {
     if is_flagged[at] and not (old is_flagged)[at] { stands_for_knot(at, graph, nodes, is_flagged) }

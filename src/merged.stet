@@ -6,7 +6,7 @@
 part proofs/merged
 
 import graph { Graph }
-import ./dependencies { Dependencies, are_dependencies, is_behind }
+import ./dependencies { Dependencies, are_dependencies }
 import ./divergences { Divergence }
 import ./events { Event, conflict }
 import ./proofs/agreement {

@@ -4,9 +4,7 @@
 import graph { Graph }
 import ../dependencies { Dependencies, are_dependencies, is_behind }
 import ../events { Event, conflict }
-import ../reach {
-  Steps, are_nodes, is_edge, is_within, leads_on, leads_through, leads_to, leads_to_itself,
-}
+import ../reach { Steps, are_nodes, is_edge, is_within, leads_on, leads_through, leads_to }
 import ./influence { Logs }
 
 // One event leads to another in the logs exactly when its node leads to the other's in the graph.

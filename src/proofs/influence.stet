@@ -2,7 +2,7 @@
 // different before it. It's all in terms of the logs and their pairs, and not of how `compare`
 // works it out. Nothing here is compiled.
 
-import ../divergences { Divergence, are_divergences, is_crossing, is_real, stands_for }
+import ../divergences { Divergence, are_divergences, is_crossing, stands_for }
 import ../events { Event, conflict }
 import ../pairing { Pair, Pairing, are_pairs, has_more, is_pairing, leaves_only_surplus }
 import ../reach { Steps }
@@ -205,10 +205,12 @@ proof fn stand_in_is_upstream(
   logs.leads_to_itself(one.first)
   if is_crossing(before, after, logs.first) {
     if one != before {
-      // They share their other event, which comes before this one's start in the second log.
-      shared_event = logs.first.size + after.second
+      // They share their other event, which follows the stand-in's start in the first log.
       logs.leads_on(one.first, one.first, after.first)
+      shared_event = logs.first.size + after.second
       logs.leads_on(one.first, after.first, shared_event)
+
+      // In the second log, that event comes before this reversal's start.
       logs.leads_on(one.first, shared_event, logs.first.size + before.second)
       logs.leads_on(one.first, logs.first.size + before.second, before.first)
     }

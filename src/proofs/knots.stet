@@ -65,38 +65,6 @@ spec fn Search.is_done(self) -> Bool {
     }
 }
 
-// The first source that leads to a node is also the first that leads to itself.
-proof fn first_is_its_own(found: [Size?], graph: Graph, sources: [Int], source: Int, node: Int) {
-  require are_nodes(graph, sources) and are_first_sources(found, graph, sources, sources.size)
-  require 0 <= source < sources.size
-    and 0 <= node < graph.node_count
-    and leads_to(graph, sources[source], node)
-  claim found[node] is some(nth)
-    and nth <= source
-    and is_leader(nth, sources, found)
-    and leads_to(graph, sources[nth], node)
-
-  nth = found[node] else 0
-  leads_to_itself(graph, sources[nth])
-  leads_through(graph, sources[found[sources[nth]] else 0], sources[nth], node)
-}
-
-// A leader leads to each node, and a winner leads to that leader.
-proof fn covers(search: Search, at: Int) {
-  require search.is_done() and 0 <= at < search.nodes.size
-  claim is_covered(at, search.graph, search.nodes, search.is_flagged)
-
-  Search { graph, nodes, sources, candidates, winners, is_flagged, .. } = search
-  leads_to_itself(graph, nodes[at])
-  first_is_its_own(sources, graph, nodes, at, nodes[at])
-  leader = sources[nodes[at]] else 0
-  turn = candidates.find(leader) else 0
-  prove candidates[turn] == leader
-  first_is_its_own(winners, graph, candidates.map(each => nodes[each]), turn, nodes[at])
-  root = candidates[winners[nodes[at]] else 0]
-  prove is_flagged[root] and leads_to(graph, nodes[root], nodes[at])
-}
-
 // If a node leads to a winner then so does its leader, which can only be that winner.
 proof fn flags_only_knots(search: Search, at: Int) {
   require search.is_done() and 0 <= at < search.nodes.size
@@ -110,7 +78,6 @@ proof fn flags_only_knots(search: Search, at: Int) {
     if leads_to(graph, nodes[candidate], nodes[at]) { candidate == at }
   } by {
     prove candidates.map(each => nodes[each])[turn] == nodes[candidate]
-    prove (winners[nodes[at]] else 0) <= turn and at <= candidate
   }
 
   prove every other in 0..nodes.size {
@@ -119,9 +86,7 @@ proof fn flags_only_knots(search: Search, at: Int) {
     }
   } by {
     leads_to_itself(graph, nodes[other])
-    first_is_its_own(sources, graph, nodes, other, nodes[other])
     leader = sources[nodes[other]] else 0
     leads_through(graph, nodes[leader], nodes[other], nodes[at])
-    prove leader == at
   }
 }

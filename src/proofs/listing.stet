@@ -81,7 +81,4 @@ pub proof fn start_is_listed(
   claim every each in kept { found.has(each) and kept.count_of(each) == 1 }
   claim kept.size < all.size
     or (has_every_unpaired(logs, kept) and has_event_of_every_reversal(logs, kept))
-
-  prove every each in all { all.count_of(each) == 1 }
-  prove every each in all { found.has(each) }
 }

@@ -90,7 +90,6 @@ proof fn one_more_swap(log: [Event], at: Int, target: [Event]) {
   prove every rest: Swaps {
     if after_swaps(swapped(log, at), rest.positions) == target { are_equivalent(log, target) }
   } by {
-    prove ([at] + rest.positions)[1..] == rest.positions
     has_swaps(Swaps { positions: [at] + rest.positions }, log, target)
   }
 }
