@@ -13,20 +13,19 @@ These hold for all logs, under any limit.
 8. A report never refuses the logs that were compared, and refuses any others, but for a remote chance and comparisons that were saved without a fingerprint.
 
 ## Other rules
-- A thread's events are kept in order only through a resource, such as one that they all write.
 - An event's reads, writes and updates are sets, so their order and repeats don't matter. An event that lists a resource in several of them isn't equal to one that only writes it. Labels and resources are compared byte for byte.
-- Repeats of an event are paired in order, and as many as possible are. The logs can't settle which ones correspond, so there's no search for the shortest explanation. If one log has more of them, the ones left out are those that leave the rest best lined up with the conflicting events that both logs have equally often. That is, each repeat counts the earlier reads, writes and updates by such events that conflict with its own, and the pairs' counts differ as little as they can in total. On a tie, the last are left out.
-- The repeats are then lined up once more, counting all the other events that were just paired, since a loop that stops early has none that both logs have equally often. A pair whose counts differ is a misfit. An event's new pairs are taken only if the misfits that they replace are at least twice their cost, which is their own misfits plus the further repeats that they skip. It's still a guess: a skipped event can be shown as a race, however many passes follow it, and a lone race as a skipped event.
-- With no limit, these reversals are listed, and no others. So of any two events that are reversed, at least one is in a listed reversal.
+- If one log has more repeats of an event, the ones left out are those that leave the rest best lined up with the conflicting events that both logs have equally often. That is, each repeat counts the earlier reads, writes and updates by such events that conflict with its own, and the pairs' counts differ as little as they can in total. On a tie, the last are left out.
+- The repeats are then lined up once more, counting all the other events that were just paired, since a loop that stops early has none that both logs have equally often. A pair whose counts differ is a misfit. An event's new pairs are taken only if the misfits that they replace are at least twice their cost, which is their own misfits plus the further repeats that they skip.
+- With no limit, these reversals are listed, and no others.
   - Each that has nothing different before it.
   - For each paired event and each resource that it reads, writes or updates, the one with the first write that overtook it, in each direction.
   - For each paired event and each resource that it reads, the one with the first update that overtook it, in each direction. Updates have no order among themselves, so the first is the one with the shortest chain of dependencies before it, in the log where it's ahead of the read. Ties go by label, reads, writes and updates, and only equal events go by position.
-- Divergences can form a knot, in which each is downstream of the others. If none of them has a past that both logs share, and nothing outside leads to the knot, its first divergence is listed as earliest.
+- If no divergence in a knot has a past that both logs share, and nothing outside leads to the knot, its first divergence is the one that's listed as earliest.
 - Divergences are listed by the event at which they begin: by the length of the longest chain of dependencies before it, and then by its label, reads, writes and updates. Only equal events go by position, with the first log's ahead. A reversal begins in each log at whichever of its events that log has first, and is listed by the sooner of those two and then by the other.
 - In the reordering, an extra event goes as early as its dependencies allow. The paired ones take whichever of three orders has the fewest out of place, and on a tie the first of them. One is chosen for the whole log.
   - *Forward* always takes, of the events that could come next, the one that the first log has soonest.
   - *Backward* fills the order from its end, and always takes the one that the first log has latest.
   - The second log's own order.
-- A line for a missing or extra event ends with `; reads ` and what it reads, if anything, and then likewise with `; writes ` and `; updates `. Resources are in byte order, joined by `, `.
-- A line for a reversal names just the resources on which its events conflict, so not one that both only read or both only update.
+- A line for a missing or extra event ends with `; reads ` and what it reads, if anything, and then likewise with `; writes ` and `; updates `. In any line, resources are in byte order, joined by `, `.
+- The line that alike divergences share is that of the first of them, in its usual place. `earliest` still lists each one, and `left_out` doesn't count them.
 - A report shows a control character in a label or a resource as U+FFFD, so each divergence takes one line. It's for people to read, so quotes aren't escaped.

@@ -1,4 +1,5 @@
-// README.md's example of a counter, and of a lock that guards only that counter.
+// README.md's example of a counter, and of a lock that guards only that counter. A user's project
+// imports the package as traces/tracediff.
 
 import tracediff { Event, compare }
 
