@@ -57,12 +57,11 @@ pub fn find_update_overtakes(
   )
 }
 
-// Each item is an event and one that overtakes it. In `backward`, the pairs' `first` is the second
-// log.
+// Each item is an event and a later one that overtakes it. In `backward`, the pairs' `first` is the
+// second log.
 fn as_reversals(forward: [(Pair, Pair)], backward: [(Pair, Pair)]) -> List<Divergence> {
-  forward.map(((event, overtaker)) => Divergence.reversed(event, overtaker)) + backward.map(
-    ((event, overtaker)) => Divergence.reversed(overtaker.flipped(), event.flipped())
-  )
+  forward.map(((event, later)) => Divergence.reversed(event, later))
+    + backward.map(((event, later)) => Divergence.reversed(later.flipped(), event.flipped()))
 }
 
 // Returns each event with the write that overtakes it and that the other log has first, for each of
