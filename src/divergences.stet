@@ -13,7 +13,7 @@ import ./dependencies { are_depths, depths_grow, find_depths }
 import ./events { Event, conflict, reads_update }
 import ./frontier { find_earliest_crossings }
 import ./merged { Merged }
-import ./overtakes { find_update_overtakes, find_write_overtakes }
+import ./overtakes { add_update_overtakes, add_write_overtakes }
 import ./pairing { Pair, Pairing, have_same_events, is_pairing, pairs_by_repeat }
 import ./proofs/influence { Logs, nothing_is_hidden }
 import ./proofs/listing { choice_is_full_listing, has_every_root_cause, is_full_listing }
@@ -69,13 +69,16 @@ fn choose_divergences(
   claim has_every_root_cause(logs, result)
 
   var found = find_unpaired(pairing)
-  found.extend(find_write_overtakes(first, second, pairing))
+  add_write_overtakes(edit found, first, second, pairing)
 
   // What's left to find is crossings, which takes a search of both logs. Each has an update that's
   // paired, and so is in the first log. If that has none, the search is saved.
   if first.any(event => not event.updates.is_empty()) {
-    found.extend(find_update_overtakes(first, first_depths, second, second_depths, pairing))
+    add_update_overtakes(edit found, first, first_depths, second, second_depths, pairing)
     so_far = found.keys()
+
+    // Without this step, the next takes a long search.
+    prove every each in found { so_far.has(each) }
     proof nothing_is_hidden(logs, pairing, so_far)
     crossings = find_earliest_crossings(so_far, first, pairs, merged, logs)
     prove every each in crossings { is_real(each, first, pairing) }

@@ -15,8 +15,8 @@ fn unpaired_and_overtakes(first: [Event], second: [Event]) -> Set<Divergence> {
   first_depths = find_depths(find_dependencies(first))
   second_depths = find_depths(find_dependencies(second))
   var found = find_unpaired(pairing)
-  found.extend(find_write_overtakes(first, second, pairing))
-  found.extend(find_update_overtakes(first, first_depths, second, second_depths, pairing))
+  add_write_overtakes(edit found, first, second, pairing)
+  add_update_overtakes(edit found, first, first_depths, second, second_depths, pairing)
   found
 }
 

@@ -12,14 +12,20 @@ import ./events { Event, is_used, reads_update }
 import ./pairing { Pair, Pairing, is_pairing }
 
 // If one of two reversed events writes what the other uses, it overtakes it in one direction.
-pub fn find_write_overtakes(first: [Event], second: [Event], pairing: Pairing) -> List<Divergence> {
+pub fn add_write_overtakes(
+  edit found: Set<Divergence>,
+  first: [Event],
+  second: [Event],
+  pairing: Pairing,
+) {
   proved require is_pairing(pairing, first, second)
-  claim every each in result { is_real(each, first, pairing) }
+  claim every each in old found { found.has(each) }
+  claim every each in found { (old found).has(each) or is_real(each, first, pairing) }
   claim every before: Pair {
     every after: Pair {
       if is_reversal(before, after, first, pairing.in_second)
           and not is_crossing(before, after, first) {
-        any each in result { stands_for(each, before, after, first) }
+        any each in found { stands_for(each, before, after, first) }
       }
     }
   }
@@ -27,41 +33,53 @@ pub fn find_write_overtakes(first: [Event], second: [Event], pairing: Pairing) -
   forward = first_writes_to_overtake(first, pairing.in_second)
   backward = first_writes_to_overtake(second, pairing.in_first)
   proof all_have_stand_ins(forward, backward, first, second, pairing)
-  as_reversals(forward, backward)
+  add_reversals(edit found, forward, backward)
 }
 
 // If one of two reversed events updates what the other reads, it overtakes it in one direction.
-pub fn find_update_overtakes(
+pub fn add_update_overtakes(
+  edit found: Set<Divergence>,
   first: [Event],
   first_depths: [Size],
   second: [Event],
   second_depths: [Size],
   pairing: Pairing,
-) -> List<Divergence> {
+) {
   proved require is_pairing(pairing, first, second)
   proved require are_depths(first_depths, first) and are_depths(second_depths, second)
-  claim every each in result { is_real(each, first, pairing) }
+  claim every each in old found { found.has(each) }
+  claim every each in found { (old found).has(each) or is_real(each, first, pairing) }
   claim every before: Pair {
     every after: Pair {
       if is_reversal(before, after, first, pairing.in_second)
           and is_crossing(before, after, first) {
-        any each in result { stands_for(each, before, after, first) }
+        any each in found { stands_for(each, before, after, first) }
       }
     }
   }
 
   ranks = rank_updaters(first)
-  as_reversals(
+  add_reversals(
+    edit found,
     first_updates_to_overtake(first, pairing.in_second, second_depths, pair => ranks[pair.first]),
     first_updates_to_overtake(second, pairing.in_first, first_depths, pair => ranks[pair.second]),
   )
 }
 
 // Each item is an event and a later one that overtakes it. In `backward`, the pairs' `first` is the
-// second log.
-fn as_reversals(forward: [(Pair, Pair)], backward: [(Pair, Pair)]) -> List<Divergence> {
-  forward.map(((event, later)) => Divergence.reversed(event, later))
-    + backward.map(((event, later)) => Divergence.reversed(later.flipped(), event.flipped()))
+// second log. The lists go straight into the set, since they repeat an item for each resource.
+fn add_reversals(edit found: Set<Divergence>, forward: [(Pair, Pair)], backward: [(Pair, Pair)]) {
+  claim every each in old found { found.has(each) }
+  claim every (event, later) in forward { found.has(:reversed(event, later)) }
+  claim every (event, later) in backward { found.has(:reversed(later.flipped(), event.flipped())) }
+  claim every each in found {
+    (old found).has(each)
+      or (each is :reversed(before, after)
+        and (forward.has((before, after)) or backward.has((after.flipped(), before.flipped()))))
+  }
+
+  for (event, later) in forward { found.add(:reversed(event, later)) }
+  for (event, later) in backward { found.add(:reversed(later.flipped(), event.flipped())) }
 }
 
 // Returns each event with the write that overtakes it and that the other log has first, for each of
@@ -88,8 +106,8 @@ fn first_writes_to_overtake(log: [Event], partners: [Size?]) -> List<(Pair, Pair
     partner = partners[at] else continue
     spec before = soonest
     pair = Pair { first: at, second: partner }
-    add_overtakes(edit overtakes, pair, event.reads, soonest)
-    add_overtakes(edit overtakes, pair, event.updates, soonest)
+    push_if_overtaken(edit overtakes, pair, event.reads, soonest)
+    push_if_overtaken(edit overtakes, pair, event.updates, soonest)
     for nth, resource in event.writes {
       invariant are_writes(soonest, log, partners, at)
       invariant every key, write in before { is_bounded(soonest, key, write.second) }
@@ -112,7 +130,7 @@ fn first_writes_to_overtake(log: [Event], partners: [Size?]) -> List<(Pair, Pair
 }
 
 // Adds the soonest write of each of these resources, if it overtakes the event.
-fn add_overtakes(
+fn push_if_overtaken(
   edit overtakes: List<(Pair, Pair)>,
   event: Pair,
   resources: [Text],
