@@ -76,8 +76,6 @@ fn choose_divergences(
   if first.any(event => not event.updates.is_empty()) {
     add_update_overtakes(edit found, first, first_depths, second, second_depths, pairing)
     so_far = found.keys()
-
-    // Without this step, the next takes a long search.
     prove every each in found { so_far.has(each) }
     proof nothing_is_hidden(logs, pairing, so_far)
     crossings = find_earliest_crossings(so_far, first, pairs, merged, logs)
@@ -96,8 +94,13 @@ fn choose_divergences(
 
 fn find_unpaired(pairing: Pairing) -> Set<Divergence> {
   claim every each in result { is_unpaired(each, pairing) }
-  claim every at, partner in pairing.in_second { partner is not none or result.has(:missing(at)) }
-  claim every at, partner in pairing.in_first { partner is not none or result.has(:extra(at)) }
+  claim every at: Size {
+    if is_unpaired(:missing(at), pairing) { result.has(:missing(at)) }
+  }
+
+  claim every at: Size {
+    if is_unpaired(:extra(at), pairing) { result.has(:extra(at)) }
+  }
 
   var found = Set<Divergence>()
   for at, partner in pairing.in_second {

@@ -207,11 +207,12 @@ proof fn stand_in_is_upstream(
     if one != before {
       // They share their other event, which follows the stand-in's start in the first log.
       logs.leads_on(one.first, one.first, after.first)
-      shared_event = logs.first.size + after.second
-      logs.leads_on(one.first, after.first, shared_event)
+
+      // The chain crosses to the second log there.
+      logs.leads_on(one.first, after.first, logs.first.size + after.second)
 
       // In the second log, that event comes before this reversal's start.
-      logs.leads_on(one.first, shared_event, logs.first.size + before.second)
+      logs.leads_on(one.first, logs.first.size + after.second, logs.first.size + before.second)
       logs.leads_on(one.first, logs.first.size + before.second, before.first)
     }
   } else if one != before {
